@@ -1,0 +1,47 @@
+// Exact numbers. Clouds bill in tiny fractions of a cent, so costs and quantities are kept to 18
+// decimal places, and become whole cents only after they've been added up.
+import decimal
+
+// A count of 10^-18ths of a dollar, or of a unit of usage.
+pub type Fine = i128
+
+pub type Cents = Int
+
+const places = 18
+const max_whole_digits = 19
+pub const fine_per_cent: Fine = 10_000_000_000_000_000
+pub const fine_per_unit: Fine = 100 * fine_per_cent
+
+// Reads a number such as 12.50, -3 or 1.2E-7, of at most 19 digits before the point. Exports that
+// went through a float can have digits past the 18th place, and those are dropped.
+pub fn read(text: Str) -> Fine? {
+  written = try decimal.split(text)
+  (digits, scale) = written.significant()
+  if digits.is_empty() { return 0 }
+
+  kept_digits = digits.size + scale + places
+  if kept_digits > max_whole_digits + places { return none }
+
+  var count: Fine = 0
+  for at in 0..kept_digits {
+    count *= 10
+    if at < digits.size { count += digits[at] - '0' }
+  }
+
+  if written.is_negative { -count } else { count }
+}
+
+// Half a cent rounds away from zero.
+pub fn nearest_cents(amount: Fine) -> Cents {
+  claim 2 * (result * fine_per_cent - amount) <= fine_per_cent
+  claim 2 * (amount - result * fine_per_cent) <= fine_per_cent
+
+  cents = Int((amount.abs() + fine_per_cent / 2) / fine_per_cent)
+  if amount < 0 { -cents } else { cents }
+}
+
+// As in -1234.50.
+pub fn plain_text(cents: Cents) -> Text { decimal.text(cents, 2) }
+
+// As in -1,234.50.
+pub fn grouped_text(cents: Cents) -> Text { plain_text(cents).with_commas() }
