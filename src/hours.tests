@@ -1,0 +1,21 @@
+fn month(text: Str) -> Span {
+  Span.of_month(time.YearMonth.parse(text) else panic("not a month"))
+}
+
+fn minutes(start: Int, end: Int) -> Span {
+  Span.touched_by(Moment.from_seconds(start * 60), Moment.from_seconds(end * 60))
+}
+
+test "a month has all of its hours" {
+  expect month("1970-01") == Span { start: 0, end: 744 }
+  expect ["2027-02", "2028-02", "0000-01", "9999-12"].map(text => month(text).size())
+    == [672, 696, 744, 744]
+  expect month("2026-12").end == month("2027-01").start
+}
+
+test "a period is widened to whole hours" {
+  expect minutes(60, 120) == Span { start: 1, end: 2 }
+  expect minutes(59, 121) == Span { start: 0, end: 3 }
+  expect minutes(60, 60) == Span { start: 1, end: 2 }
+  expect minutes(-90, -80) == Span { start: -2, end: -1 }
+}

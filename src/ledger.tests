@@ -1,0 +1,27 @@
+import ./samples { line, number }
+
+fn ledger_of(lines: [Line]) -> Ledger {
+  var ledger = Ledger.new(samples.month())
+  for each_line in lines { ledger.add(each_line, samples.rulebook()) }
+  ledger
+}
+
+test "lines are added up by holder, without rounding" {
+  ledger = ledger_of([line("a", "0.004"), line("both", "2"), line("a", "-1"), line("new", "3")])
+  expect ledger.billed == number("4.004")
+  expect ledger.tallies[:owner("a")].cost == number("-0.996")
+  expect ledger.tallies[:owner("a")].line_count == 2
+  expect ledger.tallies[:nobody(:contested(["one", "two"]))].cost == number("2")
+  expect ledger.tallies[:nobody(:unclaimed("new", "vm"))].cost == number("3")
+}
+
+test "a line belongs to the month in which it starts" {
+  ledger = ledger_of([line("a", "1", -1, 5), line("a", "2", 743, 750), line("a", "4", 744, 745)])
+  expect ledger.billed == number("2")
+  expect ledger.lines_of_other_months == 2
+}
+
+test "amounts that are too large to count are refused, even if they cancel" {
+  expect ledger_of([line("a", "5e14"), line("b", "-5e14")]) fails :too_much_money
+  expect ledger_of([line("a", "-9e18")]) fails :too_much_money
+}
