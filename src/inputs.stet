@@ -1,0 +1,102 @@
+// The input files' formats.
+import csv
+import io
+import time
+import ./hours { Span }
+import ./ledger { Line, Tag }
+import ./numbers { Fine }
+import ./ownership { Fact, Rule, Rulebook }
+import ./sheet { Layout, Mistake }
+
+type Name = Text where not it.is_empty(), "can't be blank"
+
+data RuleRow {
+  rule: Name,
+  owner: Name,
+  account: Text?,
+  service: Text?,
+  resource: Text?,
+  tags: Text = "",
+}
+
+RuleRow is csv.Csv
+
+pub fn read_rules(take input: io.Reader) -> Rulebook {
+  var rulebook = Rulebook.new(), names = Set<Text>()
+  layout = Layout { optional: ["account", "service", "resource", "tags"] }
+  sheet.each_record<RuleRow>(input, layout, (row, _) => {
+    if names.has(row.rule) {
+      fail Mistake { message: "there's already a rule named {row.rule}" }
+    }
+
+    names.add(row.rule)
+
+    var conditions = List<Fact>()
+    if row.account is some(account) { conditions.push(:account(account)) }
+    if row.service is some(service) { conditions.push(:service(service)) }
+    if row.resource is some(resource) { conditions.push(:resource(resource)) }
+
+    // Repeating a tag mustn't make a rule more specific.
+    for tag in parse_tags(row.tags) { conditions.push_unique(:tag(tag.key, tag.value)) }
+    rulebook.add(Rule { name: row.rule, owner: row.owner, conditions })
+  })
+
+  rulebook
+}
+
+data BillRow {
+  start: Text,
+  end: Text,
+  account: Text,
+  service: Text,
+  resource: Text,
+  tags: Text,
+  cost: Text,
+}
+
+BillRow is csv.Csv
+
+pub fn each_billing_line(take input: io.Reader, handle: fn(Line) fails ledger.Refusal) {
+  layout = Layout { ignores_other_columns: true }
+  sheet.each_record<BillRow>(input, layout, (row, number) => {
+    start = parse_time("start", row.start)
+    end = parse_time("end", row.end)
+    if end < start { fail Mistake { message: "the line ends before it starts" } }
+
+    line = Line {
+      number,
+      hours: Span.touched_by(start, end),
+      account: row.account,
+      service: row.service,
+      resource: row.resource,
+      tags: parse_tags(row.tags),
+      cost: parse_number("cost", row.cost),
+    }
+
+    handle(line) catch refusal { fail Mistake { message: "{refusal}" } }
+  })
+}
+
+fn bad_cell(column: Str, text: Str, expected: Str) -> Mistake {
+  Mistake { message: "{column}: expected {expected}, but found \"{text}\"" }
+}
+
+fn parse_number(column: Str, text: Str) -> Fine {
+  numbers.read(text) else fail bad_cell(column, text, "a number below 10^19, such as 12.50")
+}
+
+fn parse_time(column: Str, text: Str) -> Moment {
+  if time.Date.parse(text) is some(date) { return date.start_of_day() }
+  time.parse(text) else fail bad_cell(column, text, "2026-12-01 or 2026-12-01T09:00:00Z")
+}
+
+fn parse_tags(text: Str) -> List<Tag> {
+  var tags = List<Tag>()
+  for pair in text.split(';') {
+    if pair.is_blank() { continue }
+    (key, some(value)) = pair.cut('=') else fail bad_cell("tags", text, "key=value;key=value")
+    tags.push(Tag { key: key.trim(), value: value.trim() })
+  }
+
+  tags
+}

@@ -1,0 +1,81 @@
+// Lays a statement out for a person to read.
+import unicode
+import ./ledger { Ledger, Reason }
+import ./numbers { grouped_text }
+import ./statement { Books, Costs, Statement }
+
+pub fn text(ledger: Ledger, statement: Statement) -> Text {
+  sections = [
+    "Cloud costs for {ledger.month}\n",
+    teams_table(statement),
+    unassigned_table(ledger, statement.books),
+  ]
+  sections.filter(section => not section.is_empty()).join("\n")
+}
+
+// What the reader should know before trusting the figures.
+pub fn warnings(ledger: Ledger) -> List<Text> {
+  var found = List<Text>()
+  if ledger.tallies.is_empty() { found.push("the bill has no charges for {ledger.month}") }
+  if ledger.lines_of_other_months > 0 {
+    found.push("left out {ledger.lines_of_other_months.with_noun("line", "lines")} of other months")
+  }
+
+  found
+}
+
+fn explain(reason: Reason) -> Text {
+  match reason {
+    :contested(rule_names) => "claimed equally by rules {rule_names.map(quoted).join(" and ")}"
+    :unclaimed(account, service) => "no rule: account {quoted(account)}, service {quoted(service)}"
+  }
+}
+
+fn quoted(name: Str) -> Text { "\"{name}\"" }
+
+fn teams_by_cost(books: Books) -> List<MapEntry<Text, Costs>> {
+  books.owners.entry_list().sorted_by(team => (-team.value.total(), team.key[..]))
+}
+
+fn unassigned_by_cost(books: Books) -> List<MapEntry<Reason, Costs>> {
+  books.unassigned.entry_list().sorted_by(item => (-item.value.total(), explain(item.key)))
+}
+
+fn sum(parts: [Costs]) -> Costs {
+  var total = Costs {}
+  for costs in parts { total.add(costs) }
+  total
+}
+
+fn costs_row(label: Str, costs: Costs) -> List<Text> {
+  [label, grouped_text(costs.direct), grouped_text(costs.total())]
+}
+
+fn teams_table(statement: Statement) -> Text {
+  teams = sum(statement.books.owners.values())
+  unassigned = sum(statement.books.unassigned.values())
+
+  var rows: List<List<Text>> = [["Team", "Direct", "Total"]]
+  for team in teams_by_cost(statement.books) { rows.push(costs_row(team.key, team.value)) }
+  rows.push([])
+  rows.push(costs_row("All teams", teams))
+  rows.push(costs_row("Unassigned", unassigned))
+  rows.push(costs_row("Spread cost", sum([teams, unassigned])))
+  unicode.format_table(rows, [:left, :right, :right])
+}
+
+fn unassigned_table(ledger: Ledger, books: Books) -> Text {
+  if books.unassigned.is_empty() { return "" }
+
+  var rows: List<List<Text>> = [["Unassigned", "Lines", "First line", "Why"]]
+  for item in unassigned_by_cost(books) {
+    (count, first) = match ledger.tallies.get(:nobody(item.key)) {
+      some(tally) => (tally.line_count.with_commas(), "{tally.first_line}")
+      none => ("", "")
+    }
+
+    rows.push([grouped_text(item.value.total()), count, first, explain(item.key)])
+  }
+
+  unicode.format_table(rows, [:right, :right, :right])
+}
