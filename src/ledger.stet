@@ -1,5 +1,6 @@
 // Adds up a month's billing lines as they're read, so that the bill needn't fit in memory.
 import time
+import ./holders { Holder }
 import ./hours { Span }
 import ./numbers { Fine }
 import ./ownership { Fact, Rulebook }
@@ -15,11 +16,6 @@ pub data Line {
   tags: List<Tag>,
   cost: Fine,
 }
-
-// Why a cost is unassigned.
-pub type Reason = contested(rule_names: List<Text>) | unclaimed(account: Text, service: Text)
-
-pub type Holder = owner(Text) | nobody(Reason)
 
 pub data Tally { cost: Fine = 0, line_count: Int = 0, first_line: Int }
 

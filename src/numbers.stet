@@ -12,6 +12,9 @@ const max_whole_digits = 19
 pub const fine_per_cent: Fine = 10_000_000_000_000_000
 pub const fine_per_unit: Fine = 100 * fine_per_cent
 
+// Every number that's read is below this, so that two can be added.
+pub const limit: Fine = 10_000_000_000_000_000_000 * fine_per_unit
+
 // Reads a number such as 12.50, -3 or 1.2E-7, of at most 19 digits before the point. Exports that
 // went through a float can have digits past the 18th place, and those are dropped.
 pub fn read(text: Str) -> Fine? {

@@ -1,6 +1,7 @@
 // Lays a statement out for a person to read.
 import unicode
-import ./ledger { Ledger, Reason }
+import ./holders { Reason }
+import ./ledger { Ledger }
 import ./numbers { grouped_text }
 import ./statement { Books, Costs, Statement }
 

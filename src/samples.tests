@@ -1,6 +1,7 @@
 // Values that several modules' tests start from. They're all in January 1970, so that hour 0 is the
 // month's first and hour 743 its last.
 import time
+import ./commitments { Commitment }
 import ./hours { Span }
 import ./ledger { Line }
 import ./numbers { Fine }
@@ -32,4 +33,8 @@ pub fn line(account: Str, cost: Str, start: Int = 0, end: Int = 1) -> Line {
     tags: [],
     cost: number(cost),
   }
+}
+
+pub fn commitment(price: Int, start: Int, end: Int, buyer: Text? = "c") -> Commitment {
+  Commitment { name: "plan", buyer, term: Span { start, end }, price, units_per_hour: number("1") }
 }

@@ -1,6 +1,7 @@
 // Works out who pays what for the month, in whole cents.
 import big { Integer }
-import ./ledger { Holder, Ledger, Reason }
+import ./holders { Holder, Reason }
+import ./ledger { Ledger }
 import ./numbers { Cents }
 import ./rounding
 
@@ -35,19 +36,10 @@ pub fn Statement.of(ledger: Ledger) -> Statement {
   Statement { books: billed_costs(ledger), spread_cost: numbers.nearest_cents(ledger.billed) }
 }
 
-// Ties for a spare cent are settled in this order, and so not by the order of the bill's lines.
-pub fn sort_key(holder: Holder) -> (Int, List<Text>) {
-  match holder {
-    :owner(name) => (0, [name])
-    :nobody(:contested(rule_names)) => (1, rule_names)
-    :nobody(:unclaimed(account, service)) => (2, [account, service])
-  }
-}
-
 fn billed_costs(ledger: Ledger) -> Books {
   claim result.total() == numbers.nearest_cents(ledger.billed)
 
-  entries = ledger.tallies.entry_list().sorted_by(entry => sort_key(entry.key))
+  entries = ledger.tallies.entry_list().sorted_by(entry => entry.key.sort_key())
   shares = rounding.round_together(
     entries.map(entry => Integer.from_i128(entry.value.cost)),
     Integer.from_i128(numbers.fine_per_cent),

@@ -1,0 +1,158 @@
+// Spreads a prepayment over the hours that it covers, and tells what was used from what wasn't.
+import big { Integer }
+import ./holders { Holder }
+import ./hours { Hour, Span }
+import ./numbers { Cents, Fine }
+import ./rounding
+
+pub type Price = Cents where it >= 0
+pub type Units = Fine where it >= 0
+pub type Capacity = Fine where it > 0
+
+// `price` buys `units_per_hour` in each hour of the term. What an hour doesn't use is lost.
+pub data Commitment { name: Text, buyer: Text?, term: Span, price: Price, units_per_hour: Capacity }
+
+// Rounding the running total, and not each month, is what makes the months add up to the price.
+fn Commitment.cost_before(self, hour: Hour) -> Cents {
+  elapsed = hour.clamp(@term.start, @term.end) - @term.start
+  Int((2 * i128(@price) * elapsed + @term.size()) / (2 * @term.size()))
+}
+
+pub fn Commitment.cost_in(self, period: Span) -> Cents {
+  claim result >= 0
+  claim rounding.is_within_a_cent(
+    result,
+    @price * max(min(@term.end, period.end) - max(@term.start, period.start), 0),
+    @term.end - @term.start,
+  )
+
+  @cost_before(period.end) - @cost_before(period.start)
+}
+
+// However the calendar is cut into periods, their costs add up to the price.
+pub proof fn is_counted_once(commitment: Commitment, first: Span, second: Span) {
+  claim if first.end == second.start {
+    commitment.cost_in(first) + commitment.cost_in(second)
+      == commitment.cost_in(Span { start: first.start, end: second.end })
+  }
+
+  claim if first.start <= commitment.term.start and commitment.term.end <= first.end {
+    commitment.cost_in(first) == commitment.price
+  }
+}
+
+// What a month's billing lines drew on a commitment.
+pub type Drawdown {
+  pub readonly commitment: Commitment,
+  pub readonly month: Span,
+  pub readonly by_holder: Map<Holder, Units> = Map(),
+  pub readonly drawn: Units = 0,
+  by_hour: List<Units>,  // for each hour that's in both the month and the term
+}
+  claim @drawn == @by_holder.values().sum()
+
+pub type Overdraw = outside_term | too_many_units
+
+pub fn Drawdown.new(take commitment: Commitment, month: Span) -> Drawdown {
+  hour_count = commitment.term.overlap(month)?.size() else 0
+  Drawdown { commitment, month, by_hour: List.filled(hour_count, 0) }
+}
+
+// The units are taken to be even over those of the line's hours that are in the term.
+pub fn Drawdown.draw(edit self, holder: Holder, line_hours: Span, units: Units) {
+  covered = line_hours.overlap(@commitment.term) else fail Overdraw.outside_term
+  counted = covered.overlap(@month) else return
+  units_in_month = units.mul_div(counted.size(), covered.size(), :up) else panic("it's a part")
+  if units_in_month >= numbers.limit - @drawn { fail Overdraw.too_many_units }
+
+  @drawn += units_in_month
+  @by_holder.get_or_insert(holder, 0) += units_in_month
+
+  // This rounds up, so that a fully used hour never looks short. `used_units` takes that back.
+  hourly = (units + covered.size() - 1) / covered.size()
+  first_hour = max(@month.start, @commitment.term.start)
+  for hour in counted.start..counted.end { @by_hour[hour - first_hour] += hourly }
+}
+
+pub fn Drawdown.cost(self) -> Cents { @commitment.cost_in(@month) }
+
+// No more than the bill says was drawn, and in no hour more than that hour holds.
+fn Drawdown.used_units(self) -> Units {
+  claim result <= @drawn and result <= @capacity()
+
+  proof sum_bounds(
+    @by_hour,
+    units => min(units, @commitment.units_per_hour),
+    0,
+    @commitment.units_per_hour,
+  )
+
+  min(@drawn, @by_hour.sum(units => min(units, @commitment.units_per_hour)))
+}
+
+spec fn Drawdown.capacity(self) -> Int { @commitment.units_per_hour * @by_hour.size }
+
+// This rounds down, so that not even part of a cent that went unused is charged as usage.
+fn Drawdown.worth_of(self, units: Units) -> Integer {
+  claim result.value() >= 0 and result.value() * @capacity() <= @cost() * units
+  claim if units <= @capacity() { result.value() <= @cost() }
+
+  if units == 0 { return Integer.from_int(0) }
+
+  capacity = Integer.from_i128(@commitment.units_per_hour).mul_int(@by_hour.size)
+  worth = Integer.from_i128(units).mul_int(@cost()).div_rem_floor(capacity)
+    else panic("units are only drawn in the term's hours")
+  worth.quotient
+}
+
+pub fn Drawdown.used_cost(self) -> Cents {
+  // Usage is never charged for more than the units that were drawn are worth.
+  claim result * @capacity() <= @cost() * @drawn
+  claim 0 <= result <= @cost()
+
+  @worth_of(@used_units()).to_int() else panic("it's a part of the cost")
+}
+
+pub fn Drawdown.unused_cost(self) -> Cents { @cost() - @used_cost() }
+
+// Whether the bill draws more than some hours hold, by enough to change the cost.
+pub fn Drawdown.is_overdrawn(self) -> Bool { @worth_of(@drawn) != @worth_of(@used_units()) }
+
+pub data Share { holder: Holder, cents: Cents }
+
+// Divides the used cost by the units that each holder drew.
+pub fn Drawdown.shares(self) -> List<Share> {
+  claim result.sum(share => share.cents) == @used_cost()
+  claim every share in result { @by_holder.has(share.holder) }
+
+  // Apart from a spare cent, nobody pays more than its own units are worth.
+  claim every share in result {
+    (share.cents - 1) * @capacity() <= @cost() * (@by_holder.get(share.holder) else 0)
+  }
+
+  if @drawn == 0 { return [] }
+
+  users = @by_holder.entry_list().sorted_by(user => user.key.sort_key())
+  weights = users.map(user => Integer.from_i128(user.value))
+  used = @used_cost()
+  cents = rounding.split(used, weights)
+
+  prove weights.sum(weight => weight.value()) == @drawn
+  prove every at in 0..users.size {
+    (cents[at] - 1) * @capacity() <= @cost() * users[at].value
+  } by {
+    share_is_bounded(cents[at], users[at].value, @drawn, used, @cost(), @capacity())
+  }
+
+  List.filled_by(users.size, at => Share { holder: users[at].key, cents: cents[at] })
+}
+
+proof fn share_is_bounded(cents: Int, units: Int, drawn: Int, used: Int, cost: Int, capacity: Int) {
+  require drawn > 0 and units >= 0 and capacity >= 0
+  require rounding.is_within_a_cent(cents, units * used, drawn)
+  require used * capacity <= cost * drawn
+  claim (cents - 1) * capacity <= cost * units
+
+  prove (cents - 1) * drawn * capacity <= units * used * capacity
+  prove units * used * capacity <= units * cost * drawn
+}

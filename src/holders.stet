@@ -1,0 +1,15 @@
+// Whom a cost is charged to.
+
+// Why a cost is unassigned.
+pub type Reason = contested(rule_names: List<Text>) | unclaimed(account: Text, service: Text)
+
+pub type Holder = owner(Text) | nobody(Reason)
+
+// Ties for a spare cent are settled in this order, and so not by the order of the bill's lines.
+pub fn Holder.sort_key(self) -> (Int, List<Text>) {
+  match self {
+    :owner(name) => (0, [name])
+    :nobody(:contested(rule_names)) => (1, rule_names)
+    :nobody(:unclaimed(account, service)) => (2, [account, service])
+  }
+}
