@@ -1,7 +1,10 @@
 // Whom a cost is charged to.
 
 // Why a cost is unassigned.
-pub type Reason = contested(rule_names: List<Text>) | unclaimed(account: Text, service: Text)
+pub type Reason =
+  | contested(rule_names: List<Text>)
+  | unclaimed(account: Text, service: Text)
+  | no_buyer(commitment: Text)
 
 pub type Holder = owner(Text) | nobody(Reason)
 
@@ -11,5 +14,6 @@ pub fn Holder.sort_key(self) -> (Int, List<Text>) {
     :owner(name) => (0, [name])
     :nobody(:contested(rule_names)) => (1, rule_names)
     :nobody(:unclaimed(account, service)) => (2, [account, service])
+    :nobody(:no_buyer(commitment)) => (3, [commitment])
   }
 }

@@ -1,11 +1,17 @@
 // Adds up a month's billing lines as they're read, so that the bill needn't fit in memory.
 import time
+import ./commitments { Commitment, Drawdown, Units }
 import ./holders { Holder }
 import ./hours { Span }
 import ./numbers { Fine }
 import ./ownership { Fact, Rulebook }
 
 pub data Tag { key: Text, value: Text }
+
+pub type Kind =
+  | plain
+  | covered(commitment: Text, units: Units)  // it draws on a commitment, on top of its own cost
+  | prepayment(commitment: Text)  // it pays for a commitment, which is spread in its place
 
 pub data Line {
   number: Int,  // where it starts in the billing file
@@ -15,16 +21,26 @@ pub data Line {
   resource: Text,
   tags: List<Tag>,
   cost: Fine,
+  kind: Kind = :plain,
 }
 
 pub data Tally { cost: Fine = 0, line_count: Int = 0, first_line: Int }
 
-pub type Refusal = too_much_money
+pub type Refusal =
+  | too_much_money
+  | repeated_commitment(Text)
+  | unknown_commitment(Text)
+  | outside_term(Text)
+  | too_many_units(Text)
 
 Refusal is Shown {
   fn text(self) -> Text {
     match self {
       :too_much_money => "the amounts add up to 10^15 or more, which is too much to count"
+      :repeated_commitment(name) => "there's already a commitment named {name}"
+      :unknown_commitment(name) => "the commitment {name} isn't among the --commitments"
+      :outside_term(name) => "the line is outside the term of the commitment {name}"
+      :too_many_units(name) => "the units that {name} covers add up to 10^19 or more"
     }
   }
 }
@@ -37,12 +53,16 @@ pub type Ledger {
   pub readonly hours: Span,
   pub readonly billed: Fine = 0,
   pub readonly tallies: Map<Holder, Tally> = Map(),
+  pub readonly drawdowns: Map<Text, Drawdown> = Map(),
+  pub readonly prepaid: Map<Text, Fine> = Map(),  // by commitment, and no part of `billed`
   pub readonly lines_of_other_months: Int = 0,
   turnover: Fine = 0,  // every amount so far, without its sign
 }
   claim @billed == @tallies.values().sum(tally => tally.cost)
 
 pub fn Ledger.new(month: time.YearMonth) -> Ledger { Ledger { month, hours: Span.of_month(month) } }
+
+spec fn Ledger.cost_of(self, holder: Holder) -> Int { @tallies.get(holder)?.cost else 0 }
 
 pub fn Line.holder(self, rulebook: Rulebook) -> Holder {
   var facts: List<Fact> = [:account(@account), :service(@service), :resource(@resource)]
@@ -55,22 +75,64 @@ pub fn Line.holder(self, rulebook: Rulebook) -> Holder {
   }
 }
 
-// A line's cost belongs to the month in which it starts.
+pub fn Ledger.add_commitment(edit self, commitment: Commitment) {
+  if @drawdowns.has(commitment.name) { fail Refusal.repeated_commitment(commitment.name) }
+  @count_money(i128(commitment.price) * numbers.fine_per_cent)
+  @drawdowns[commitment.name] = Drawdown.new(commitment, @hours)
+}
+
+// A line's cost belongs to the month in which it starts, but its units count in their own hours.
 pub fn Ledger.add(edit self, line: Line, rulebook: Rulebook) {
+  spec is_charge = (old @hours).has(line.hours.start) and line.kind is not :prepayment(_)
   claim if succeeds {
-    @billed == old @billed + if @hours.has(line.hours.start) { line.cost } else { 0 }
+    @billed == old @billed + if is_charge { line.cost } else { 0 }
   }
 
-  if not @hours.has(line.hours.start) {
-    @lines_of_other_months += 1
+  // The cost goes to the line's holder, and to nobody else.
+  claim if succeeds {
+    every holder: Holder {
+      @cost_of(holder)
+        == (old self).cost_of(holder)
+          + if is_charge and holder == line.holder(rulebook) { line.cost } else { 0 }
+    }
+  }
+
+  starts_in_month = @hours.has(line.hours.start)
+  if not starts_in_month { @lines_of_other_months += 1 }
+  if @hours.overlap(line.hours) is none { return }
+
+  if line.kind is :prepayment(commitment) {
+    if starts_in_month { @prepay(commitment, line.cost) }
     return
   }
 
+  holder = line.holder(rulebook)
+  if line.kind is :covered(commitment, units) { @draw(commitment, holder, line.hours, units) }
+  if starts_in_month { @charge(holder, line) }
+}
+
+fn Ledger.charge(edit self, take holder: Holder, line: Line) {
   @count_money(line.cost)
-  edit tally = @tallies.get_or_insert(line.holder(rulebook), Tally { first_line: line.number })
+  edit tally = @tallies.get_or_insert(holder, Tally { first_line: line.number })
   tally.cost += line.cost
   tally.line_count += 1
   @billed += line.cost
+}
+
+fn Ledger.draw(edit self, commitment: Str, holder: Holder, line_hours: Span, units: Units) {
+  edit drawdown = @drawdowns.get(commitment) else fail Refusal.unknown_commitment(commitment)
+  drawdown.draw(holder, line_hours, units) catch overdraw {
+    match overdraw {
+      :outside_term => fail Refusal.outside_term(commitment)
+      :too_many_units => fail Refusal.too_many_units(commitment)
+    }
+  }
+}
+
+fn Ledger.prepay(edit self, commitment: Str, amount: Fine) {
+  if not @drawdowns.has(commitment) { fail Refusal.unknown_commitment(commitment) }
+  @count_money(amount)
+  @prepaid.get_or_insert(commitment, 0) += amount
 }
 
 fn Ledger.count_money(edit self, amount: Fine) {

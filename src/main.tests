@@ -37,13 +37,13 @@ test "each line goes to its owner, or is explained" with scenarios {
   expected = """
     Cloud costs for 2026-12
 
-    Team           Direct     Total
-    shop         1,300.50  1,300.50
-    research        -0.50     -0.50
+    Team           Direct  Unused prepaid     Total
+    shop         1,300.50            0.00  1,300.50
+    research        -0.50            0.00     -0.50
 
-    All teams    1,300.00  1,300.00
-    Unassigned      44.00     44.00
-    Spread cost  1,344.00  1,344.00
+    All teams    1,300.00            0.00  1,300.00
+    Unassigned      44.00            0.00     44.00
+    Spread cost  1,344.00            0.00  1,344.00
 
     Unassigned  Lines  First line  Why
          30.00      1           8  no rule: account "prod", service "support"

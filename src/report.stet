@@ -29,6 +29,7 @@ fn explain(reason: Reason) -> Text {
   match reason {
     :contested(rule_names) => "claimed equally by rules {rule_names.map(quoted).join(" and ")}"
     :unclaimed(account, service) => "no rule: account {quoted(account)}, service {quoted(service)}"
+    :no_buyer(commitment) => "unused part of commitment {quoted(commitment)}, which has no buyer"
   }
 }
 
@@ -49,20 +50,20 @@ fn sum(parts: [Costs]) -> Costs {
 }
 
 fn costs_row(label: Str, costs: Costs) -> List<Text> {
-  [label, grouped_text(costs.direct), grouped_text(costs.total())]
+  [label, grouped_text(costs.direct), grouped_text(costs.unused), grouped_text(costs.total())]
 }
 
 fn teams_table(statement: Statement) -> Text {
   teams = sum(statement.books.owners.values())
   unassigned = sum(statement.books.unassigned.values())
 
-  var rows: List<List<Text>> = [["Team", "Direct", "Total"]]
+  var rows: List<List<Text>> = [["Team", "Direct", "Unused prepaid", "Total"]]
   for team in teams_by_cost(statement.books) { rows.push(costs_row(team.key, team.value)) }
   rows.push([])
   rows.push(costs_row("All teams", teams))
   rows.push(costs_row("Unassigned", unassigned))
   rows.push(costs_row("Spread cost", sum([teams, unassigned])))
-  unicode.format_table(rows, [:left, :right, :right])
+  unicode.format_table(rows, [:left, :right, :right, :right])
 }
 
 fn unassigned_table(ledger: Ledger, books: Books) -> Text {

@@ -1,15 +1,16 @@
 import ./ledger { Line }
-import ./samples { line }
+import ./samples { commitment, line, number }
 
-fn statement_of(lines: [Line]) -> Statement {
+fn statement_of(lines: [Line], plans: [Commitment] = []) -> Statement {
   var ledger = Ledger.new(samples.month())
+  for plan in plans { ledger.add_commitment(plan) }
   for each_line in lines { ledger.add(each_line, samples.rulebook()) }
   Statement.of(ledger)
 }
 
 test "fractions of a cent are added up before they're rounded" {
   statement = statement_of([line("a", "0.004"), line("b", "0.003"), line("both", "1.003")])
-  expect statement.spread_cost == 101
+  expect statement.billed == 101
   expect statement.books.owners == Map.of_pairs([("a", Costs { direct: 1 }), ("b", Costs {})])
   expect statement.books.unassigned[:contested(["one", "two"])] == Costs { direct: 100 }
 }
@@ -19,4 +20,33 @@ test "the order of the lines doesn't decide who gets a spare cent" {
   expect statement_of(lines).books == statement_of(lines.reversed()).books
 }
 
-expect statement_of([]).spread_cost == 0
+expect statement_of([]).billed == 0
+
+fn covered(account: Str, cost: Str, units: Str) -> Line {
+  Line { ..line(account, cost), kind: :covered("plan", number(units)) }
+}
+
+test "a prepayment is spread in place of its purchase, and the buyer has what went unused" {
+  purchase = Line { ..line("a", "10"), kind: :prepayment("plan") }
+  statement = statement_of(
+    [purchase, covered("a", "0.07", "0.5"), covered("both", "0", "0.25")],
+    [commitment(1000, 0, 10)],
+  )
+  expect statement.billed == 7
+  expect statement.spreads == [Spread { name: "plan", buyer: "c", used: 75, unused: 925 }]
+  expect statement.books == Books {
+    owners: Map.of_pairs([("a", Costs { direct: 57 }), ("c", Costs { unused: 925 })]),
+    unassigned: Map.of_pairs([(Reason.contested(["one", "two"]), Costs { direct: 25 })]),
+  }
+}
+
+test "with no buyer, what went unused is unassigned" {
+  books = statement_of([covered("a", "0", "1")], [commitment(1000, 0, 10, none)]).books
+  expect books.owners["a"] == Costs { direct: 100 }
+  expect books.unassigned[:no_buyer("plan")] == Costs { unused: 900 }
+}
+
+test "a line that began last month still draws on this month's hours" {
+  late = Line { ..line("a", "50", -2, 2), kind: :covered("plan", number("4")) }
+  expect statement_of([late], [commitment(1000, -5, 5)]).books.owners["a"] == Costs { direct: 200 }
+}
