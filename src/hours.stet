@@ -32,3 +32,10 @@ pub fn Span.overlap(self, other: Span) -> Span? {
   end = min(@end, other.end)
   if start < end { Span { start, end } } else { none }
 }
+
+// The shortest span that has both in it.
+pub fn Span.joined(self, other: Span) -> Span {
+  Span { start: min(@start, other.start), end: max(@end, other.end) }
+}
+
+pub fn is_on_the_hour(moment: Moment) -> Bool { moment.micros() % micros_per_hour == 0 }

@@ -1,9 +1,11 @@
 // The input files' formats.
 import csv
+import decimal
 import io
 import time
+import ./commitments { Capacity, Commitment, Price, Units }
 import ./hours { Span }
-import ./ledger { Line, Tag }
+import ./ledger { Kind, Line, Tag }
 import ./numbers { Fine }
 import ./ownership { Fact, Rule, Rulebook }
 import ./sheet { Layout, Mistake }
@@ -44,6 +46,38 @@ pub fn read_rules(take input: io.Reader) -> Rulebook {
   rulebook
 }
 
+data CommitmentRow {
+  commitment: Name,
+  buyer: Text?,
+  start: Text,
+  end: Text,
+  price: Text,
+  units_per_hour: Text,
+}
+
+CommitmentRow is csv.Csv
+
+pub fn each_commitment(take input: io.Reader, handle: fn(Commitment) fails ledger.Refusal) {
+  sheet.each_record<CommitmentRow>(input, Layout {}, (row, _) => {
+    start = parse_hour("start", row.start)
+    end = parse_hour("end", row.end)
+    if end <= start {
+      fail Mistake { message: "the term has to end after it starts" }
+    }
+
+    commitment = Commitment {
+      name: row.commitment,
+      buyer: row.buyer,
+      term: Span.touched_by(start, end),
+      price: parse_price(row.price),
+      units_per_hour: Capacity.of(parse_number("units_per_hour", row.units_per_hour))
+        else fail bad_cell("units_per_hour", row.units_per_hour, "a number above 0"),
+    }
+
+    handle(commitment) catch refusal { fail Mistake { message: "{refusal}" } }
+  })
+}
+
 data BillRow {
   start: Text,
   end: Text,
@@ -52,12 +86,15 @@ data BillRow {
   resource: Text,
   tags: Text,
   cost: Text,
+  kind: Text = "",
+  commitment: Text = "",
+  covered_units: Text = "",
 }
 
 BillRow is csv.Csv
 
 pub fn each_billing_line(take input: io.Reader, handle: fn(Line) fails ledger.Refusal) {
-  layout = Layout { ignores_other_columns: true }
+  layout = Layout { optional: ["kind", "commitment", "covered_units"], ignores_other_columns: true }
   sheet.each_record<BillRow>(input, layout, (row, number) => {
     start = parse_time("start", row.start)
     end = parse_time("end", row.end)
@@ -71,10 +108,34 @@ pub fn each_billing_line(take input: io.Reader, handle: fn(Line) fails ledger.Re
       resource: row.resource,
       tags: parse_tags(row.tags),
       cost: parse_number("cost", row.cost),
+      kind: parse_kind(row),
     }
 
     handle(line) catch refusal { fail Mistake { message: "{refusal}" } }
   })
+}
+
+fn parse_kind(row: BillRow) -> Kind {
+  names_commitment = not row.commitment.is_empty()
+  has_units = not row.covered_units.is_empty()
+  match row.kind {
+    "" | "usage" => {
+      if names_commitment != has_units {
+        fail Mistake { message: "usage needs both commitment and covered_units, or neither" }
+      }
+
+      if not has_units { return :plain }
+      :covered(row.commitment, parse_units("covered_units", row.covered_units))
+    }
+    "prepayment" => {
+      if has_units or not names_commitment {
+        fail Mistake { message: "a prepayment needs a commitment, and no covered_units" }
+      }
+
+      :prepayment(row.commitment)
+    }
+    else => fail bad_cell("kind", row.kind, "usage or prepayment")
+  }
 }
 
 fn bad_cell(column: Str, text: Str, expected: Str) -> Mistake {
@@ -83,6 +144,21 @@ fn bad_cell(column: Str, text: Str, expected: Str) -> Mistake {
 
 fn parse_number(column: Str, text: Str) -> Fine {
   numbers.read(text) else fail bad_cell(column, text, "a number below 10^19, such as 12.50")
+}
+
+fn parse_units(column: Str, text: Str) -> Units {
+  Units.of(parse_number(column, text)) else fail bad_cell(column, text, "0 or more")
+}
+
+fn parse_price(text: Str) -> Price {
+  if decimal.read(text, 2) is some(cents) and cents >= 0 { return cents }
+  fail bad_cell("price", text, "0 or more in whole cents, below 10^15")
+}
+
+fn parse_hour(column: Str, text: Str) -> Moment {
+  moment = parse_time(column, text)
+  if not hours.is_on_the_hour(moment) { fail bad_cell(column, text, "a whole hour in UTC") }
+  moment
 }
 
 fn parse_time(column: Str, text: Str) -> Moment {

@@ -56,7 +56,8 @@ pub type Ledger {
   pub readonly drawdowns: Map<Text, Drawdown> = Map(),
   pub readonly prepaid: Map<Text, Fine> = Map(),  // by commitment, and no part of `billed`
   pub readonly lines_of_other_months: Int = 0,
-  turnover: Fine = 0,  // every amount so far, without its sign
+  pub readonly hours_seen: Span? = none,  // from the first charge to the last
+  turnover: Fine = 0,                     // every amount so far, without its sign
 }
   claim @billed == @tallies.values().sum(tally => tally.cost)
 
@@ -106,6 +107,7 @@ pub fn Ledger.add(edit self, line: Line, rulebook: Rulebook) {
     return
   }
 
+  @hours_seen = line.hours.joined(@hours_seen else line.hours)
   holder = line.holder(rulebook)
   if line.kind is :covered(commitment, units) { @draw(commitment, holder, line.hours, units) }
   if starts_in_month { @charge(holder, line) }

@@ -7,27 +7,35 @@ import ./inputs
 import ./ledger { Ledger }
 import ./report
 import ./statement { Statement }
+import ./warnings
 
 // Turns a cloud billing export into each team's monthly cost. Every file is CSV with a header row.
 data Options {
-  bill: cli.FileOrDash,   // start, end, account, service, resource, tags, cost
-  month: time.YearMonth,  // the month to report, in UTC
-  owners: cli.File,       // rule, owner [, account, service, resource, tags]
+  // start, end, account, service, resource, tags, cost [, kind, commitment, covered_units]
+  bill: cli.FileOrDash,
+  month: time.YearMonth,   // the month to report, in UTC
+  owners: cli.File,        // rule, owner [, account, service, resource, tags]
+  commitments: cli.File?,  // commitment, buyer, start, end, price, units_per_hour
 }
 
 Options is cli.Cli {
   bill as "BILL", month as "--month YYYY-MM", owners as "--owners FILE"
+  commitments as "--commitments FILE"
 }
 
 fn run(options: Options) {
   rulebook = inputs.read_rules(io.reader(options.owners.path()))
 
   var ledger = Ledger.new(options.month)
+  if options.commitments is some(file) {
+    inputs.each_commitment(io.reader(file.path()), commitment => ledger.add_commitment(commitment))
+  }
+
   bill = io.reader_or_stdin(options.bill.path())
   inputs.each_billing_line(bill, line => ledger.add(line, rulebook))
 
   io.with_stdout(add => add(report.text(ledger, Statement.of(ledger))))
-  for warning in report.warnings(ledger) {
+  for warning in warnings.about_bill(ledger) {
     Log.line("cloud-costs: warning: {system.unquoted_line(warning)}")
   }
 }

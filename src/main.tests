@@ -118,3 +118,107 @@ test "a wrong command line, a missing file and an empty month are each reported"
       == "cloud-costs: warning: the bill has no charges for 2026-12\n"
   })
 }
+
+const plans_header = "commitment,buyer,start,end,price,units_per_hour\n"
+const full_header = "start,end,account,service,resource,tags,cost,kind,commitment,covered_units\n"
+const with_plans = "bill --month 2026-12 --owners owners --commitments plans"
+
+// These cost 1.00 an hour, for 2 units.
+const plans = """
+  commitment,buyer,start,end,price,units_per_hour
+  year,shop,2026-12-01,2027-12-01,8760,2
+  ending,,2026-11-01,2026-12-02,744,2
+  ended,shop,2025-01-01,2026-01-01,8760,2
+  """
+
+test "commitments are spread, and the report leads from the bill to the spread cost"
+    with scenarios {
+  lines = """
+    2026-12-01,2027-12-01,prod,plans,,team=shop,8760,prepayment,year,
+    2026-12-01,2027-01-01,prod,vm,,team=search,10,usage,year,1116
+    2026-12-01,2026-12-02,prod,vm,,team=shop,0,,ending,12
+    """
+  expected = """
+    Cloud costs for 2026-12
+
+    Team         Direct  Unused prepaid   Total
+    search       568.00            0.00  568.00
+    shop           6.00          186.00  192.00
+
+    All teams    574.00          186.00  760.00
+    Unassigned     0.00           18.00   18.00
+    Spread cost  574.00          204.00  778.00
+
+    Unassigned  Lines  First line  Why
+         18.00                     unused part of commitment "ending", which has no buyer
+
+    Commitment  Buyer    Used  Unused  This month
+    year        shop   558.00  186.00      744.00
+    ending               6.00   18.00       24.00
+
+    Billed                           8,770.00
+    Less prepayments                -8,760.00
+    Plus this month of commitments     768.00
+    Spread cost                        778.00
+
+    """
+  with_tool(() => {
+    write_file("plans", plans)
+    write_file("bill", "{full_header}{lines}")
+    expect run_command(with_plans) == CommandResult { stdout: expected }
+  })
+}
+
+test "a short bill, a missing purchase and an overdrawn hour each get a warning" with scenarios {
+  expected = """
+    cloud-costs: warning: the bill doesn't span the month, and commitments count as unused where it's silent
+    cloud-costs: warning: in some hours the bill draws more on year than its units_per_hour
+    cloud-costs: warning: year costs 8,760.00, but this month's prepayment lines for it come to 0.00
+
+    """
+  with_tool(() => {
+    write_file("plans", plans)
+    write_file("bill", "{full_header}2026-12-01,2026-12-02,lab,vm,,,0,,year,49")
+    expect run_command(with_plans).stderr == expected
+  })
+}
+
+test "a line that doesn't fit the commitments stops the report" with scenarios {
+  with_tool(() => {
+    write_file("plans", plans)
+    for (cells, message) in [
+      ("usage,other,1", "the commitment other isn't among the --commitments"),
+      ("prepayment,other,", "the commitment other isn't among the --commitments"),
+      ("usage,ended,1", "the line is outside the term of the commitment ended"),
+      ("usage,year,", "usage needs both commitment and covered_units, or neither"),
+      ("usage,,1", "usage needs both commitment and covered_units, or neither"),
+      ("prepayment,,", "a prepayment needs a commitment, and no covered_units"),
+      ("usage,year,-1", `covered_units: expected 0 or more, but found "-1"`),
+      ("upfront,year,", `kind: expected usage or prepayment, but found "upfront"`),
+    ] {
+      bill = "{full_header}2026-12-01,2026-12-02,lab,vm,,,5,{cells}"
+      expect_refusal("bill", bill, "bill:2: {message}", with_plans)
+    }
+  })
+}
+
+test "a commitment that can't be understood stops the report" with scenarios {
+  with_tool(() => {
+    for (row, message) in [
+      ("b,,2026-12-01,2026-12-01,1,1", "the term has to end after it starts"),
+      (
+        "b,,2026-12-01T00:30:00Z,2027-01-01,1,1",
+        `start: expected a whole hour in UTC, but found "2026-12-01T00:30:00Z"`,
+      ),
+      (
+        "b,,2026-12-01,2027-01-01,-1,1",
+        `price: expected 0 or more in whole cents, below 10^15, but found "-1"`,
+      ),
+      ("b,,2026-12-01,2027-01-01,1,0", `units_per_hour: expected a number above 0, but found "0"`),
+      ("a,,2026-12-01,2027-01-01,1,1", "there's already a commitment named a"),
+    ] {
+      contents = "{plans_header}a,,2026-01-01,2027-01-01,1,1\n{row}"
+      expect_refusal("plans", contents, "plans:3: {message}", with_plans)
+    }
+  })
+}

@@ -3,26 +3,17 @@ import unicode
 import ./holders { Reason }
 import ./ledger { Ledger }
 import ./numbers { grouped_text }
-import ./statement { Books, Costs, Statement }
+import ./statement { Books, Costs, Spread, Statement }
 
 pub fn text(ledger: Ledger, statement: Statement) -> Text {
   sections = [
     "Cloud costs for {ledger.month}\n",
     teams_table(statement),
     unassigned_table(ledger, statement.books),
+    commitments_table(statement.spreads),
+    reconciliation(ledger, statement),
   ]
   sections.filter(section => not section.is_empty()).join("\n")
-}
-
-// What the reader should know before trusting the figures.
-pub fn warnings(ledger: Ledger) -> List<Text> {
-  var found = List<Text>()
-  if ledger.tallies.is_empty() { found.push("the bill has no charges for {ledger.month}") }
-  if ledger.lines_of_other_months > 0 {
-    found.push("left out {ledger.lines_of_other_months.with_noun("line", "lines")} of other months")
-  }
-
-  found
 }
 
 fn explain(reason: Reason) -> Text {
@@ -80,4 +71,34 @@ fn unassigned_table(ledger: Ledger, books: Books) -> Text {
   }
 
   unicode.format_table(rows, [:right, :right, :right])
+}
+
+fn commitments_table(spreads: [Spread]) -> Text {
+  var rows: List<List<Text>> = [["Commitment", "Buyer", "Used", "Unused", "This month"]]
+  for spread in spreads {
+    if spread.cost() == 0 { continue }
+    amounts = [spread.used, spread.unused, spread.cost()].map(grouped_text)
+    rows.push([spread.name, spread.buyer else ""] + amounts)
+  }
+
+  if rows.size == 1 {
+    ""
+  } else {
+    unicode.format_table(rows, [:left, :left, :right, :right, :right])
+  }
+}
+
+// Shows how the spread cost differs from what the cloud billed.
+fn reconciliation(ledger: Ledger, statement: Statement) -> Text {
+  if statement.spreads.is_empty() { return "" }
+
+  prepaid = numbers.nearest_cents(ledger.prepaid.values().sum())
+  spread = statement.spreads.sum(each_spread => each_spread.cost())
+  rows: List<List<Text>> = [
+    ["Billed", grouped_text(statement.billed + prepaid)],
+    ["Less prepayments", grouped_text(-prepaid)],
+    ["Plus this month of commitments", grouped_text(spread)],
+    ["Spread cost", grouped_text(statement.billed + spread)],
+  ]
+  unicode.format_table(rows, [:left, :right])
 }

@@ -38,6 +38,8 @@ fn Books.post(edit self, holder: Holder, costs: Costs) {
 // A commitment's cost in the month.
 pub data Spread { name: Text, buyer: Text?, used: Cents, unused: Cents }
 
+pub fn Spread.cost(self) -> Cents { @used + @unused }
+
 pub type Statement {
   pub readonly books: Books,
   pub readonly billed: Cents,  // apart from prepayments

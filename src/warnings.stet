@@ -1,0 +1,40 @@
+// Signs that the files don't belong together. The report still balances, but may mislead.
+import ./commitments { Drawdown }
+import ./ledger { Ledger }
+import ./numbers { grouped_text }
+
+pub fn about_bill(ledger: Ledger) -> List<Text> {
+  var found = List<Text>()
+  if ledger.tallies.is_empty() { found.push("the bill has no charges for {ledger.month}") }
+  if ledger.lines_of_other_months > 0 {
+    found.push("left out {ledger.lines_of_other_months.with_noun("line", "lines")} of other months")
+  }
+
+  if ledger.drawdowns.any((_, drawdown) => outlasts_bill(drawdown, ledger)) {
+    found.push("the bill doesn't span the month, and commitments count as unused where it's silent")
+  }
+
+  for name, drawdown in ledger.drawdowns {
+    if drawdown.is_overdrawn() {
+      found.push("in some hours the bill draws more on {name} than its units_per_hour")
+    }
+
+    // A purchase that isn't marked as a prepayment would be charged on top of being spread.
+    prepaid = numbers.nearest_cents(ledger.prepaid.get(name) else 0)
+    price = drawdown.commitment.price
+    if prepaid != price and (prepaid != 0 or ledger.hours.has(drawdown.commitment.term.start)) {
+      found.push(
+        "{name} costs {grouped_text(price)}, but this month's prepayment lines for it"
+          + " come to {grouped_text(prepaid)}"
+      )
+    }
+  }
+
+  found
+}
+
+fn outlasts_bill(drawdown: Drawdown, ledger: Ledger) -> Bool {
+  active = drawdown.commitment.term.overlap(ledger.hours) else return false
+  seen = ledger.hours_seen else return true
+  active.start < seen.start or active.end > seen.end
+}
