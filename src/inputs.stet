@@ -8,6 +8,7 @@ import ./hours { Span }
 import ./ledger { Kind, Line, Tag }
 import ./numbers { Fine }
 import ./ownership { Fact, Rule, Rulebook }
+import ./platforms { Usage }
 import ./sheet { Layout, Mistake }
 
 type Name = Text where not it.is_empty(), "can't be blank"
@@ -76,6 +77,20 @@ pub fn each_commitment(take input: io.Reader, handle: fn(Commitment) fails ledge
 
     handle(commitment) catch refusal { fail Mistake { message: "{refusal}" } }
   })
+}
+
+data UsageRow { platform: Name, user: Name, amount: Text }
+
+UsageRow is csv.Csv
+
+pub fn read_usages(take input: io.Reader) -> List<Usage> {
+  var usages = List<Usage>()
+  sheet.each_record<UsageRow>(input, Layout {}, (row, _) => {
+    amount = parse_units("amount", row.amount)
+    usages.push(Usage { platform: row.platform, user: row.user, amount })
+  })
+
+  usages
 }
 
 data BillRow {

@@ -5,6 +5,7 @@ import system
 import time
 import ./inputs
 import ./ledger { Ledger }
+import ./platforms { Usage }
 import ./report
 import ./statement { Statement }
 import ./warnings
@@ -16,15 +17,21 @@ data Options {
   month: time.YearMonth,   // the month to report, in UTC
   owners: cli.File,        // rule, owner [, account, service, resource, tags]
   commitments: cli.File?,  // commitment, buyer, start, end, price, units_per_hour
+  usage: cli.File?,        // platform, user, amount
 }
 
 Options is cli.Cli {
   bill as "BILL", month as "--month YYYY-MM", owners as "--owners FILE"
   commitments as "--commitments FILE"
+  usage as "--usage FILE"
 }
 
 fn run(options: Options) {
   rulebook = inputs.read_rules(io.reader(options.owners.path()))
+  usages = match options.usage {
+    some(file) => inputs.read_usages(io.reader(file.path()))
+    none => List<Usage>()
+  }
 
   var ledger = Ledger.new(options.month)
   if options.commitments is some(file) {
@@ -34,8 +41,9 @@ fn run(options: Options) {
   bill = io.reader_or_stdin(options.bill.path())
   inputs.each_billing_line(bill, line => ledger.add(line, rulebook))
 
-  io.with_stdout(add => add(report.text(ledger, Statement.of(ledger))))
-  for warning in warnings.about_bill(ledger) {
+  payers = platforms.final_payers(usages)
+  io.with_stdout(add => add(report.text(ledger, Statement.of(ledger, payers))))
+  for warning in warnings.about_bill(ledger) + warnings.about_platforms(payers.keys(), rulebook) {
     Log.line("cloud-costs: warning: {system.unquoted_line(warning)}")
   }
 }

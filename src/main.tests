@@ -37,13 +37,13 @@ test "each line goes to its owner, or is explained" with scenarios {
   expected = """
     Cloud costs for 2026-12
 
-    Team           Direct  Unused prepaid     Total
-    shop         1,300.50            0.00  1,300.50
-    research        -0.50            0.00     -0.50
+    Team           Direct  Shared  Unused prepaid     Total
+    shop         1,300.50    0.00            0.00  1,300.50
+    research        -0.50    0.00            0.00     -0.50
 
-    All teams    1,300.00            0.00  1,300.00
-    Unassigned      44.00            0.00     44.00
-    Spread cost  1,344.00            0.00  1,344.00
+    All teams    1,300.00    0.00            0.00  1,300.00
+    Unassigned      44.00    0.00            0.00     44.00
+    Spread cost  1,344.00    0.00            0.00  1,344.00
 
     Unassigned  Lines  First line  Why
          30.00      1           8  no rule: account "prod", service "support"
@@ -141,13 +141,13 @@ test "commitments are spread, and the report leads from the bill to the spread c
   expected = """
     Cloud costs for 2026-12
 
-    Team         Direct  Unused prepaid   Total
-    search       568.00            0.00  568.00
-    shop           6.00          186.00  192.00
+    Team         Direct  Shared  Unused prepaid   Total
+    search       568.00    0.00            0.00  568.00
+    shop           6.00    0.00          186.00  192.00
 
-    All teams    574.00          186.00  760.00
-    Unassigned     0.00           18.00   18.00
-    Spread cost  574.00          204.00  778.00
+    All teams    574.00    0.00          186.00  760.00
+    Unassigned     0.00    0.00           18.00   18.00
+    Spread cost  574.00    0.00          204.00  778.00
 
     Unassigned  Lines  First line  Why
          18.00                     unused part of commitment "ending", which has no buyer
@@ -220,5 +220,58 @@ test "a commitment that can't be understood stops the report" with scenarios {
       contents = "{plans_header}a,,2026-01-01,2027-01-01,1,1\n{row}"
       expect_refusal("plans", contents, "plans:3: {message}", with_plans)
     }
+  })
+}
+
+const with_usage = "bill --month 2026-12 --owners owners --usage usage"
+
+test "platforms that use each other are passed on to teams" with scenarios {
+  lines = """
+    2026-12-01,2026-12-02,cluster,,,,300
+    2026-12-01,2026-12-02,logs,,,,100
+    2026-12-01,2026-12-02,attic,,,,5
+    """
+  usage = """
+    platform,user,amount
+    cluster,shop,50
+    cluster,logs,50
+    logs,cluster,0.25
+    logs,search,0.25
+    attic,shop,0
+    lgos,shop,1
+    """
+  expected = """
+    Cloud costs for 2026-12
+
+    Team         Direct  Shared  Unused prepaid   Total
+    shop           0.00  233.33            0.00  233.33
+    search         0.00  166.67            0.00  166.67
+
+    All teams      0.00  400.00            0.00  400.00
+    Unassigned     0.00    5.00            0.00    5.00
+    Spread cost    0.00  405.00            0.00  405.00
+
+    Unassigned  Lines  First line  Why
+          5.00                     part of platform "attic" that no team uses
+
+    Platform  Paid for by   Shared  Unused prepaid
+    attic     (unassigned)    5.00            0.00
+    cluster   shop          200.00            0.00
+    cluster   search        100.00            0.00
+    logs      search         66.67            0.00
+    logs      shop           33.33            0.00
+
+    """
+  with_tool(() => {
+    write_file("owners", "rule,owner,account\n1,cluster,cluster\n2,logs,logs\n3,attic,attic")
+    write_file("bill", "{bill_header}{lines}")
+    write_file("usage", usage)
+    expect run_command(with_usage) == CommandResult {
+      stdout: expected,
+      stderr: "cloud-costs: warning: no rule has the platform lgos as its owner\n",
+    }
+
+    message = `usage:2: amount: expected 0 or more, but found "-1"`
+    expect_refusal("usage", "platform,user,amount\nlogs,shop,-1", message, with_usage)
   })
 }

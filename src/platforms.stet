@@ -46,7 +46,7 @@ pub fn final_payers(usages: [Usage]) -> Map<Text, List<Payer>> {
 // Replaces `platform` by its users in every row.
 fn eliminate(edit rows: [List<Integer>], platform: Int) {
   // What comes back to a platform goes out again in the same proportions, so it can be dropped.
-  var users = rows[platform]
+  var users = copy rows[platform]
   users[platform] = Integer.from_int(0)
   if users.all(weight => weight.is_zero()) { users[users.size - 1] = Integer.from_int(1) }
   total = rounding.sum(users)

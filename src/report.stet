@@ -3,13 +3,14 @@ import unicode
 import ./holders { Reason }
 import ./ledger { Ledger }
 import ./numbers { grouped_text }
-import ./statement { Books, Costs, Spread, Statement }
+import ./statement { Books, Costs, Spread, Statement, Transfer }
 
 pub fn text(ledger: Ledger, statement: Statement) -> Text {
   sections = [
     "Cloud costs for {ledger.month}\n",
     teams_table(statement),
     unassigned_table(ledger, statement.books),
+    platforms_table(statement.transfers),
     commitments_table(statement.spreads),
     reconciliation(ledger, statement),
   ]
@@ -20,6 +21,7 @@ fn explain(reason: Reason) -> Text {
   match reason {
     :contested(rule_names) => "claimed equally by rules {rule_names.map(quoted).join(" and ")}"
     :unclaimed(account, service) => "no rule: account {quoted(account)}, service {quoted(service)}"
+    :reaches_no_team(platform) => "part of platform {quoted(platform)} that no team uses"
     :no_buyer(commitment) => "unused part of commitment {quoted(commitment)}, which has no buyer"
   }
 }
@@ -41,20 +43,20 @@ fn sum(parts: [Costs]) -> Costs {
 }
 
 fn costs_row(label: Str, costs: Costs) -> List<Text> {
-  [label, grouped_text(costs.direct), grouped_text(costs.unused), grouped_text(costs.total())]
+  [Text(label)] + [costs.direct, costs.shared, costs.unused, costs.total()].map(grouped_text)
 }
 
 fn teams_table(statement: Statement) -> Text {
   teams = sum(statement.books.owners.values())
   unassigned = sum(statement.books.unassigned.values())
 
-  var rows: List<List<Text>> = [["Team", "Direct", "Unused prepaid", "Total"]]
+  var rows: List<List<Text>> = [["Team", "Direct", "Shared", "Unused prepaid", "Total"]]
   for team in teams_by_cost(statement.books) { rows.push(costs_row(team.key, team.value)) }
   rows.push([])
   rows.push(costs_row("All teams", teams))
   rows.push(costs_row("Unassigned", unassigned))
   rows.push(costs_row("Spread cost", sum([teams, unassigned])))
-  unicode.format_table(rows, [:left, :right, :right, :right])
+  unicode.format_table(rows, [:left, :right, :right, :right, :right])
 }
 
 fn unassigned_table(ledger: Ledger, books: Books) -> Text {
@@ -71,6 +73,18 @@ fn unassigned_table(ledger: Ledger, books: Books) -> Text {
   }
 
   unicode.format_table(rows, [:right, :right, :right])
+}
+
+fn platforms_table(transfers: [Transfer]) -> Text {
+  if transfers.is_empty() { return "" }
+
+  var rows: List<List<Text>> = [["Platform", "Paid for by", "Shared", "Unused prepaid"]]
+  for transfer in transfers.sorted_by(part => (part.platform[..], -part.costs.total())) {
+    amounts = [transfer.costs.shared, transfer.costs.unused].map(grouped_text)
+    rows.push([transfer.platform, transfer.team else "(unassigned)"] + amounts)
+  }
+
+  unicode.format_table(rows, [:left, :left, :right, :right])
 }
 
 fn commitments_table(spreads: [Spread]) -> Text {

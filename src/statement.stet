@@ -4,21 +4,24 @@ import ./commitments { Commitment, Drawdown }
 import ./holders { Holder, Reason }
 import ./ledger { Ledger }
 import ./numbers { Cents }
+import ./platforms { Payer }
 import ./rounding
 
-pub data Costs { direct: Cents = 0, unused: Cents = 0 }
+pub data Costs { direct: Cents = 0, shared: Cents = 0, unused: Cents = 0 }
 
-pub fn Costs.total(self) -> Cents { @direct + @unused }
+pub fn Costs.total(self) -> Cents { @direct + @shared + @unused }
 
 pub fn Costs.add(edit self, more: Costs) {
   @direct += more.direct
+  @shared += more.shared
   @unused += more.unused
 }
 
 pub data Books { owners: Map<Text, Costs> = Map(), unassigned: Map<Reason, Costs> = Map() }
 
 spec fn Books.usage(self) -> Int {
-  @owners.values().sum(costs => costs.direct) + @unassigned.values().sum(costs => costs.direct)
+  @owners.values().sum(costs => costs.direct + costs.shared)
+    + @unassigned.values().sum(costs => costs.direct + costs.shared)
 }
 
 spec fn Books.unused(self) -> Int {
@@ -26,7 +29,7 @@ spec fn Books.unused(self) -> Int {
 }
 
 fn Books.post(edit self, holder: Holder, costs: Costs) {
-  claim @usage() == (old self).usage() + costs.direct
+  claim @usage() == (old self).usage() + costs.direct + costs.shared
   claim @unused() == (old self).unused() + costs.unused
 
   match holder {
@@ -40,10 +43,14 @@ pub data Spread { name: Text, buyer: Text?, used: Cents, unused: Cents }
 
 pub fn Spread.cost(self) -> Cents { @used + @unused }
 
+// The part of a platform's own costs that a team, or nobody, ends up with.
+pub data Transfer { platform: Text, team: Text?, costs: Costs }
+
 pub type Statement {
   pub readonly books: Books,
   pub readonly billed: Cents,  // apart from prepayments
   pub readonly spreads: List<Spread>,
+  pub readonly transfers: List<Transfer>,
 }
   // Team totals plus the unassigned amount equal the month's spread cost, to the cent.
   claim @books.usage() + @books.unused()
@@ -52,7 +59,7 @@ pub type Statement {
   // What went unused is all shown as unused, so none of it is in anyone's usage.
   claim @books.unused() == @spreads.sum(spread => spread.unused)
 
-pub fn Statement.of(ledger: Ledger) -> Statement {
+pub fn Statement.of(ledger: Ledger, platforms: Map<Text, List<Payer>>) -> Statement {
   claim result.billed == numbers.nearest_cents(ledger.billed)
   claim result.spreads.size == ledger.drawdowns.size
   claim every at, drawdown in ledger.drawdowns.values() {
@@ -69,7 +76,8 @@ pub fn Statement.of(ledger: Ledger) -> Statement {
     spreads.push(books.post_commitment(drawdown))
   }
 
-  Statement { books, billed, spreads }
+  (final_books, transfers) = pass_along(books, platforms)
+  Statement { books: final_books, billed, spreads, transfers }
 }
 
 fn Books.post_commitment(edit self, drawdown: Drawdown) -> Spread {
@@ -88,8 +96,7 @@ fn Books.post_commitment(edit self, drawdown: Drawdown) -> Spread {
   }
 
   if spread.unused != 0 {
-    holder: Holder = if buyer is some(owner) { :owner(owner) } else { :nobody(:no_buyer(name)) }
-    @post(holder, Costs { unused: spread.unused })
+    @post(Holder.of(buyer, :no_buyer(name)), Costs { unused: spread.unused })
   }
 
   spread
@@ -113,4 +120,49 @@ fn billed_costs(ledger: Ledger) -> Books {
   }
 
   books
+}
+
+// Moves each platform's own costs to those who end up paying for it.
+fn pass_along(own: Books, platforms: Map<Text, List<Payer>>) -> (Books, List<Transfer>) {
+  claim result.0.usage() == own.usage() and result.0.unused() == own.unused()
+
+  var books = Books { unassigned: own.unassigned }, transfers = List<Transfer>()
+  spec unassigned = books
+  owners = own.owners.entry_list()
+  for at, owner in owners {
+    invariant books.usage()
+      == unassigned.usage() + owners[..at].sum(done => done.value.direct + done.value.shared)
+    invariant books.unused() == unassigned.unused() + owners[..at].sum(done => done.value.unused)
+
+    match platforms.get(owner.key) {
+      some(payers) => transfers.append(books.post_platform(owner.key, owner.value, payers))
+      none => books.post(:owner(owner.key), owner.value)
+    }
+  }
+
+  (books, transfers)
+}
+
+// A platform's unused commitment is split by itself, so that it stays unused on its users' books.
+fn Books.post_platform(edit self, platform: Str, own: Costs, payers: [Payer]) -> List<Transfer> {
+  claim @usage() == (old self).usage() + own.direct + own.shared
+  claim @unused() == (old self).unused() + own.unused
+
+  weights = payers.map(payer => payer.weight)
+  usage_shares = rounding.split(own.direct + own.shared, weights)
+  unused_shares = rounding.split(own.unused, weights)
+
+  var transfers = List<Transfer>()
+  for at, payer in payers {
+    invariant @usage() == (old self).usage() + usage_shares[..at].sum()
+    invariant @unused() == (old self).unused() + unused_shares[..at].sum()
+
+    costs = Costs { shared: usage_shares[at], unused: unused_shares[at] }
+    if costs == Costs {} { continue }
+
+    @post(Holder.of(payer.team, :reaches_no_team(platform)), costs)
+    transfers.push(Transfer { platform, team: payer.team, costs })
+  }
+
+  transfers
 }

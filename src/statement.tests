@@ -1,11 +1,12 @@
 import ./ledger { Line }
+import ./platforms { Usage }
 import ./samples { commitment, line, number }
 
-fn statement_of(lines: [Line], plans: [Commitment] = []) -> Statement {
+fn statement_of(lines: [Line], plans: [Commitment] = [], usages: [Usage] = []) -> Statement {
   var ledger = Ledger.new(samples.month())
   for plan in plans { ledger.add_commitment(plan) }
   for each_line in lines { ledger.add(each_line, samples.rulebook()) }
-  Statement.of(ledger)
+  Statement.of(ledger, platforms.final_payers(usages))
 }
 
 test "fractions of a cent are added up before they're rounded" {
@@ -49,4 +50,17 @@ test "with no buyer, what went unused is unassigned" {
 test "a line that began last month still draws on this month's hours" {
   late = Line { ..line("a", "50", -2, 2), kind: :covered("plan", number("4")) }
   expect statement_of([late], [commitment(1000, -5, 5)]).books.owners["a"] == Costs { direct: 200 }
+}
+
+test "a platform's unused commitment reaches its users as unused" {
+  usages = [
+    Usage { platform: "c", user: "a", amount: 2 },
+    Usage { platform: "c", user: "b", amount: 1 },
+  ]
+  statement =
+    statement_of([covered("c", "0", "1"), line("a", "5")], [commitment(1000, 0, 10)], usages)
+  expect statement.books.owners == Map.of_pairs([
+    ("a", Costs { direct: 500, shared: 67, unused: 600 }),
+    ("b", Costs { shared: 33, unused: 300 }),
+  ])
 }

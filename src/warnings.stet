@@ -2,6 +2,7 @@
 import ./commitments { Drawdown }
 import ./ledger { Ledger }
 import ./numbers { grouped_text }
+import ./ownership { Rulebook }
 
 pub fn about_bill(ledger: Ledger) -> List<Text> {
   var found = List<Text>()
@@ -37,4 +38,12 @@ fn outlasts_bill(drawdown: Drawdown, ledger: Ledger) -> Bool {
   active = drawdown.commitment.term.overlap(ledger.hours) else return false
   seen = ledger.hours_seen else return true
   active.start < seen.start or active.end > seen.end
+}
+
+// If a platform's name is misspelled, its costs are reported as those of a team.
+pub fn about_platforms(platforms: [Text], rulebook: Rulebook) -> List<Text> {
+  owners = Set.of(rulebook.rules.map(rule => rule.owner))
+  platforms
+    .filter(name => not owners.has(name))
+    .map(name => "no rule has the platform {name} as its owner")
 }
