@@ -104,13 +104,24 @@ data BillRow {
   kind: Text = "",
   commitment: Text = "",
   covered_units: Text = "",
+  currency: Text = "",
 }
 
 BillRow is csv.Csv
 
 pub fn each_billing_line(take input: io.Reader, handle: fn(Line) fails ledger.Refusal) {
-  layout = Layout { optional: ["kind", "commitment", "covered_units"], ignores_other_columns: true }
+  layout = Layout {
+    optional: ["kind", "commitment", "covered_units", "currency"],
+    ignores_other_columns: true,
+  }
+
+  var currency = ""
   sheet.each_record<BillRow>(input, layout, (row, number) => {
+    if currency.is_empty() { currency = row.currency }
+    if not row.currency.is_empty() and row.currency != currency {
+      fail bad_cell("currency", row.currency, "{currency}, as on earlier lines")
+    }
+
     start = parse_time("start", row.start)
     end = parse_time("end", row.end)
     if end < start { fail Mistake { message: "the line ends before it starts" } }

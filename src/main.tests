@@ -275,3 +275,15 @@ test "platforms that use each other are passed on to teams" with scenarios {
     expect_refusal("usage", "platform,user,amount\nlogs,shop,-1", message, with_usage)
   })
 }
+
+test "a bill in two currencies stops the report" with scenarios {
+  bill = """
+    start,end,account,service,resource,tags,cost,currency
+    2026-12-01,2026-12-02,,,,,1,
+    2026-12-01,2026-12-02,,,,,1,USD
+    2026-12-01,2026-12-02,,,,,1,
+    2026-12-01,2026-12-02,,,,,1,EUR
+    """
+  message = `bill:5: currency: expected USD, as on earlier lines, but found "EUR"`
+  with_tool(() => expect_refusal("bill", bill, message))
+}
