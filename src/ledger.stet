@@ -83,7 +83,8 @@ pub fn Ledger.add_commitment(edit self, commitment: Commitment) {
 }
 
 // A line's cost belongs to the month in which it starts, but its units count in their own hours.
-pub fn Ledger.add(edit self, line: Line, rulebook: Rulebook) {
+// Returns who was charged the cost, if anyone was.
+pub fn Ledger.add(edit self, line: Line, rulebook: Rulebook) -> Holder? {
   spec is_charge = (old @hours).has(line.hours.start) and line.kind is not :prepayment(_)
   claim if succeeds {
     @billed == old @billed + if is_charge { line.cost } else { 0 }
@@ -100,17 +101,20 @@ pub fn Ledger.add(edit self, line: Line, rulebook: Rulebook) {
 
   starts_in_month = @hours.has(line.hours.start)
   if not starts_in_month { @lines_of_other_months += 1 }
-  if @hours.overlap(line.hours) is none { return }
+  if @hours.overlap(line.hours) is none { return none }
 
   if line.kind is :prepayment(commitment) {
     if starts_in_month { @prepay(commitment, line.cost) }
-    return
+    return none
   }
 
   @hours_seen = line.hours.joined(@hours_seen else line.hours)
   holder = line.holder(rulebook)
   if line.kind is :covered(commitment, units) { @draw(commitment, holder, line.hours, units) }
-  if starts_in_month { @charge(holder, line) }
+  if not starts_in_month { return none }
+
+  @charge(holder, line)
+  holder
 }
 
 fn Ledger.charge(edit self, take holder: Holder, line: Line) {

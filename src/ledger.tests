@@ -2,7 +2,7 @@ import ./samples { line, number }
 
 fn ledger_of(lines: [Line]) -> Ledger {
   var ledger = Ledger.new(samples.month())
-  for each_line in lines { ledger.add(each_line, samples.rulebook()) }
+  for each_line in lines { _ = ledger.add(each_line, samples.rulebook()) }
   ledger
 }
 

@@ -7,24 +7,34 @@ import ./inputs
 import ./ledger { Ledger }
 import ./platforms { Usage }
 import ./report
+import ./spreadsheet
 import ./statement { Statement }
 import ./warnings
 
 // Turns a cloud billing export into each team's monthly cost. Every file is CSV with a header row.
 data Options {
-  // start, end, account, service, resource, tags, cost [, kind, commitment, covered_units]
+  // start, end, account, service, resource, tags, cost [, kind, commitment, covered_units,
+  // currency]
   bill: cli.FileOrDash,
   month: time.YearMonth,   // the month to report, in UTC
   owners: cli.File,        // rule, owner [, account, service, resource, tags]
   commitments: cli.File?,  // commitment, buyer, start, end, price, units_per_hour
   usage: cli.File?,        // platform, user, amount
+  show: View = :report,    // the report, its totals as CSV, or each unassigned line as CSV
 }
 
+type View = report | csv | unassigned
+
 Options is cli.Cli {
-  bill as "BILL", month as "--month YYYY-MM", owners as "--owners FILE"
+  bill as "BILL"
+  month as "--month YYYY-MM"
+  owners as "--owners FILE"
   commitments as "--commitments FILE"
   usage as "--usage FILE"
+  show as "--show"
 }
+
+fn print(lines: Str) { Console.print(lines.trim_suffix("\n")) }
 
 fn run(options: Options) {
   rulebook = inputs.read_rules(io.reader(options.owners.path()))
@@ -39,10 +49,21 @@ fn run(options: Options) {
   }
 
   bill = io.reader_or_stdin(options.bill.path())
-  inputs.each_billing_line(bill, line => ledger.add(line, rulebook))
+  if options.show == :unassigned { print(spreadsheet.unassigned_header()) }
+  inputs.each_billing_line(bill, line => {
+    charged = ledger.add(line, rulebook)
+    if options.show == :unassigned and charged is some(:nobody(reason)) {
+      print(spreadsheet.unassigned_row(line, reason))
+    }
+  })
 
   payers = platforms.final_payers(usages)
-  io.with_stdout(add => add(report.text(ledger, Statement.of(ledger, payers))))
+  match options.show {
+    :report => print(report.text(ledger, Statement.of(ledger, payers)))
+    :csv => print(spreadsheet.totals(Statement.of(ledger, payers).books))
+    :unassigned => {}  // Those were printed as they were read, since there may be millions.
+  }
+
   for warning in warnings.about_bill(ledger) + warnings.about_platforms(payers.keys(), rulebook) {
     Log.line("cloud-costs: warning: {system.unquoted_line(warning)}")
   }

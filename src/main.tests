@@ -1,4 +1,5 @@
 // These tests run the real main on a simulated machine.
+import csv
 import server/scenarios { CommandResult, run_command, write_file }
 
 const owners = """
@@ -286,4 +287,37 @@ test "a bill in two currencies stops the report" with scenarios {
     """
   message = `bill:5: currency: expected USD, as on earlier lines, but found "EUR"`
   with_tool(() => expect_refusal("bill", bill, message))
+}
+
+const mixed_lines = """
+  2026-12-01,2026-12-02,prod,vm,vm-1,team=shop,1200.50
+  2026-12-01,2026-12-02,lab,vm,vm-2,team=search,0.0000125
+  2026-11-01,2026-11-02,lab,vm,vm-2,team=search,9
+  2026-12-01,2026-12-02,prod,db,=1+1,,-30
+  """
+
+const tie = `claimed equally by rules "search-tag" and "lab-account"`
+const no_rule = `no rule: account "prod", service "db"`
+
+test "the totals can be printed as CSV" with scenarios {
+  with_tool(() => {
+    write_file("bill", "{bill_header}{mixed_lines}")
+    expect csv.rows(run_command("{command} --show csv").stdout, ',') == [
+      ["team", "direct", "shared", "unused_prepaid", "total", "why_unassigned"],
+      ["shop", "1200.50", "0.00", "0.00", "1200.50", ""],
+      ["", "0.00", "0.00", "0.00", "0.00", tie],
+      ["", "-30.00", "0.00", "0.00", "-30.00", no_rule],
+    ]
+  })
+}
+
+test "each unassigned line of the month can be listed" with scenarios {
+  with_tool(() => {
+    write_file("bill", "{bill_header}{mixed_lines}")
+    expect csv.rows(run_command("{command} --show unassigned").stdout, ',') == [
+      ["line", "account", "service", "resource", "tags", "cost", "why_unassigned"],
+      ["3", "lab", "vm", "vm-2", "team=search", "0.0000125", tie],
+      ["5", "prod", "db", "'=1+1", "", "-30", no_rule],
+    ]
+  })
 }

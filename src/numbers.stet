@@ -46,5 +46,8 @@ pub fn nearest_cents(amount: Fine) -> Cents {
 // As in -1234.50.
 pub fn plain_text(cents: Cents) -> Text { decimal.text(cents, 2) }
 
+// With every place that isn't zero, as in 0.0000125.
+pub fn exact_text(amount: Fine) -> Text { decimal.text(amount, places).without_trailing_zeros() }
+
 // As in -1,234.50.
 pub fn grouped_text(cents: Cents) -> Text { plain_text(cents).with_commas() }

@@ -17,7 +17,7 @@ pub fn text(ledger: Ledger, statement: Statement) -> Text {
   sections.filter(section => not section.is_empty()).join("\n")
 }
 
-fn explain(reason: Reason) -> Text {
+pub fn explain(reason: Reason) -> Text {
   match reason {
     :contested(rule_names) => "claimed equally by rules {rule_names.map(quoted).join(" and ")}"
     :unclaimed(account, service) => "no rule: account {quoted(account)}, service {quoted(service)}"
@@ -28,11 +28,11 @@ fn explain(reason: Reason) -> Text {
 
 fn quoted(name: Str) -> Text { "\"{name}\"" }
 
-fn teams_by_cost(books: Books) -> List<MapEntry<Text, Costs>> {
+pub fn teams_by_cost(books: Books) -> List<MapEntry<Text, Costs>> {
   books.owners.entry_list().sorted_by(team => (-team.value.total(), team.key[..]))
 }
 
-fn unassigned_by_cost(books: Books) -> List<MapEntry<Reason, Costs>> {
+pub fn unassigned_by_cost(books: Books) -> List<MapEntry<Reason, Costs>> {
   books.unassigned.entry_list().sorted_by(item => (-item.value.total(), explain(item.key)))
 }
 

@@ -5,7 +5,7 @@ import ./samples { commitment, line, number }
 fn statement_of(lines: [Line], plans: [Commitment] = [], usages: [Usage] = []) -> Statement {
   var ledger = Ledger.new(samples.month())
   for plan in plans { ledger.add_commitment(plan) }
-  for each_line in lines { ledger.add(each_line, samples.rulebook()) }
+  for each_line in lines { _ = ledger.add(each_line, samples.rulebook()) }
   Statement.of(ledger, platforms.final_payers(usages))
 }
 
