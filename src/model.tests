@@ -157,7 +157,7 @@ Row is csv.Csv
 // cent each, and the 8 kinds of line can make 8 holders whose costs end up in one figure.
 const tolerance_cents = 24.0
 
-test "the command agrees with the model" (world: World) with scenarios {
+fn check(world: World) {
   scenarios.run(main.main, autostart: false, () => {
     write_files(world)
     run = run_command(
@@ -191,4 +191,35 @@ test "the command agrees with the model" (world: World) with scenarios {
       }
     }
   })
+}
+
+test "the command agrees with the model" (world: World) with scenarios { check(world) }
+
+// Generated worlds seldom have platforms that both cost something and use each other. These do.
+test "the command agrees with the model when platforms are busy" (
+  plan: Plan,
+  amounts: [[Small; 5]; 3],
+) with scenarios {
+  var world = World { rules: [], lines: [], plan, usage: [] }
+  kinds: List<(Owner, Word, Word)> = [(:p, :x, :x), (:q, :x, :y), (:r, :y, :x), (:a, :y, :y)]
+  for (owner, account, tag) in kinds {
+    world.rules.push(Rule { owner, account, resource: none, tag })
+    world.lines.push(Line {
+      start: 0,
+      length: 4,
+      account,
+      resource: :x,
+      tag,
+      mills: 1_000_001,
+      units: 1,
+    })
+  }
+
+  for platform in Platform.all {
+    for user in Owner.all {
+      world.usage.push(Use { platform, user, amount: amounts[Int(platform)][Int(user)] })
+    }
+  }
+
+  check(world)
 }
