@@ -59,3 +59,9 @@ test "a draw outside the term, or too large to count, is refused" {
   expect drawdown(plan, [("a", 10, 11, "1")]) fails :outside_term
   expect drawdown(plan, [("a", 0, 1, "9e18"), ("a", 1, 2, "9e18")]) fails :too_many_units
 }
+
+test "the largest numbers that can be read don't overflow" {
+  plan = Commitment { ..commitment(99_999_999_999_999_999, 0, 744), units_per_hour: number("9e18") }
+  expect cents_of(drawdown(plan, [("a", 0, 744, "9e18")]))
+    == ([134_408_602_150_537], 99_865_591_397_849_462)
+}

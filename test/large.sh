@@ -1,0 +1,50 @@
+#!/bin/sh
+# Runs a large company's month through the built program: 5,000 rules, 300 teams, 50 commitments,
+# and platforms that all use each other. Set BILL_LINES or PLATFORMS to try other sizes.
+set -eu
+lines=${BILL_LINES:-1000000}
+platforms=${PLATFORMS:-30}
+
+awk -v platforms="$platforms" 'BEGIN {
+  print "rule,owner,account,tags"
+  for (i = 0; i < 5000; i++) {
+    owner = i < platforms ? "platform" i : "team" i % 300
+    printf "rule%d,%s,prod,env=live;app=app%d\n", i, owner, i
+  }
+  print "rival,team0,prod,env=live;tier=app4999"
+}' > owners.csv
+
+# Each costs 100.00 an hour.
+awk 'BEGIN {
+  print "commitment,buyer,start,end,price,units_per_hour"
+  for (i = 0; i < 50; i++) printf "plan%d,platform%d,2026-06-01,2027-06-01,876000,5000\n", i, i % 3
+}' > commitments.csv
+
+awk -v platforms="$platforms" 'BEGIN {
+  srand(1)
+  print "platform,user,amount"
+  for (p = 0; p < platforms; p++) {
+    for (q = 0; q < platforms; q++) printf "platform%d,platform%d,%.3f\n", p, q, rand() * 1e6
+    for (t = 0; t < 300; t++) printf "platform%d,team%d,%.3f\n", p, t, rand() * 1e5
+  }
+}' > usage.csv
+
+# Each line costs 0.012345, and has a resource of its own.
+awk -v lines="$lines" 'BEGIN {
+  print "start,end,account,service,resource,tags,cost,commitment,covered_units"
+  for (i = 0; i < lines; i++) {
+    hour = sprintf("2026-12-%02dT%02d", 1 + i % 31, i % 24)
+    covered = i % 3 == 0 ? "plan" i % 50 ",0.25" : ","
+    printf "%s:00:00Z,%s:59:59Z,prod,vm,vm-%d,env=live;app=app%d;tier=app%d,0.0123450000,%s\n",
+      hour, hour, i, i % 5100, i % 5100, covered
+  }
+}' > bill.csv
+
+"$PROGRAM" bill.csv --month 2026-12 --owners owners.csv --commitments commitments.csv \
+  --usage usage.csv --show csv > totals.csv 2> warnings
+[ ! -s warnings ]
+grep -q 'rule4999.*rival' totals.csv
+
+found=$(tr -d '".' < totals.csv | awk -F, 'NR > 1 { cents += $5 } END { printf "%.0f", cents }')
+expected=$(((lines * 12345 + 5000) / 10000 + 50 * 744 * 10000))
+[ "$found" = "$expected" ] || { echo "the totals come to $found cents, not $expected"; exit 1; }
