@@ -79,6 +79,9 @@ pub fn Drawdown.cost(self) -> Cents { @commitment.cost_in(@month) }
 // No more than the bill says was drawn, and in no hour more than that hour holds.
 fn Drawdown.used_units(self) -> Units {
   claim result <= @drawn and result <= @capacity()
+  claim if @by_hour.all(units => units <= @commitment.units_per_hour) {
+    result == min(@drawn, @by_hour.sum())
+  }
 
   proof sum_bounds(
     @by_hour,
@@ -95,6 +98,7 @@ spec fn Drawdown.capacity(self) -> Int { @commitment.units_per_hour * @by_hour.s
 // This rounds down, so that not even part of a cent that went unused is charged as usage.
 fn Drawdown.worth_of(self, units: Units) -> Integer {
   claim result.value() >= 0 and result.value() * @capacity() <= @cost() * units
+  claim if @capacity() > 0 { @cost() * units < (result.value() + 1) * @capacity() }
   claim if units <= @capacity() { result.value() <= @cost() }
 
   if units == 0 { return Integer.from_int(0) }
@@ -109,6 +113,9 @@ pub fn Drawdown.used_cost(self) -> Cents {
   // Usage is never charged for more than the units that were drawn are worth.
   claim result * @capacity() <= @cost() * @drawn
   claim 0 <= result <= @cost()
+
+  // Nor is a whole cent of what was used called unused.
+  claim if @capacity() > 0 { @cost() * @used_units() < (result + 1) * @capacity() }
 
   @worth_of(@used_units()).to_int() else panic("it's a part of the cost")
 }
