@@ -19,3 +19,29 @@
 5. A platform's cost is passed on in full, by usage, even when platforms use each other. A team that
    uses a platform neither itself nor through another pays nothing for it.
 6. Input that can't be understood stops the report. No line is dropped without a word.
+
+## Other rules
+- A line's cost belongs to the month in which it starts. Other months' lines are left out, with a
+  warning that counts them.
+- A line's covered units are taken to be even over those of its hours that are in the commitment's
+  term, and count in the month of those hours. A line wholly outside the term is refused.
+- A line that names a commitment that wasn't given is refused, unless it's wholly in other months.
+- A commitment starts and ends on a whole hour, and its price is in whole cents.
+- A commitment's used cost is rounded down, so part of a cent counts as unused.
+- There's a warning if the bill doesn't span a commitment's hours in the month, since those count as
+  unused. There's another if a commitment starts or is paid for in the month, and its prepayment
+  lines don't come to its price, since an unmarked purchase would be charged as well as spread.
+- A platform's use of itself is ignored, and usage rows for the same platform and user are added up.
+- Platform cost that can reach no team, as in a closed loop or with no usage, is unassigned.
+- There's a warning if no rule has a platform as its owner, since its name may be misspelled.
+- Spare cents go to the largest fractions, and then by name. The order of the lines doesn't matter.
+- Names and tags are compared exactly, with their case, but without the spaces around them.
+- A rule with no conditions claims every line, and loses to any other that does.
+- Two rules, or two commitments, can't have the same name.
+- The bill's other columns are ignored. The other files may add only `note`, so that a misspelled
+  column is refused. Identical billing lines are all counted.
+- Digits past the 18th decimal place are dropped. Each number has to be below 10^19, as do the units
+  drawn on a commitment, and the month's amounts and the commitments' prices, added without their
+  signs, below 10^15.
+- `--show unassigned` prints as it reads, so a bad line ends the list early, with exit code 1. Its
+  costs are as billed, without the value of covered units.
