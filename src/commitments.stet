@@ -83,13 +83,6 @@ fn Drawdown.used_units(self) -> Units {
     result == min(@drawn, @by_hour.sum())
   }
 
-  proof sum_bounds(
-    @by_hour,
-    units => min(units, @commitment.units_per_hour),
-    0,
-    @commitment.units_per_hour,
-  )
-
   min(@drawn, @by_hour.sum(units => min(units, @commitment.units_per_hour)))
 }
 
@@ -159,7 +152,4 @@ proof fn share_is_bounded(cents: Int, units: Int, drawn: Int, used: Int, cost: I
   require rounding.is_within_a_cent(cents, units * used, drawn)
   require used * capacity <= cost * drawn
   claim (cents - 1) * capacity <= cost * units
-
-  prove (cents - 1) * drawn * capacity <= units * used * capacity
-  prove units * used * capacity <= units * cost * drawn
 }

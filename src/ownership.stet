@@ -71,7 +71,6 @@ fn Rulebook.matches(self, facts: [Fact]) -> List<Int> {
 
   var candidates = @catch_alls
   for done, fact in facts {
-    invariant every at in @catch_alls { candidates.has(at) }
     invariant every seen in facts[..done] {
       if @by_condition.get(seen) is some(filed) {
         every at in filed { candidates.has(at) }

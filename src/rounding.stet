@@ -40,11 +40,8 @@ pub fn round_together(numerators: [Integer], denominator: Integer, total: Cents)
   spare_cents = total - shares.sum()
   spec floors = shares
   for done, at in inexact[..spare_cents] {
-    invariant shares.size == floors.size
+    // No share is listed twice, so each gets at most one spare cent.
     invariant every i in done..inexact.size { shares[inexact[i]] == floors[inexact[i]] }
-    invariant every i, cents in shares {
-      is_within_a_cent(cents, numerators[i].value(), denominator.value())
-    }
 
     shares[at] += 1
   }

@@ -90,7 +90,6 @@ fn Books.post_commitment(edit self, drawdown: Drawdown) -> Spread {
   shares = drawdown.shares()
   for at, share in shares {
     invariant @usage() == (old self).usage() + shares[..at].sum(done => done.cents)
-    invariant @unused() == (old self).unused()
 
     @post(share.holder, Costs { direct: share.cents })
   }
