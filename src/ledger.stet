@@ -104,6 +104,8 @@ pub fn Ledger.add(edit self, line: Line, rulebook: Rulebook) -> Holder? {
   if @hours.overlap(line.hours) is none { return none }
 
   if line.kind is :prepayment(commitment) {
+    // Even if it was paid for earlier, this month's part of the commitment would be missing.
+    if not @drawdowns.has(commitment) { fail Refusal.unknown_commitment(commitment) }
     if starts_in_month { @prepay(commitment, line.cost) }
     return none
   }
@@ -136,7 +138,6 @@ fn Ledger.draw(edit self, commitment: Str, holder: Holder, line_hours: Span, uni
 }
 
 fn Ledger.prepay(edit self, commitment: Str, amount: Fine) {
-  if not @drawdowns.has(commitment) { fail Refusal.unknown_commitment(commitment) }
   @count_money(amount)
   @prepaid.get_or_insert(commitment, 0) += amount
 }
