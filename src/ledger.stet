@@ -61,9 +61,18 @@ pub type Ledger {
 }
   claim @billed == @tallies.values().sum(tally => tally.cost)
 
-pub fn Ledger.new(month: time.YearMonth) -> Ledger { Ledger { month, hours: Span.of_month(month) } }
+pub fn Ledger.new(month: time.YearMonth) -> Ledger {
+  claim result.month == month and result.hours == Span.of_month(month)
+  claim result.tallies.is_empty() and result.drawdowns.is_empty() and result.prepaid.is_empty()
 
-spec fn Ledger.cost_of(self, holder: Holder) -> Int { @tallies.get(holder)?.cost else 0 }
+  Ledger { month, hours: Span.of_month(month) }
+}
+
+pub spec fn Ledger.cost_of(self, holder: Holder) -> Int { @tallies.get(holder)?.cost else 0 }
+
+spec fn Ledger.prepaid_for(self, commitment: Text) -> Int { @prepaid.get(commitment) else 0 }
+
+spec fn Ledger.charge_count(self) -> Int { @tallies.values().sum(tally => tally.line_count) }
 
 pub fn Line.holder(self, rulebook: Rulebook) -> Holder {
   var facts: List<Fact> = [:account(@account), :service(@service), :resource(@resource)]
@@ -85,7 +94,9 @@ pub fn Ledger.add_commitment(edit self, commitment: Commitment) {
 // A line's cost belongs to the month in which it starts, but its units count in their own hours.
 // Returns who was charged the cost, if anyone was.
 pub fn Ledger.add(edit self, line: Line, rulebook: Rulebook) -> Holder? {
-  spec is_charge = (old @hours).has(line.hours.start) and line.kind is not :prepayment(_)
+  spec is_this_months = (old @hours).has(line.hours.start)
+  spec is_charge = is_this_months and line.kind is not :prepayment(_)
+  claim @hours == old @hours
   claim if succeeds {
     @billed == old @billed + if is_charge { line.cost } else { 0 }
   }
@@ -97,6 +108,30 @@ pub fn Ledger.add(edit self, line: Line, rulebook: Rulebook) -> Holder? {
         == (old self).cost_of(holder)
           + if is_charge and holder == line.holder(rulebook) { line.cost } else { 0 }
     }
+  }
+
+  claim if succeeds {
+    result == if is_charge { line.holder(rulebook) } else { none }
+  }
+
+  // A prepayment counts for its own commitment, and only in the month in which it starts.
+  claim if succeeds {
+    every name: Text {
+      @prepaid_for(name)
+        == (old self).prepaid_for(name)
+          + if is_this_months and line.kind == :prepayment(name) { line.cost } else { 0 }
+    }
+  }
+
+  // A line that's neither charged nor a prepayment of this month is counted as left out.
+  claim if succeeds {
+    @charge_count() == (old self).charge_count() + Int(is_charge)
+      and @lines_of_other_months == old @lines_of_other_months + Int(not is_this_months)
+  }
+
+  // No commitment that the bill names for this month's hours is missing from the report.
+  claim if succeeds and line.hours.overlap(@hours) is not none {
+    if line.kind is :prepayment(name) | :covered(name, _) { @drawdowns.has(name) }
   }
 
   starts_in_month = @hours.has(line.hours.start)
