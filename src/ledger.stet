@@ -74,11 +74,46 @@ spec fn Ledger.prepaid_for(self, commitment: Text) -> Int { @prepaid.get(commitm
 
 spec fn Ledger.charge_count(self) -> Int { @tallies.values().sum(tally => tally.line_count) }
 
-pub fn Line.holder(self, rulebook: Rulebook) -> Holder {
-  var facts: List<Fact> = [:account(@account), :service(@service), :resource(@resource)]
-  for tag in @tags { facts.push(:tag(tag.key, tag.value)) }
+spec fn Line.meets(self, condition: Fact) -> Bool {
+  match condition {
+    :account(account) => account == @account
+    :service(service) => service == @service
+    :resource(resource) => resource == @resource
+    :tag(key, value) => any tag in @tags { tag.key == key and tag.value == value }
+  }
+}
 
-  match rulebook.judge(facts) {
+fn Line.facts(self) -> List<Fact> {
+  claim every fact: Fact { result.has(fact) == @meets(fact) }
+
+  var facts: List<Fact> = [:account(@account), :service(@service), :resource(@resource)]
+  for done, tag in @tags {
+    invariant every fact: Fact {
+      facts.has(fact) == Line { ..self, tags: @tags[..done] }.meets(fact)
+    }
+
+    facts.push(:tag(tag.key, tag.value))
+  }
+
+  facts
+}
+
+pub fn Line.holder(self, rulebook: Rulebook) -> Holder {
+  claim match result {
+    :owner(name) => ownership.is_sole_owner(rulebook.rules, @facts(), name)
+    :nobody(:contested(names)) => ownership.is_tie(rulebook.rules, @facts(), names)
+    :nobody(reason) =>
+      reason == :unclaimed(@account, @service) and ownership.is_unclaimed(rulebook.rules, @facts())
+  }
+
+  // Nobody pays for a line that none of its own rules describes.
+  claim if result is :owner(name) {
+    any rule in rulebook.rules {
+      rule.owner == name and every condition in rule.conditions { @meets(condition) }
+    }
+  }
+
+  match rulebook.judge(@facts()) {
     :owned(owner) => :owner(owner)
     :contested(rule_names) => :nobody(:contested(rule_names))
     :unclaimed => :nobody(:unclaimed(@account, @service))

@@ -45,6 +45,34 @@ spec fn is_best_match(rules: [Rule], at: Int, facts: [Fact]) -> Bool {
   }
 }
 
+pub spec fn is_unclaimed(rules: [Rule], facts: [Fact]) -> Bool {
+  every rule in rules { not claims_line(rule, facts) }
+}
+
+// One of `owner`'s rules claims the line, and no other rule has as good a claim to it.
+pub spec fn is_sole_owner(rules: [Rule], facts: [Fact], owner: Text) -> Bool {
+  any at, rule in rules {
+    rule.owner == owner and is_best_match(rules, at, facts) and every other in 0..rules.size {
+      if is_best_match(rules, other, facts) { other == at }
+    }
+  }
+}
+
+// The line has two best rules or more, and just those are named.
+pub spec fn is_tie(rules: [Rule], facts: [Fact], names: [Text]) -> Bool {
+  (every at, rule in rules {
+    if is_best_match(rules, at, facts) { names.has(rule.name) }
+  })
+    and (every name in names {
+      any at, rule in rules { rule.name == name and is_best_match(rules, at, facts) }
+    })
+    and any first in 0..rules.size {
+      any second in 0..first {
+        is_best_match(rules, first, facts) and is_best_match(rules, second, facts)
+      }
+    }
+}
+
 fn Rule.specificity(self) -> (Bool, Int) {
   (@conditions.any(condition => condition is :resource(_)), @conditions.size)
 }
@@ -99,34 +127,9 @@ fn Rulebook.best_matches(self, facts: [Fact]) -> List<Int> {
 }
 
 pub fn Rulebook.judge(self, facts: [Fact]) -> Verdict {
-  // A line is unclaimed exactly when no rule claims it.
-  claim (result is :unclaimed) == every rule in @rules { not claims_line(rule, facts) }
-
-  // Nobody pays for a line while another rule has as good a claim to it.
-  claim if result is :owned(owner) {
-    every at, rule in @rules {
-      if is_best_match(@rules, at, facts) {
-        rule.owner == owner and every other in 0..@rules.size {
-          if is_best_match(@rules, other, facts) { other == at }
-        }
-      }
-    }
-  }
-
-  // A contested line has two best rules or more, and just those are named.
-  claim if result is :contested(names) {
-    (every at, rule in @rules {
-      if is_best_match(@rules, at, facts) { names.has(rule.name) }
-    })
-      and (every name in names {
-        any at, rule in @rules { rule.name == name and is_best_match(@rules, at, facts) }
-      })
-      and any first in 0..@rules.size {
-        any second in 0..first {
-          is_best_match(@rules, first, facts) and is_best_match(@rules, second, facts)
-        }
-      }
-  }
+  claim (result is :unclaimed) == is_unclaimed(@rules, facts)
+  claim if result is :owned(owner) { is_sole_owner(@rules, facts, owner) }
+  claim if result is :contested(names) { is_tie(@rules, facts, names) }
 
   best = @best_matches(facts)
   match best {
