@@ -50,16 +50,71 @@ pub type Drawdown {
   by_hour: List<Units>,  // for each hour that's in both the month and the term
 }
   claim @drawn == @by_holder.values().sum()
+  claim @by_hour.size == @month.count_within(@commitment.term.start, @commitment.term.end)
+  claim @drawn <= @by_hour.sum()
+
+pub spec fn Drawdown.units_of(self, holder: Holder) -> Int { @by_holder.get(holder) else 0 }
+
+spec fn Drawdown.units_in(self, hour: Int) -> Int {
+  @by_hour.get(hour - max(@month.start, @commitment.term.start)) else 0
+}
+
+pub spec fn Drawdown.is_untouched(self) -> Bool {
+  @by_holder.is_empty() and every units in @by_hour { units == 0 }
+}
+
+spec fn is_rounded_up(quotient: Int, numerator: Int, denominator: Int) -> Bool {
+  (quotient - 1) * denominator < numerator <= quotient * denominator
+}
+
+// Whether this is `before` with one more line. The line's units are even over those of its hours
+// that are in the term, and the month's part of them goes to `holder` and to nobody else.
+pub spec fn Drawdown.adds_line(
+  self,
+  before: Drawdown,
+  holder: Holder,
+  line_hours: Span,
+  units: Int,
+) -> Bool {
+  term = @commitment.term
+  in_term = line_hours.count_within(term.start, term.end)
+  in_month = line_hours.count_within(max(term.start, @month.start), min(term.end, @month.end))
+  added = @drawn - before.drawn
+
+  @commitment == before.commitment
+    and @month == before.month
+    and in_term > 0
+    and is_rounded_up(added, units * in_month, in_term)
+    and (every other: Holder {
+      @units_of(other) == before.units_of(other) + if other == holder { added } else { 0 }
+    })
+    and every hour in @month.start..@month.end {
+      if line_hours.has(hour) and term.has(hour) {
+        is_rounded_up(@units_in(hour) - before.units_in(hour), units, in_term)
+      } else {
+        @units_in(hour) == before.units_in(hour)
+      }
+    }
+}
 
 pub type Overdraw = outside_term | too_many_units
 
 pub fn Drawdown.new(take commitment: Commitment, month: Span) -> Drawdown {
+  claim result.commitment == old commitment and result.month == month
+  claim result.is_untouched()
+
   hour_count = commitment.term.overlap(month)?.size() else 0
   Drawdown { commitment, month, by_hour: List.filled(hour_count, 0) }
 }
 
 // The units are taken to be even over those of the line's hours that are in the term.
 pub fn Drawdown.draw(edit self, holder: Holder, line_hours: Span, units: Units) {
+  claim if succeeds { @adds_line(old self, holder, line_hours, units) }
+  claim if fails { identical(self, old self) }
+  claim if line_hours.overlap(@commitment.term) is not none and old @drawn + units < numbers.limit {
+    succeeds
+  }
+
   covered = line_hours.overlap(@commitment.term) else fail Overdraw.outside_term
   counted = covered.overlap(@month) else return
   units_in_month = units.mul_div(counted.size(), covered.size(), :up) else panic("it's a part")
@@ -70,8 +125,27 @@ pub fn Drawdown.draw(edit self, holder: Holder, line_hours: Span, units: Units) 
 
   // This rounds up, so that a fully used hour never looks short. `used_units` takes that back.
   hourly = (units + covered.size() - 1) / covered.size()
+  prove covered.size() == line_hours.count_within(@commitment.term.start, @commitment.term.end)
+  prove is_rounded_up(hourly, units, covered.size())
+  prove units_in_month <= hourly * counted.size() by {
+    hours_hold_their_part(units, units_in_month, hourly, counted.size(), covered.size())
+  }
+
   first_hour = max(@month.start, @commitment.term.start)
-  for hour in counted.start..counted.end { @by_hour[hour - first_hour] += hourly }
+  for hour in counted.start..counted.end {
+    invariant @by_hour.sum() == (old @by_hour).sum() + (hour - counted.start) * hourly
+    invariant every at, drawn in @by_hour {
+      drawn == (old @by_hour)[at] + if counted.start <= first_hour + at < hour { hourly } else { 0 }
+    }
+
+    @by_hour[hour - first_hour] += hourly
+  }
+}
+
+proof fn hours_hold_their_part(units: Int, part: Int, hourly: Int, hours: Int, all_hours: Int) {
+  require hours > 0 and all_hours > 0
+  require units <= hourly * all_hours and (part - 1) * all_hours < units * hours
+  claim part <= hourly * hours
 }
 
 pub fn Drawdown.cost(self) -> Cents { @commitment.cost_in(@month) }
@@ -79,14 +153,18 @@ pub fn Drawdown.cost(self) -> Cents { @commitment.cost_in(@month) }
 // No more than the bill says was drawn, and in no hour more than that hour holds.
 fn Drawdown.used_units(self) -> Units {
   claim result <= @drawn and result <= @capacity()
-  claim if @by_hour.all(units => units <= @commitment.units_per_hour) {
-    result == min(@drawn, @by_hour.sum())
-  }
+  claim result == min(@drawn, @capacity() - @idle_units())
+  claim if @by_hour.all(units => units <= @commitment.units_per_hour) { result == @drawn }
 
   min(@drawn, @by_hour.sum(units => min(units, @commitment.units_per_hour)))
 }
 
 spec fn Drawdown.capacity(self) -> Int { @commitment.units_per_hour * @by_hour.size }
+
+// What the hours hold and nobody drew, each hour taken by itself.
+spec fn Drawdown.idle_units(self) -> Int {
+  @by_hour.sum(units => max(@commitment.units_per_hour - units, 0))
+}
 
 // This rounds down, so that not even part of a cent that went unused is charged as usage.
 fn Drawdown.worth_of(self, units: Units) -> Integer {
@@ -106,6 +184,9 @@ pub fn Drawdown.used_cost(self) -> Cents {
   // Usage is never charged for more than the units that were drawn are worth.
   claim result * @capacity() <= @cost() * @drawn
   claim 0 <= result <= @cost()
+
+  // An idle hour can't pay for a busy one: all that it left over is charged as unused.
+  claim (@cost() - result) * @capacity() >= @cost() * @idle_units()
 
   // Nor is a whole cent of what was used called unused.
   claim if @capacity() > 0 { @cost() * @used_units() < (result + 1) * @capacity() }

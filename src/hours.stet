@@ -23,6 +23,11 @@ pub fn Span.size(self) -> Int { @end - @start }
 
 pub fn Span.has(self, hour: Int) -> Bool { @start <= hour < @end }
 
+// How many of its hours are from `start` up to `end`.
+pub spec fn Span.count_within(self, start: Int, end: Int) -> Int {
+  max(min(@end, end) - max(@start, start), 0)
+}
+
 pub fn Span.overlap(self, other: Span) -> Span? {
   claim every hour: Int {
     (result is some(both) and both.has(hour)) == (@has(hour) and other.has(hour))

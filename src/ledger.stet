@@ -60,6 +60,9 @@ pub type Ledger {
   turnover: Fine = 0,                     // every amount so far, without its sign
 }
   claim @billed == @tallies.values().sum(tally => tally.cost)
+  claim every name, drawdown in @drawdowns {
+    drawdown.commitment.name == name and drawdown.month == @hours
+  }
 
 pub fn Ledger.new(month: time.YearMonth) -> Ledger {
   claim result.month == month and result.hours == Span.of_month(month)
@@ -121,6 +124,19 @@ pub fn Line.holder(self, rulebook: Rulebook) -> Holder {
 }
 
 pub fn Ledger.add_commitment(edit self, commitment: Commitment) {
+  claim if succeeds {
+    not (old @drawdowns).has(commitment.name)
+      and @drawdowns.get(commitment.name) is some(added)
+      and added.commitment == commitment
+      and added.is_untouched()
+  }
+
+  claim every other: Text {
+    other == commitment.name or identical(@drawdowns.get(other), (old @drawdowns).get(other))
+  }
+
+  claim identical(self, Ledger { ..old self, drawdowns: @drawdowns, turnover: @turnover })
+
   if @drawdowns.has(commitment.name) { fail Refusal.repeated_commitment(commitment.name) }
   @count_money(i128(commitment.price) * numbers.fine_per_cent)
   @drawdowns[commitment.name] = Drawdown.new(commitment, @hours)
@@ -129,8 +145,9 @@ pub fn Ledger.add_commitment(edit self, commitment: Commitment) {
 // A line's cost belongs to the month in which it starts, but its units count in their own hours.
 // Returns who was charged the cost, if anyone was.
 pub fn Ledger.add(edit self, line: Line, rulebook: Rulebook) -> Holder? {
-  spec is_this_months = (old @hours).has(line.hours.start)
-  spec is_charge = is_this_months and line.kind is not :prepayment(_)
+  spec touches_month = line.hours.overlap(old @hours) is not none
+  spec is_of_month = (old @hours).has(line.hours.start)
+  spec is_charge = is_of_month and line.kind is not :prepayment(_)
   claim @hours == old @hours
   claim if succeeds {
     @billed == old @billed + if is_charge { line.cost } else { 0 }
@@ -154,19 +171,31 @@ pub fn Ledger.add(edit self, line: Line, rulebook: Rulebook) -> Holder? {
     every name: Text {
       @prepaid_for(name)
         == (old self).prepaid_for(name)
-          + if is_this_months and line.kind == :prepayment(name) { line.cost } else { 0 }
+          + if is_of_month and line.kind == :prepayment(name) { line.cost } else { 0 }
     }
   }
 
   // A line that's neither charged nor a prepayment of this month is counted as left out.
   claim if succeeds {
     @charge_count() == (old self).charge_count() + Int(is_charge)
-      and @lines_of_other_months == old @lines_of_other_months + Int(not is_this_months)
+      and @lines_of_other_months == old @lines_of_other_months + Int(not is_of_month)
   }
 
   // No commitment that the bill names for this month's hours is missing from the report.
-  claim if succeeds and line.hours.overlap(@hours) is not none {
+  claim if succeeds and touches_month {
     if line.kind is :prepayment(name) | :covered(name, _) { @drawdowns.has(name) }
+  }
+
+  // Its units are drawn for its holder, on the commitment that it names and on no other.
+  claim @drawdowns.keys() == (old @drawdowns).keys()
+  claim if succeeds {
+    every name, before in old @drawdowns {
+      if line.kind is :covered(named, units) and named == name and touches_month {
+        @drawdowns[name].adds_line(before, line.holder(rulebook), line.hours, units)
+      } else {
+        identical(@drawdowns[name], before)
+      }
+    }
   }
 
   starts_in_month = @hours.has(line.hours.start)
