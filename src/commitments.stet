@@ -199,19 +199,28 @@ pub fn Drawdown.unused_cost(self) -> Cents { @cost() - @used_cost() }
 // Whether the bill draws more than some hours hold, by enough to change the cost.
 pub fn Drawdown.is_overdrawn(self) -> Bool { @worth_of(@drawn) != @worth_of(@used_units()) }
 
-pub data Share { holder: Holder, cents: Cents }
+// Whether each holder has its own part of the used cost, by the units that it drew.
+pub spec fn Drawdown.is_divided_as(self, used: Int, shares: Map<Holder, Cents>) -> Bool {
+  every holder: Holder {
+    cents = shares.get(holder) else 0
+    if @drawn == 0 {
+      cents == 0
+    } else {
+      rounding.is_within_a_cent(cents, @units_of(holder) * used, @drawn)
+    }
+  }
+}
 
 // Divides the used cost by the units that each holder drew.
-pub fn Drawdown.shares(self) -> List<Share> {
-  claim result.sum(share => share.cents) == @used_cost()
-  claim every share in result { @by_holder.has(share.holder) }
+pub fn Drawdown.shares(self) -> Map<Holder, Cents> {
+  claim result.values().sum() == @used_cost()
+  claim @is_divided_as(@used_cost(), result)
+  claim every holder, _ in result { @by_holder.has(holder) }
 
   // Apart from a spare cent, nobody pays more than its own units are worth.
-  claim every share in result {
-    (share.cents - 1) * @capacity() <= @cost() * (@by_holder.get(share.holder) else 0)
-  }
+  claim every holder, cents in result { (cents - 1) * @capacity() <= @cost() * @units_of(holder) }
 
-  if @drawn == 0 { return [] }
+  if @drawn == 0 { return Map() }
 
   users = @by_holder.entry_list().sorted_by(user => user.key.sort_key())
   weights = users.map(user => Integer.from_i128(user.value))
@@ -225,7 +234,22 @@ pub fn Drawdown.shares(self) -> List<Share> {
     share_is_bounded(cents[at], users[at].value, @drawn, used, @cost(), @capacity())
   }
 
-  List.filled_by(users.size, at => Share { holder: users[at].key, cents: cents[at] })
+  prove every i in 0..users.size {
+    every j in 0..i { users[i].key != users[j].key }
+  }
+
+  var shares = Map<Holder, Cents>()
+  for at, user in users {
+    invariant shares.values().sum() == cents[..at].sum()
+    invariant every i in 0..at { shares.get(users[i].key) == cents[i] }
+    invariant every holder, _ in shares {
+      any i in 0..at { users[i].key == holder }
+    }
+
+    shares[user.key] = cents[at]
+  }
+
+  shares
 }
 
 proof fn share_is_bounded(cents: Int, units: Int, drawn: Int, used: Int, cost: Int, capacity: Int) {

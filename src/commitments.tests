@@ -11,7 +11,7 @@ fn drawdown(plan: Commitment, draws: [(Str, Int, Int, Str)]) -> Drawdown {
 }
 
 fn cents_of(found: Drawdown) -> (List<Cents>, Cents) {
-  (found.shares().map(share => share.cents), found.unused_cost())
+  (found.shares().values(), found.unused_cost())
 }
 
 test "the months add up to the price" {

@@ -28,7 +28,22 @@ spec fn Books.unused(self) -> Int {
   @owners.values().sum(costs => costs.unused) + @unassigned.values().sum(costs => costs.unused)
 }
 
+spec fn Books.row(self, holder: Holder) -> Costs {
+  match holder {
+    :owner(name) => @owners.get(name) else Costs {}
+    :nobody(reason) => @unassigned.get(reason) else Costs {}
+  }
+}
+
+spec fn Costs.exceeds(self, before: Costs, direct: Int, shared: Int, unused: Int) -> Bool {
+  @direct == before.direct + direct
+    and @shared == before.shared + shared
+    and @unused == before.unused + unused
+}
+
 fn Books.post(edit self, holder: Holder, costs: Costs) {
+  claim @row(holder).exceeds((old self).row(holder), costs.direct, costs.shared, costs.unused)
+  claim every other: Holder { other == holder or @row(other) == (old self).row(other) }
   claim @usage() == (old self).usage() + costs.direct + costs.shared
   claim @unused() == (old self).unused() + costs.unused
 
@@ -39,7 +54,37 @@ fn Books.post(edit self, holder: Holder, costs: Costs) {
 }
 
 // A commitment's cost in the month.
-pub data Spread { name: Text, buyer: Text?, used: Cents, unused: Cents }
+pub data Spread { name: Text, buyer: Text?, used: Cents, unused: Cents, shares: Map<Holder, Cents> }
+
+spec fn Spread.is_of(self, drawdown: Drawdown) -> Bool {
+  @name == drawdown.commitment.name
+    and @buyer == drawdown.commitment.buyer
+    and drawdown.is_divided_as(@used, @shares)
+}
+
+spec fn Spread.used_by(self, holder: Holder) -> Int { @shares.get(holder) else 0 }
+
+// What went unused is the buyer's, or is unassigned if there's no buyer.
+spec fn Spread.unused_by(self, holder: Holder) -> Int {
+  is_buyer = match holder {
+    :owner(name) => @buyer == name
+    :nobody(reason) => @buyer is none and reason == :no_buyer(@name)
+  }
+
+  if is_buyer { @unused } else { 0 }
+}
+
+// Whether each holder has the cost of its own lines, its share of each commitment that it drew on,
+// what went unused of those that it bought, and nothing else.
+spec fn Books.are_own_costs(self, ledger: Ledger, spreads: [Spread]) -> Bool {
+  every holder: Holder {
+    row = @row(holder)
+    for_lines = row.direct - spreads.sum(spread => spread.used_by(holder))
+    rounding.is_within_a_cent(for_lines, ledger.cost_of(holder), numbers.fine_per_cent)
+      and row.shared == 0
+      and row.unused == spreads.sum(spread => spread.unused_by(holder))
+  }
+}
 
 pub fn Spread.cost(self) -> Cents { @used + @unused }
 
@@ -51,6 +96,7 @@ pub type Statement {
   pub readonly billed: Cents,  // apart from prepayments
   pub readonly spreads: List<Spread>,
   pub readonly transfers: List<Transfer>,
+  own: ProofOnly<Books>,  // before the platforms' costs are passed on
 }
   // Team totals plus the unassigned amount equal the month's spread cost, to the cent.
   claim @books.usage() + @books.unused()
@@ -65,33 +111,54 @@ pub fn Statement.of(ledger: Ledger, platforms: Map<Text, List<Payer>>) -> Statem
   claim every at, drawdown in ledger.drawdowns.values() {
     result.spreads[at].used == drawdown.used_cost()
       and result.spreads[at].used + result.spreads[at].unused == drawdown.cost()
+      and result.spreads[at].is_of(drawdown)
   }
+
+  claim result.own.are_own_costs(ledger, result.spreads)
 
   billed = numbers.nearest_cents(ledger.billed)
   var books = billed_costs(ledger), spreads = List<Spread>()
   for drawdown in ledger.drawdowns.values() {
     invariant books.usage() == billed + spreads.sum(spread => spread.used)
     invariant books.unused() == spreads.sum(spread => spread.unused)
+    invariant books.are_own_costs(ledger, spreads)
 
     spreads.push(books.post_commitment(drawdown))
   }
 
   (final_books, transfers) = pass_along(books, platforms)
-  Statement { books: final_books, billed, spreads, transfers }
+  Statement { books: final_books, billed, spreads, transfers, own: proof_only(books) }
 }
 
 fn Books.post_commitment(edit self, drawdown: Drawdown) -> Spread {
   claim result.used == drawdown.used_cost() and result.used + result.unused == drawdown.cost()
   claim @usage() == (old self).usage() + result.used
   claim @unused() == (old self).unused() + result.unused
+  claim result.is_of(drawdown)
+  claim every holder: Holder {
+    @row(holder)
+      .exceeds((old self).row(holder), result.used_by(holder), 0, result.unused_by(holder))
+  }
 
   Commitment { name, buyer, .. } = drawdown.commitment
-  spread = Spread { name, buyer, used: drawdown.used_cost(), unused: drawdown.unused_cost() }
-  shares = drawdown.shares()
-  for at, share in shares {
-    invariant @usage() == (old self).usage() + shares[..at].sum(done => done.cents)
+  spread = Spread {
+    name,
+    buyer,
+    used: drawdown.used_cost(),
+    unused: drawdown.unused_cost(),
+    shares: drawdown.shares(),
+  }
 
-    @post(share.holder, Costs { direct: share.cents })
+  shares = spread.shares.entry_list()
+  for at, share in shares {
+    invariant @usage() == (old self).usage() + shares[..at].sum(done => done.value)
+    invariant every holder: Holder {
+      is_done = any i in 0..at { shares[i].key == holder }
+      @row(holder)
+        .exceeds((old self).row(holder), if is_done { spread.used_by(holder) } else { 0 }, 0, 0)
+    }
+
+    @post(share.key, Costs { direct: share.value })
   }
 
   if spread.unused != 0 {
@@ -103,6 +170,7 @@ fn Books.post_commitment(edit self, drawdown: Drawdown) -> Spread {
 
 fn billed_costs(ledger: Ledger) -> Books {
   claim result.usage() == numbers.nearest_cents(ledger.billed) and result.unused() == 0
+  claim result.are_own_costs(ledger, [])
 
   entries = ledger.tallies.entry_list().sorted_by(entry => entry.key.sort_key())
   shares = rounding.round_together(
@@ -111,8 +179,17 @@ fn billed_costs(ledger: Ledger) -> Books {
     numbers.nearest_cents(ledger.billed),
   )
 
+  prove every i in 0..entries.size {
+    every j in 0..i { entries[i].key != entries[j].key }
+  }
+
   var books = Books {}
   for at, direct in shares {
+    invariant every i in 0..at { books.row(entries[i].key) == Costs { direct: shares[i] } }
+    invariant every holder: Holder {
+      books.row(holder) == Costs {} or any i in 0..at { entries[i].key == holder }
+    }
+
     invariant books.usage() == shares[..at].sum() and books.unused() == 0
 
     books.post(entries[at].key, Costs { direct })

@@ -34,7 +34,8 @@ test "a prepayment is spread in place of its purchase, and the buyer has what we
     [commitment(1000, 0, 10)],
   )
   expect statement.billed == 7
-  expect statement.spreads == [Spread { name: "plan", buyer: "c", used: 75, unused: 925 }]
+  shares = Map.of_pairs([(Holder.owner("a"), 50), (Holder.nobody(:contested(["one", "two"])), 25)])
+  expect statement.spreads == [Spread { name: "plan", buyer: "c", used: 75, unused: 925, shares }]
   expect statement.books == Books {
     owners: Map.of_pairs([("a", Costs { direct: 57 }), ("c", Costs { unused: 925 })]),
     unassigned: Map.of_pairs([(Reason.contested(["one", "two"]), Costs { direct: 25 })]),
