@@ -3,6 +3,8 @@
 // Each platform starts with a weight for each of its users. Then one platform at a time is
 // replaced, wherever it's a user, by its own users, until only teams are left. That solves the
 // reciprocal method's equations exactly, and the order of the platforms makes no difference.
+part platform_proofs
+
 import big { Integer }
 import ./numbers { Fine }
 import ./rounding
@@ -15,29 +17,144 @@ pub data Usage { platform: Text, user: Text, amount: Amount }
 // A `team` of none stands for the part of a cost that never reaches one.
 pub data Payer { team: Text?, weight: Integer }
 
-// Returns each platform's final payers, in order of name. Their weights are all positive.
-pub fn final_payers(usages: [Usage]) -> Map<Text, List<Payer>> {
-  platforms = Set.of(usages.map(usage => usage.platform))
-  teams = Set.of(usages.map(usage => usage.user)).difference(platforms).keys().sorted()
+spec fn is_platform(usages: [Usage], name: Text) -> Bool {
+  any usage in usages { usage.platform == name }
+}
 
-  // A row has a column for each platform, then for each team, and last for nobody.
+// Whether `user` uses `platform`, either itself or through other platforms. That's so if it's in
+// every group that has the platform, and has all who use any of its members.
+spec fn reaches(usages: [Usage], platform: Text, user: Text) -> Bool {
+  opaque
+  every group: Set<Text> {
+    has_its_users = every usage in usages {
+      if usage.amount > 0 and group.has(usage.platform) { group.has(usage.user) }
+    }
+
+    if has_its_users and group.has(platform) { group.has(user) }
+  }
+}
+
+// Whether a cost can be split among them: there's a payer, each has a weight, and none is there
+// twice.
+pub spec fn can_share(payers: [Payer]) -> Bool {
+  payers.size > 0 and every at, payer in payers {
+    payer.weight.value() > 0 and every earlier in 0..at { payers[earlier].team != payer.team }
+  }
+}
+
+// Whether each platform's cost can be passed on in one step, with none of it left on a platform.
+pub spec fn are_final(platforms: Map<Text, List<Payer>>) -> Bool {
+  every _, payers in platforms {
+    can_share(payers) and every payer in payers {
+      if payer.team is some(team) { not platforms.has(team) }
+    }
+  }
+}
+
+// Returns each platform's final payers, in order of name.
+pub fn final_payers(usages: [Usage]) -> Map<Text, List<Payer>> {
+  claim every name: Text { result.has(name) == is_platform(usages, name) }
+  claim are_final(result)
+
+  // A team that uses a platform neither itself nor through another isn't among its payers.
+  claim every platform, payers in result {
+    every payer in payers {
+      if payer.team is some(team) { reaches(usages, platform, team) }
+    }
+  }
+
+  (names, platform_count) = names_in(usages)
+  var rows = usage_rows(usages, names, platform_count)
+  for platform in 0..platform_count {
+    invariant rows.size == platform_count and is_table(rows, names.size + 1)
+    invariant is_solved_up_to(rows, platform)
+    invariant has_only_users(rows, usages, names)
+
+    spec before = rows
+    eliminate(edit rows, platform)
+    proof keeps_only_users(before, rows, platform, usages, names)
+  }
+
+  var payers = Map<Text, List<Payer>>()
+  for at, row in rows {
+    invariant every name: Text {
+      payers.has(name) == any done in 0..at { names[done] == name }
+    }
+
+    invariant every done in 0..at {
+      payers.get(names[done]) is some(found) and lists_row(found, rows[done], names)
+    }
+
+    payers[names[at]] = payers_in(row, names)
+  }
+
+  payers
+}
+
+// Returns the platforms and then the teams, and how many are platforms.
+fn names_in(usages: [Usage]) -> (List<Text>, Size) {
+  claim are_columns(result.0, result.1, usages)
+
+  platforms = Set.of(usages.map(usage => usage.platform))
+  users = Set.of(usages.map(usage => usage.user))
+  teams = users.difference(platforms).keys().sorted()
+  prove every usage in usages { platforms.has(usage.platform) and users.has(usage.user) }
+  prove every name in platforms { (platforms.keys() + teams).has(name) }
+  prove every name in users { platforms.has(name) or teams.has(name) }
+  prove every name in users { (platforms.keys() + teams).has(name) }
+  (platforms.keys() + teams, platforms.size)
+}
+
+// Each platform gets a row, with a column for each name, and a last one for nobody.
+fn usage_rows(usages: [Usage], names: [Text], platform_count: Size) -> List<List<Integer>> {
+  proved require are_columns(names, platform_count, usages)
+  claim result.size == platform_count and is_table(result, names.size + 1)
+  claim has_only_users(result, usages, names)
+
   var columns = Map<Text, Int>()
-  for name in platforms.keys() + teams { columns[name] = columns.size }
-  var rows = List.filled(platforms.size, List.filled(columns.size + 1, Integer.from_int(0)))
+  for at, name in names {
+    invariant every done in 0..at { columns.get(names[done]) == done }
+
+    columns[name] = at
+  }
+
+  var rows = List.filled(platform_count, List.filled(names.size + 1, Integer.from_int(0)))
   for usage in usages {
+    invariant rows.size == platform_count and is_table(rows, names.size + 1)
+    invariant has_only_users(rows, usages, names)
+
+    prove names[columns[usage.platform]] == usage.platform
+      and names[columns[usage.user]] == usage.user
+    prove if usage.amount > 0 { reaches(usages, usage.platform, usage.user) }
     edit weight = rows[columns[usage.platform]][columns[usage.user]]
     weight = weight.add(Integer.from_i128(usage.amount))
   }
 
   for edit row in rows { reduce(edit row) }
-  for platform in 0..rows.size { eliminate(edit rows, platform) }
+  rows
+}
 
-  var payers = Map<Text, List<Payer>>()
-  for platform in platforms {
-    edit found = payers.get_or_insert(platform, [])
-    for at, weight in rows[columns[platform]][platforms.size..] {
-      if not weight.is_zero() { found.push(Payer { team: teams.get(at), weight }) }
+fn payers_in(row: [Integer], names: [Text]) -> List<Payer> {
+  proved require row.size == names.size + 1 and are_weights(row) and has_weight(row)
+  proved require are_distinct(names)
+  claim lists_row(result, row, names)
+
+  var payers = List<Payer>()
+  for at, weight in row {
+    invariant every payer in payers {
+      payer.weight.value() > 0
+        and any column in 0..at { row[column].value() > 0 and payer.team == names.get(column) }
     }
+
+    invariant every i, payer in payers {
+      every earlier in 0..i { payers[earlier].team != payer.team }
+    }
+
+    invariant every column in 0..at {
+      if row[column].value() > 0 { payers.size > 0 }
+    }
+
+    if not weight.is_zero() { payers.push(Payer { team: names.get(at), weight }) }
   }
 
   payers
@@ -45,31 +162,89 @@ pub fn final_payers(usages: [Usage]) -> Map<Text, List<Payer>> {
 
 // Replaces `platform` by its users in every row.
 fn eliminate(edit rows: [List<Integer>], platform: Int) {
-  // What comes back to a platform goes out again in the same proportions, so it can be dropped.
-  var users = copy rows[platform]
-  users[platform] = Integer.from_int(0)
-  if users.all(weight => weight.is_zero()) { users[users.size - 1] = Integer.from_int(1) }
+  spec width = (old rows)[platform].size
+  proved require 0 <= platform < rows.size < rows[platform].size
+    and is_table(rows, rows[platform].size)
+  proved require is_solved_up_to(rows, platform)
+  claim is_table(rows, width) and is_solved_up_to(rows, platform + 1)
+  claim passes_through(old rows, rows, platform)
+
+  users = users_of(rows[platform], platform)
   total = rounding.sum(users)
-
   for at, edit row in rows {
-    passed = replace(edit row[platform], Integer.from_int(0))
-    if at == platform or passed.is_zero() { continue }
+    invariant every done in 0..at {
+      done == platform or is_substituted(rows[done], (old rows)[done], platform, users)
+    }
 
-    for column, edit weight in row { weight = weight.mul(total).add(passed.mul(users[column])) }
-    reduce(edit row)
+    invariant every later in at..rows.size { rows[later] == (old rows)[later] }
+
+    if at != platform { substitute(edit row, platform, users, total) }
   }
 
   rows[platform] = users
 }
 
+// What comes back to a platform goes out again in the same proportions, so it can be dropped.
+fn users_of(row: [Integer], platform: Int) -> List<Integer> {
+  proved require 0 <= platform < row.size - 1 and are_weights(row)
+  claim result.size == row.size and are_weights(result) and has_weight(result)
+  claim every at in 0..row.size - 1 {
+    result[at].value() == if at == platform { 0 } else { row[at].value() }
+  }
+
+  var users = copy row
+  users[platform] = Integer.from_int(0)
+  if users.all(weight => weight.is_zero()) { users[users.size - 1] = Integer.from_int(1) }
+  users
+}
+
+// Hands the row's weight for `platform` on to `users`, whose weights add up to `total`.
+fn substitute(edit row: [Integer], platform: Int, users: [Integer], total: Integer) {
+  proved require 0 <= platform < row.size and users.size == row.size
+  proved require are_weights(row)
+    and are_weights(users)
+    and users[platform].value() == 0
+    and total.value() > 0
+  claim is_substituted(row, old row, platform, users)
+
+  passed = replace(edit row[platform], Integer.from_int(0))
+  if passed.is_zero() { return }
+
+  spec kept = row
+  for column, edit weight in row {
+    invariant every at in 0..row.size {
+      row[at].value()
+        == if at < column {
+          kept[at].value() * total.value() + passed.value() * users[at].value()
+        } else {
+          kept[at].value()
+        }
+    }
+
+    weight = weight.mul(total).add(passed.mul(users[column]))
+  }
+
+  reduce(edit row)
+}
+
 // Only a row's proportions matter. Without this, its numbers would double in length at each step.
 fn reduce(edit row: [Integer]) {
+  proved require are_weights(row)
+  claim are_weights(row)
+  claim every at, weight in row { (weight.value() > 0) == ((old row)[at].value() > 0) }
+
   var common = big.Nat.zero()
   for weight in row { common = weight.magnitude.gcd(common) }
   if common.is_zero() { return }
 
-  for edit weight in row {
+  for done, edit weight in row {
+    invariant every at in 0..row.size {
+      (old row)[at].value() == row[at].value() * if at < done { common.value() } else { 1 }
+    }
+
+    // The library's gcd is only tested, so a proof can't take it to divide evenly.
     division = weight.magnitude.div_rem(common) else panic("it isn't zero")
+    if not division.remainder.is_zero() { panic("the gcd divides each weight") }
     weight = division.quotient.to_integer()
   }
 }
