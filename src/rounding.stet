@@ -49,8 +49,10 @@ pub fn round_together(numerators: [Integer], denominator: Integer, total: Cents)
   shares
 }
 
-// Splits `total` in proportion to `weights`, whose sum has to be positive.
+// Splits `total` in proportion to `weights`.
 pub fn split(total: Cents, weights: [Integer]) -> List<Cents> {
+  proved require weights.sum(weight => weight.value()) > 0
+  proved require every weight in weights { weight.value() >= 0 }
   claim result.size == weights.size
   claim result.sum() == total
   claim every at, cents in result {

@@ -4,7 +4,7 @@ import ./commitments { Commitment, Drawdown }
 import ./holders { Holder, Reason }
 import ./ledger { Ledger }
 import ./numbers { Cents }
-import ./platforms { Payer }
+import ./platforms { Payer, are_final, can_share }
 import ./rounding
 
 pub data Costs { direct: Cents = 0, shared: Cents = 0, unused: Cents = 0 }
@@ -91,6 +91,66 @@ pub fn Spread.cost(self) -> Cents { @used + @unused }
 // The part of a platform's own costs that a team, or nobody, ends up with.
 pub data Transfer { platform: Text, team: Text?, costs: Costs }
 
+spec fn Transfer.goes_to(self, holder: Holder) -> Bool {
+  match holder {
+    :owner(name) => @team == name
+    :nobody(reason) => @team is none and reason == :reaches_no_team(@platform)
+  }
+}
+
+// Whether the row is `own` plus what the transfers bring to `holder`, each in its own column.
+spec fn Costs.receives(self, own: Costs, holder: Holder, transfers: [Transfer]) -> Bool {
+  @exceeds(
+    own,
+    0,
+    transfers.sum(part => if part.goes_to(holder) { part.costs.shared } else { 0 }),
+    transfers.sum(part => if part.goes_to(holder) { part.costs.unused } else { 0 }),
+  )
+}
+
+spec fn sent_by(transfers: [Transfer], platform: Text) -> [Transfer] {
+  transfers.filter(part => part.platform == platform)
+}
+
+// Whether the parts pass on all of a platform's own costs, and give each payer its share by weight.
+spec fn divides(parts: [Transfer], own: Costs, payers: [Payer]) -> Bool {
+  opaque
+  total = payers.sum(payer => payer.weight.value())
+
+  parts.sum(part => part.costs.shared) == own.direct + own.shared
+    and parts.sum(part => part.costs.unused) == own.unused
+    and every payer in payers {
+      shared = parts.sum(part => if part.team == payer.team { part.costs.shared } else { 0 })
+      unused = parts.sum(part => if part.team == payer.team { part.costs.unused } else { 0 })
+      rounding.is_within_a_cent(shared, payer.weight.value() * (own.direct + own.shared), total)
+        and rounding.is_within_a_cent(unused, payer.weight.value() * own.unused, total)
+    }
+}
+
+spec fn Transfer.is_to_a_payer(self, platforms: Map<Text, List<Payer>>) -> Bool {
+  platforms.get(@platform) is some(payers) and any payer in payers { payer.team == @team }
+}
+
+// Whether these are the books `own`, with each platform's costs moved to its payers.
+spec fn Books.are_passed_along(
+  self,
+  own: Books,
+  platforms: Map<Text, List<Payer>>,
+  transfers: [Transfer],
+) -> Bool {
+  (every transfer in transfers { transfer.is_to_a_payer(platforms) })
+    and (every platform, payers in platforms {
+      divides(sent_by(transfers, platform), own.row(:owner(platform)), payers)
+    })
+    and every holder: Holder {
+      if holder is :owner(name) and platforms.has(name) {
+        @row(holder) == Costs {}
+      } else {
+        @row(holder).receives(own.row(holder), holder, transfers)
+      }
+    }
+}
+
 pub type Statement {
   pub readonly books: Books,
   pub readonly billed: Cents,  // apart from prepayments
@@ -106,6 +166,7 @@ pub type Statement {
   claim @books.unused() == @spreads.sum(spread => spread.unused)
 
 pub fn Statement.of(ledger: Ledger, platforms: Map<Text, List<Payer>>) -> Statement {
+  proved require are_final(platforms)
   claim result.billed == numbers.nearest_cents(ledger.billed)
   claim result.spreads.size == ledger.drawdowns.size
   claim every at, drawdown in ledger.drawdowns.values() {
@@ -115,6 +176,18 @@ pub fn Statement.of(ledger: Ledger, platforms: Map<Text, List<Payer>>) -> Statem
   }
 
   claim result.own.are_own_costs(ledger, result.spreads)
+  claim result.books.are_passed_along(result.own, platforms, result.transfers)
+
+  // A team that's no platform's payer is charged nothing for any of them.
+  claim every team: Text {
+    is_payer = any _, payers in platforms {
+      any payer in payers { payer.team == team }
+    }
+
+    is_payer
+      or platforms.has(team)
+      or result.books.row(:owner(team)) == result.own.row(:owner(team))
+  }
 
   billed = numbers.nearest_cents(ledger.billed)
   var books = billed_costs(ledger), spreads = List<Spread>()
@@ -127,6 +200,14 @@ pub fn Statement.of(ledger: Ledger, platforms: Map<Text, List<Payer>>) -> Statem
   }
 
   (final_books, transfers) = pass_along(books, platforms)
+  prove every team: Text {
+    if every part in transfers { part.team != team } {
+      platforms.has(team) or final_books.row(:owner(team)) == books.row(:owner(team))
+    }
+  } by {
+    only_payers_receive(transfers, team)
+  }
+
   Statement { books: final_books, billed, spreads, transfers, own: proof_only(books) }
 }
 
@@ -200,7 +281,9 @@ fn billed_costs(ledger: Ledger) -> Books {
 
 // Moves each platform's own costs to those who end up paying for it.
 fn pass_along(own: Books, platforms: Map<Text, List<Payer>>) -> (Books, List<Transfer>) {
+  proved require are_final(platforms)
   claim result.0.usage() == own.usage() and result.0.unused() == own.unused()
+  claim result.0.are_passed_along(own, platforms, result.1)
 
   var books = Books { unassigned: own.unassigned }, transfers = List<Transfer>()
   spec unassigned = books
@@ -209,22 +292,88 @@ fn pass_along(own: Books, platforms: Map<Text, List<Payer>>) -> (Books, List<Tra
     invariant books.usage()
       == unassigned.usage() + owners[..at].sum(done => done.value.direct + done.value.shared)
     invariant books.unused() == unassigned.unused() + owners[..at].sum(done => done.value.unused)
+    invariant every transfer in transfers {
+      transfer.is_to_a_payer(platforms) and any i in 0..at { owners[i].key == transfer.platform }
+    }
+
+    invariant every i in 0..at {
+      if platforms.get(owners[i].key) is some(payers) {
+        divides(sent_by(transfers, owners[i].key), owners[i].value, payers)
+      }
+    }
+
+    invariant every holder: Holder {
+      is_kept = match holder {
+        :owner(name) => not platforms.has(name) and any i in 0..at { owners[i].key == name }
+        :nobody(_) => true
+      }
+
+      books.row(holder)
+        .receives(if is_kept { own.row(holder) } else { Costs {} }, holder, transfers)
+    }
 
     match platforms.get(owner.key) {
-      some(payers) => transfers.append(books.post_platform(owner.key, owner.value, payers))
+      some(payers) => {
+        parts = books.post_platform(owner.key, owner.value, payers)
+        prove sent_by(transfers, owner.key).is_empty()
+        prove every name: Text {
+          sent_by(transfers + parts, name)
+            == if name == owner.key { parts } else { sent_by(transfers, name) }
+        } by {
+          sent_by_one(transfers, parts, owner.key, name)
+        }
+
+        transfers.append(parts)
+      }
       none => books.post(:owner(owner.key), owner.value)
     }
+  }
+
+  prove every platform, payers in platforms {
+    if not own.owners.has(platform) { divides(sent_by(transfers, platform), Costs {}, payers) }
+  } by {
+    prove sent_by(transfers, platform).is_empty()
+    has_weight(payers)
+    unfold divides(sent_by(transfers, platform), Costs {}, payers) 1
   }
 
   (books, transfers)
 }
 
+proof fn sent_by_one(earlier: [Transfer], parts: [Transfer], platform: Text, name: Text) {
+  require every part in parts { part.platform == platform }
+  claim sent_by(earlier + parts, name)
+    == sent_by(earlier, name) + if name == platform { parts } else { [] }
+}
+
+proof fn has_weight(payers: [Payer]) {
+  require can_share(payers)
+  claim payers.sum(payer => payer.weight.value()) > 0
+}
+
+proof fn only_payers_receive(transfers: [Transfer], team: Text) {
+  require every part in transfers { part.team != team }
+  claim transfers.sum(part => if part.goes_to(:owner(team)) { part.costs.shared } else { 0 }) == 0
+  claim transfers.sum(part => if part.goes_to(:owner(team)) { part.costs.unused } else { 0 }) == 0
+}
+
 // A platform's unused commitment is split by itself, so that it stays unused on its users' books.
 fn Books.post_platform(edit self, platform: Str, own: Costs, payers: [Payer]) -> List<Transfer> {
+  proved require can_share(payers)
   claim @usage() == (old self).usage() + own.direct + own.shared
   claim @unused() == (old self).unused() + own.unused
+  claim divides(result, own, payers)
+  claim every part in result {
+    part.platform == platform and any payer in payers { payer.team == part.team }
+  }
+
+  claim every holder: Holder {
+    @row(holder).receives((old self).row(holder), holder, result)
+  }
 
   weights = payers.map(payer => payer.weight)
+  proof has_weight(payers)
+  prove weights.sum(weight => weight.value()) == payers.sum(payer => payer.weight.value())
   usage_shares = rounding.split(own.direct + own.shared, weights)
   unused_shares = rounding.split(own.unused, weights)
 
@@ -232,6 +381,27 @@ fn Books.post_platform(edit self, platform: Str, own: Costs, payers: [Payer]) ->
   for at, payer in payers {
     invariant @usage() == (old self).usage() + usage_shares[..at].sum()
     invariant @unused() == (old self).unused() + unused_shares[..at].sum()
+    invariant transfers.sum(part => part.costs.shared) == usage_shares[..at].sum()
+    invariant transfers.sum(part => part.costs.unused) == unused_shares[..at].sum()
+    invariant every part in transfers {
+      part.platform == platform and any i in 0..at { payers[i].team == part.team }
+    }
+
+    invariant every holder: Holder {
+      @row(holder).receives((old self).row(holder), holder, transfers)
+    }
+
+    invariant every i, each_payer in payers {
+      shared =
+        transfers.sum(part => if part.team == each_payer.team { part.costs.shared } else { 0 })
+      unused =
+        transfers.sum(part => if part.team == each_payer.team { part.costs.unused } else { 0 })
+      if i < at {
+        shared == usage_shares[i] and unused == unused_shares[i]
+      } else {
+        shared == 0 and unused == 0
+      }
+    }
 
     costs = Costs { shared: usage_shares[at], unused: unused_shares[at] }
     if costs == Costs {} { continue }
