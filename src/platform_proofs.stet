@@ -51,6 +51,7 @@ spec fn is_substituted(row: [Integer], before: [Integer], platform: Int, users: 
     and row.size == before.size
     and row.size == users.size
     and are_weights(row)
+    and (any factor: Factor { is_mix(row, before, platform, users, factor.value) })
     and every column, weight in row {
       (weight.value() > 0)
         == (column != platform
@@ -72,9 +73,16 @@ spec fn passes_through(before: [List<Integer>], rows: [List<Integer>], platform:
 }
 
 spec fn lists_row(payers: [Payer], row: [Integer], names: [Text]) -> Bool {
-  can_share(payers) and every payer in payers {
-    any column, weight in row { weight.value() > 0 and payer.team == names.get(column) }
-  }
+  can_share(payers)
+    and (every solution: Solution {
+      every platform: Text {
+        solution.agrees_with(platform, payers)
+          == (solution.imbalance(row, row.size, names, platform) == 0)
+      }
+    })
+    and every payer in payers {
+      any column, weight in row { weight.value() > 0 and payer.team == names.get(column) }
+    }
 }
 
 proof fn reaches_through(usages: [Usage], first: Text, second: Text, third: Text) {

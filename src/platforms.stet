@@ -3,7 +3,7 @@
 // Each platform starts with a weight for each of its users. Then one platform at a time is
 // replaced, wherever it's a user, by its own users, until only teams are left. That solves the
 // reciprocal method's equations exactly, and the order of the platforms makes no difference.
-part platform_proofs
+part platform_proofs, platform_equations
 
 import big { Integer }
 import ./numbers { Fine }
@@ -51,6 +51,41 @@ pub spec fn are_final(platforms: Map<Text, List<Payer>>) -> Bool {
   }
 }
 
+// How much of a cost would end up with some team, if it started at each name. The parts are in any
+// one unit, such as thirds. A distance counts the steps from a name to that team.
+spec data Solution { parts: Map<Text, Integer>, distances: Map<Text, Int> }
+
+spec fn Solution.part(self, name: Text?) -> Int {
+  if name is some(known) and @parts.get(known) is some(part) { part.value() } else { 0 }
+}
+
+spec fn Solution.is_nearer(self, user: Text, platform: Text) -> Bool {
+  @part(user) != 0 and (@distances.get(user) else 0) < (@distances.get(platform) else 0)
+}
+
+// How far `usage` pulls the platform's part toward that of its user.
+spec fn Solution.pull(self, usage: Usage, platform: Text) -> Int {
+  if usage.platform == platform { usage.amount * (@part(usage.user) - @part(platform)) } else { 0 }
+}
+
+// The reciprocal method's equations: each platform's part is the average of its users' parts, by
+// usage. In a closed loop any part would do for that, so one that leads to no team has to be 0.
+spec fn Solution.solves(self, usages: [Usage]) -> Bool {
+  every platform: Text {
+    leads_out = any usage in usages {
+      usage.platform == platform and usage.amount > 0 and @is_nearer(usage.user, platform)
+    }
+
+    usages.sum(usage => @pull(usage, platform)) == 0
+      and (leads_out or @part(platform) == 0 or not is_platform(usages, platform))
+  }
+}
+
+// Whether the platform's part is also the average of its final payers' parts, by weight.
+spec fn Solution.agrees_with(self, platform: Text, payers: [Payer]) -> Bool {
+  payers.sum(payer => payer.weight.value() * (@part(payer.team) - @part(platform))) == 0
+}
+
 // Returns each platform's final payers, in order of name.
 pub fn final_payers(usages: [Usage]) -> Map<Text, List<Payer>> {
   claim every name: Text { result.has(name) == is_platform(usages, name) }
@@ -63,16 +98,29 @@ pub fn final_payers(usages: [Usage]) -> Map<Text, List<Payer>> {
     }
   }
 
+  // The weights are exactly the proportions that the equations give.
+  claim every solution: Solution {
+    if solution.solves(usages) {
+      every platform, payers in result { solution.agrees_with(platform, payers) }
+    }
+  }
+
   (names, platform_count) = names_in(usages)
   var rows = usage_rows(usages, names, platform_count)
   for platform in 0..platform_count {
     invariant rows.size == platform_count and is_table(rows, names.size + 1)
     invariant is_solved_up_to(rows, platform)
     invariant has_only_users(rows, usages, names)
+    invariant keeps_solutions(rows, usages, names)
 
     spec before = rows
     eliminate(edit rows, platform)
     proof keeps_only_users(before, rows, platform, usages, names)
+    prove every solution: Solution {
+      if solution.solves(usages) { solution.fits(rows, names) }
+    } by {
+      elimination_fits(solution, before, rows, platform, names)
+    }
   }
 
   var payers = Map<Text, List<Payer>>()
@@ -110,6 +158,7 @@ fn usage_rows(usages: [Usage], names: [Text], platform_count: Size) -> List<List
   proved require are_columns(names, platform_count, usages)
   claim result.size == platform_count and is_table(result, names.size + 1)
   claim has_only_users(result, usages, names)
+  claim keeps_solutions(result, usages, names)
 
   var columns = Map<Text, Int>()
   for at, name in names {
@@ -119,18 +168,55 @@ fn usage_rows(usages: [Usage], names: [Text], platform_count: Size) -> List<List
   }
 
   var rows = List.filled(platform_count, List.filled(names.size + 1, Integer.from_int(0)))
-  for usage in usages {
+  for done, usage in usages {
     invariant rows.size == platform_count and is_table(rows, names.size + 1)
     invariant has_only_users(rows, usages, names)
+    invariant every solution: Solution { solution.tallies(rows, usages[..done], names) }
+    invariant every seen in usages[..done] {
+      if seen.amount > 0 { weighs(rows, columns[seen.platform], columns[seen.user]) }
+    }
+
+    spec before = rows
 
     prove names[columns[usage.platform]] == usage.platform
       and names[columns[usage.user]] == usage.user
     prove if usage.amount > 0 { reaches(usages, usage.platform, usage.user) }
     edit weight = rows[columns[usage.platform]][columns[usage.user]]
     weight = weight.add(Integer.from_i128(usage.amount))
+    prove every solution: Solution { solution.tallies(rows, usages[..done] + [usage], names) } by {
+      usage_is_tallied(
+        solution,
+        before,
+        rows,
+        usages[..done],
+        usage,
+        names,
+        columns[usage.platform],
+        columns[usage.user],
+      )
+    }
+
+    prove usages[..done + 1] == usages[..done] + [usage]
   }
 
-  for edit row in rows { reduce(edit row) }
+  spec summed = rows
+  prove every solution: Solution {
+    if solution.solves(usages) { solution.fits(summed, names) }
+  }
+
+  for done, edit row in rows {
+    invariant every at in 0..done { is_reduced(rows[at], summed[at]) }
+    invariant every at in done..rows.size { rows[at] == summed[at] }
+
+    reduce(edit row)
+  }
+
+  prove every solution: Solution {
+    if solution.solves(usages) { solution.fits(rows, names) }
+  } by {
+    reduced_rows_fit(solution, summed, rows, names)
+  }
+
   rows
 }
 
@@ -148,6 +234,14 @@ fn payers_in(row: [Integer], names: [Text]) -> List<Payer> {
 
     invariant every i, payer in payers {
       every earlier in 0..i { payers[earlier].team != payer.team }
+    }
+
+    invariant every solution: Solution {
+      every platform: Text {
+        payers.sum(
+          payer => payer.weight.value() * (solution.part(payer.team) - solution.part(platform))
+        ) == solution.imbalance(row, at, names, platform)
+      }
     }
 
     invariant every column in 0..at {
@@ -168,6 +262,7 @@ fn eliminate(edit rows: [List<Integer>], platform: Int) {
   proved require is_solved_up_to(rows, platform)
   claim is_table(rows, width) and is_solved_up_to(rows, platform + 1)
   claim passes_through(old rows, rows, platform)
+  claim is_elimination(old rows, rows, platform)
 
   users = users_of(rows[platform], platform)
   total = rounding.sum(users)
@@ -188,9 +283,7 @@ fn eliminate(edit rows: [List<Integer>], platform: Int) {
 fn users_of(row: [Integer], platform: Int) -> List<Integer> {
   proved require 0 <= platform < row.size - 1 and are_weights(row)
   claim result.size == row.size and are_weights(result) and has_weight(result)
-  claim every at in 0..row.size - 1 {
-    result[at].value() == if at == platform { 0 } else { row[at].value() }
-  }
+  claim are_users(result, row, platform)
 
   var users = copy row
   users[platform] = Integer.from_int(0)
@@ -205,10 +298,14 @@ fn substitute(edit row: [Integer], platform: Int, users: [Integer], total: Integ
     and are_weights(users)
     and users[platform].value() == 0
     and total.value() > 0
+    and total.value() == users.sum(weight => weight.value())
   claim is_substituted(row, old row, platform, users)
 
   passed = replace(edit row[platform], Integer.from_int(0))
-  if passed.is_zero() { return }
+  if passed.is_zero() {
+    proof has_factor(row, old row, platform, users, total.value())
+    return
+  }
 
   spec kept = row
   for column, edit weight in row {
@@ -224,18 +321,24 @@ fn substitute(edit row: [Integer], platform: Int, users: [Integer], total: Integ
     weight = weight.mul(total).add(passed.mul(users[column]))
   }
 
+  spec mixed = row
   reduce(edit row)
+  prove every factor: Factor {
+    if is_multiple(mixed, row, factor.value) { is_mix(row, old row, platform, users, factor.value) }
+  }
 }
 
 // Only a row's proportions matter. Without this, its numbers would double in length at each step.
 fn reduce(edit row: [Integer]) {
   proved require are_weights(row)
-  claim are_weights(row)
-  claim every at, weight in row { (weight.value() > 0) == ((old row)[at].value() > 0) }
+  claim is_reduced(row, old row)
 
   var common = big.Nat.zero()
   for weight in row { common = weight.magnitude.gcd(common) }
-  if common.is_zero() { return }
+  if common.is_zero() {
+    proof is_reduced_by(row, row, 1)
+    return
+  }
 
   for done, edit weight in row {
     invariant every at in 0..row.size {
@@ -247,4 +350,6 @@ fn reduce(edit row: [Integer]) {
     if not division.remainder.is_zero() { panic("the gcd divides each weight") }
     weight = division.quotient.to_integer()
   }
+
+  proof is_reduced_by(row, old row, common.value())
 }
