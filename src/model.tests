@@ -1,195 +1,237 @@
-// Compares the whole command with a slow model in floats, which shares none of its code.
+// Compares the whole command with a slow model of README.md and NOTES.md, which shares none of its
+// code. The model rounds as they say, so the two have to agree to the cent.
 import csv
-import time
-import server/scenarios { run_command, write_file }
+import server/scenarios { run_command }
 import ./main
+import ./worlds { Line, Owner, Plan, Platform, Rule, Small, Use, Word, World }
 
-// With so few values, rules often tie and platforms often form loops.
-type Word = x | y
-type Owner = a | b | p | q | r
-type Platform = p | q | r
-type Hour = Int where -3 <= it <= 5  // from the start of December 2026
-type Length = Int where 1 <= it <= 4
-type Small = Int where 0 <= it <= 5
+// A team or a platform, or else why an amount is unassigned. They sort as spare cents are given
+// out.
+data Party { is_unassigned: Bool = false, label: Text }
+Party is Ordered
 
-data Rule { owner: Owner, account: Word?, resource: Word?, tag: Word? }
+data Figures { direct: Int = 0, shared: Int = 0, unused: Int = 0 }
 
-data Line {
-  start: Hour,
-  length: Length,
-  account: Word,
-  resource: Word,
-  tag: Word,
-  mills: i32,
-  units: Small,
-}
+fn Figures.total(self) -> Int { @direct + @shared + @unused }
 
-data Plan { buyer: Owner?, start: Hour, length: Length, units_per_hour: Length }
-data Use { platform: Platform, user: Owner, amount: Small }
-data World { rules: List<Rule>, lines: List<Line>, plan: Plan, usage: List<Use> }
+fn unassigned(why: Str) -> Party { Party { is_unassigned: true, label: why } }
 
-const plan_hourly_cents = 100_000
-const nobody = ""
-
-fn Plan.hours(self) -> List<Int> { List.filled_by(2 * @length, offset => @start + offset) }
-
-fn Line.covered_hours(self, plan: Plan) -> List<Int> {
-  plan.hours().filter(hour => @start <= hour < @start + @length)
-}
-
-fn Line.units_in(self, hour: Int, plan: Plan) -> F64 {
-  covered = @covered_hours(plan)
-  if covered.has(hour) { F64(@units) / F64(covered.size) } else { 0.0 }
-}
-
+// Each condition is one point, and a resource is worth more than all the others together.
 fn Rule.rank(self) -> Int {
   11 * Int(@resource is not none) + Int(@account is not none) + Int(@tag is not none)
 }
 
-fn owner_of(line: Line, rules: [Rule]) -> Text {
-  matching = rules.filter(
-    rule => (rule.account else line.account) == line.account
-      and (rule.resource else line.resource) == line.resource
-      and (rule.tag else line.tag) == line.tag
-  )
-  best = matching.filter(rule => matching.all(other => other.rank() <= rule.rank()))
-  if best.size == 1 { best[0].owner.name } else { nobody }
+fn Rule.claims(self, line: Line) -> Bool {
+  (@account else line.account) == line.account
+    and (@resource else line.resource) == line.resource
+    and (@tag else line.tag) == line.tag
 }
 
-// Each owner's own usage and unused commitment, in cents.
-fn own_costs(world: World) -> (Map<Text, F64>, Map<Text, F64>) {
-  var usage = Map<Text, F64>(), unused = Map<Text, F64>(), drawn = 0.0, used = 0.0
-  plan = world.plan
-  hours = plan.hours().filter(hour => hour >= 0)
-  for hour in hours {
-    demand = world.lines.sum(line => line.units_in(hour, plan))
-    drawn += demand
-    used += min(demand / F64(plan.units_per_hour), 1.0) * F64(plan_hourly_cents)
+fn party_of(line: Line, rules: [Rule]) -> Party {
+  var best = List<Int>()
+  for number, rule in rules {
+    if rule.claims(line)
+        and not rules.any(other => other.claims(line) and other.rank() > rule.rank()) {
+      best.push(number)
+    }
   }
 
-  unused[plan.buyer?.name else nobody] = F64(hours.size * plan_hourly_cents) - used
+  match best {
+    [] => unassigned("no rule: account \"{line.account.name}\", service \"vm\"")
+    [only] => Party { label: rules[only].owner.name }
+    else =>
+      unassigned("claimed equally by rules {best.map(number => "\"{number}\"").join(" and ")}")
+  }
+}
+
+// Rounds each amount down, and then hands out the rest of `total` a cent at a time.
+fn apportion(total: Int, amounts: Map<Party, i128>, denominator: i128) -> Map<Party, Int> {
+  var cents = Map<Party, Int>()
+  for party, amount in amounts { cents[party] = Int(amount.floor_div(denominator)) }
+  while cents.values().sum() < total {
+    neediest = amounts.keys().sorted().min_by(party => cents[party] * denominator - amounts[party])
+      else panic("there's nobody to pay")
+    cents[neediest] += 1
+  }
+
+  cents
+}
+
+fn by_weight(total: Int, weights: Map<Party, i128>) -> Map<Party, Int> {
+  amounts = Map.of(weights.entry_list(), entry => (entry.key, entry.value * total))
+  apportion(total, amounts, weights.values().sum())
+}
+
+fn nearest_cents(mills: Int) -> Int { mills.sign() * ((mills.abs() + 5) / 10) }
+
+// What the command should find.
+data Model { books: Map<Party, Figures> = Map(), billed: Int = 0, spread: Int = 0 }
+
+fn Model.of(world: World) -> Model {
+  var model = Model {}
+  model.charge_lines(world)
+  model.spread_plan(world, world.plan)
+  for platform in Platform.all { model.pass_on(platform, world.usage) }
+  model
+}
+
+fn Model.charge_lines(edit self, world: World) {
+  var mills = Map<Party, i128>()
   for line in world.lines {
-    edit cents = usage.get_or_insert(owner_of(line, world.rules), 0.0)
-    if line.start >= 0 { cents += F64(line.mills) / 10.0 }
-    if drawn > 0.0 {
-      cents += used * hours.sum(hour => line.units_in(hour, plan)) / drawn
+    if line.start >= 0 {
+      mills.get_or_insert(party_of(line, world.rules), 0) += line.mills
     }
   }
 
-  (usage, unused)
+  @billed = nearest_cents(Int(mills.values().sum()))
+  for party, direct in apportion(@billed, mills, 10) { @books[party] = Figures { direct } }
 }
 
-// Hands each platform's costs to its users again and again. What never leaves is nobody's.
-fn passed_on(own: Map<Text, F64>, usage: [Use]) -> Map<Text, F64> {
-  var steps = Map<(Text, Text), F64>(), names = Owner.all.map(owner => Text(owner.name))
-  for from in names {
-    total = usage.sum(use => if use.platform.name == from { use.amount } else { 0 })
-    for to in names {
-      amount = usage.sum(use => if use.platform.name == from and use.user.name == to {
-        use.amount
-      } else {
-        0
-      })
+// A line has up to 4 hours, so its units in each are a whole number of twelfths.
+fn Line.twelfths_in(self, hour: Int, plan: Plan) -> Int {
+  covered = @covered_hours(plan)
+  if covered.has(hour) { 12 * @units / covered.size } else { 0 }
+}
 
-      steps[(from, to)] = if total == 0 { F64(Int(from == to)) } else { F64(amount) / F64(total) }
+fn Model.spread_plan(edit self, world: World, plan: Plan) {
+  hours = plan.hours().filter(hour => hour >= 0)
+  if hours.is_empty() { return }
+
+  cost = plan.price() * hours.size / plan.hours().size
+  held = 12 * plan.units_per_hour
+  demands = hours.map(hour => world.lines.sum(line => line.twelfths_in(hour, plan)))
+  used = cost * demands.sum(demand => min(demand, held)) / (held * hours.size)
+  @spread += cost
+
+  // A line's units in the month are rounded up at the 18th place, which can settle a spare cent.
+  var units = Map<Party, i128>()
+  for line in world.lines {
+    if not line.covered_hours(plan).any(hour => hours.has(hour)) { continue }
+    twelfths = i128(hours.sum(hour => line.twelfths_in(hour, plan)))
+    units.get_or_insert(party_of(line, world.rules), 0) += (
+      twelfths * 1_000_000_000_000_000_000 + 11
+    ) / 12
+  }
+
+  if demands.sum() > 0 {
+    for party, cents in by_weight(used, units) {
+      @books.get_or_insert(party, Figures {}).direct += cents
     }
   }
 
-  // Each round doubles the number of hand-overs.
-  for _ in 0..20 {
-    before = steps
-    for (from, to), edit part in steps {
-      part = names.sum(via => before[(from, via)] * before[(via, to)])
-    }
-  }
-
-  var passed = Map<Text, F64>()
-  for (from, to), part in steps {
-    if is_platform(from, usage) {
-      passed.get_or_insert(if is_platform(to, usage) { nobody } else { to }, 0.0) += part
-        * (own.get(from) else 0.0)
-    }
-  }
-
-  passed
+  if used == cost { return }
+  buyer = plan.buyer.map(owner => Party { label: owner.name })
+    else unassigned("unused part of commitment \"plan\", which has no buyer")
+  @books.get_or_insert(buyer, Figures {}).unused += cost - used
 }
 
 fn is_platform(name: Str, usage: [Use]) -> Bool { usage.any(use => use.platform.name == name) }
 
-fn at(hour: Int) -> Text {
-  time.format((time.parse("2026-12-01T00:00:00Z") else panic("it's a time")) + 1h * hour)
+fn amount_used(usage: [Use], platform: Str, user: Str) -> Int {
+  usage
+    .filter(use => use.platform.name == platform and use.user.name == user)
+    .sum(use => use.amount)
 }
 
-fn write_files(world: World) {
-  var owners = "rule,owner,account,resource,tags\n"
-  for number, rule in world.rules {
-    tags = rule.tag.map(word => "k={word.name}") else ""
-    owners += "{number},{rule.owner.name},{rule.account?.name else ""},{rule.resource?.name else ""},{tags}\n"
+fn leads_to_a_team(name: Str, usage: [Use], steps: Int = 3) -> Bool {
+  if not is_platform(name, usage) { return true }
+  steps > 0
+    and Owner.all.any(
+      user => amount_used(usage, name, user.name) > 0
+        and leads_to_a_team(user.name, usage, steps - 1)
+    )
+}
+
+fn determinant(m: [List<Int>]) -> Int {
+  m[0][0] * (m[1][1] * m[2][2] - m[1][2] * m[2][1])
+    - m[0][1] * (m[1][0] * m[2][2] - m[1][2] * m[2][0])
+    + m[0][2] * (m[1][0] * m[2][1] - m[1][1] * m[2][0])
+}
+
+// A team's part of each platform, times that platform's whole usage, is the sum of its users' parts
+// times their usage. This solves those three equations by Cramer's rule.
+fn payers_of(platform: Platform, usage: [Use]) -> Map<Party, i128> {
+  open = Platform.all.filter(it => is_platform(it.name, usage) and leads_to_a_team(it.name, usage))
+  equations = List.filled_by(3, at => {
+    row = Platform.all[at]
+    whole = Owner.all.sum(user => amount_used(usage, row.name, user.name))
+    List.filled_by(3, column => match (open.has(row), open.has(Platform.all[column])) {
+      (true, true) =>
+        whole * Int(at == column) - amount_used(usage, row.name, Platform.all[column].name)
+      else => Int(at == column)
+    })
+  })
+
+  var payers = Map<Party, i128>()
+  for team in Owner.all {
+    if is_platform(team.name, usage) { continue }
+    var replaced = copy equations
+    for row in Platform.all {
+      replaced[Int(row)][Int(platform)] = amount_used(usage, row.name, team.name)
+    }
+
+    payers[Party { label: team.name }] = determinant(replaced)
   }
 
-  plan = world.plan
-  var plans = "commitment,buyer,start,end,price,units_per_hour\nplan,{plan.buyer?.name else ""},"
-  plans += "{at(plan.start)},{at(plan.start + plan.hours().size)},"
-  plans += "{plan.hours().size * plan_hourly_cents}e-2,{plan.units_per_hour}\n"
+  rest = determinant(equations) - payers.values().sum()
+  payers[unassigned("part of platform \"{platform.name}\" that no team uses")] = rest
+  payers
+}
 
-  var bill = "start,end,account,service,resource,tags,cost,commitment,covered_units\n"
-  for line in world.lines {
-    bill += "{at(line.start)},{at(line.start + line.length)},{line.account.name},vm,"
-    bill += "{line.resource.name},k={line.tag.name},{line.mills}e-3,"
-    bill += if line.covered_hours(plan).is_empty() { ",\n" } else { "plan,{line.units}\n" }
-  }
+fn Model.pass_on(edit self, platform: Platform, usage: [Use]) {
+  if not is_platform(platform.name, usage) { return }
+  own = @books.swap_remove(Party { label: platform.name }) else return
 
-  var usage = "platform,user,amount\n"
-  for use in world.usage {
-    usage += "{use.platform.name},{use.user.name},{use.amount}\n"
-  }
-
-  for (name, text) in [("owners", owners), ("plans", plans), ("bill", bill), ("usage", usage)] {
-    write_file(name, text)
+  payers = payers_of(platform, usage)
+  unused_shares = by_weight(own.unused, payers)
+  for party, shared in by_weight(own.direct, payers) {
+    unused = unused_shares[party]
+    if shared == 0 and unused == 0 { continue }
+    edit figures = @books.get_or_insert(party, Figures {})
+    figures.shared += shared
+    figures.unused += unused
   }
 }
 
-type Money = Decimal(2)
-data Row { team: Text, direct: Money, shared: Money, unused_prepaid: Money, total: Money }
-Row is csv.Csv
+// Teams come first, and the costliest of them first.
+fn Model.parties(self) -> List<Party> {
+  @books.keys().sorted().sorted_by(party => (party.is_unassigned, -@books[party].total()))
+}
 
-// The model doesn't round. The command rounds each holder's direct cost three times, by under a
-// cent each, and the 8 kinds of line can make 8 holders whose costs end up in one figure.
-const tolerance_cents = 24.0
+fn dollars(cents: Int) -> Text {
+  "{if cents < 0 { "-" } else { "" }}{cents.abs() / 100}.{(cents.abs() % 100).zero_pad(2)}"
+}
+
+fn Figures.columns(self) -> List<Int> { [@direct, @shared, @unused, @total()] }
+
+fn Model.totals_csv(self) -> List<List<Text>> {
+  var rows: List<List<Text>> = [
+    ["team", "direct", "shared", "unused_prepaid", "total", "why_unassigned"],
+  ]
+  for party in @parties() {
+    (team, why) = if party.is_unassigned {
+      (Text(""), party.label)
+    } else {
+      (party.label, Text(""))
+    }
+
+    rows.push([team] + @books[party].columns().map(dollars) + [why])
+  }
+
+  rows
+}
+
+const command = "bill --month 2026-12 --owners owners --commitments plans --usage usage"
 
 fn check(world: World) {
+  model = Model.of(world)
+  expect model.books.values().sum(figures => figures.total()) == model.billed + model.spread
+
   scenarios.run(main.main, autostart: false, () => {
-    write_files(world)
-    run = run_command(
-      "bill --month 2026-12 --owners owners --commitments plans --usage usage --show csv"
-    )
-    expect run.exit_code == 0
-    rows = csv.decode<Row>(run.stdout, ',')
-
-    mills = world.lines.sum(line => if line.start >= 0 { Int(line.mills) } else { 0 })
-    spread = world.plan.hours().count(hour => hour >= 0) * plan_hourly_cents
-    expect rows.sum(row => row.total).units == mills.sign() * ((mills.abs() + 5) / 10) + spread
-    expect rows.all(row => row.direct + row.shared + row.unused_prepaid == row.total)
-    expect not rows.any(row => is_platform(row.team, world.usage))
-
-    (usage, unused) = own_costs(world)
-    shared = passed_on(usage, world.usage)
-    shared_unused = passed_on(unused, world.usage)
-    for team in Owner.all.map(owner => Text(owner.name)) + [Text(nobody)] {
-      if is_platform(team, world.usage) { continue }
-
-      own_rows = rows.filter(row => row.team == team)
-      for (found, expected) in [
-        (own_rows.sum(row => row.direct), usage.get(team) else 0.0),
-        (own_rows.sum(row => row.shared), shared.get(team) else 0.0),
-        (
-          own_rows.sum(row => row.unused_prepaid),
-          (unused.get(team) else 0.0) + (shared_unused.get(team) else 0.0),
-        ),
-      ] {
-        expect (F64(found.units) - expected).abs() < tolerance_cents
-      }
-    }
+    worlds.write_files(world)
+    totals = run_command("{command} --show csv")
+    expect totals.exit_code == 0
+    expect csv.rows(totals.stdout, ',') == model.totals_csv()
   })
 }
 
