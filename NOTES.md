@@ -24,9 +24,13 @@
 - A line's cost belongs to the month in which it starts. Other months' lines are left out, with a
   warning that counts them.
 - A line's covered units are taken to be even over those of its hours that are in the commitment's
-  term, and count in the month of those hours. A line wholly outside the term is refused.
+  term, and count in the month of those hours. A line wholly outside the term is refused, unless it's
+  wholly in other months too.
 - A line that names a commitment that wasn't given is refused, unless it's wholly in other months.
 - A commitment starts and ends on a whole hour, and its price is in whole cents.
+- A commitment's cost so far is rounded to the nearest cent at each month's end, and a month costs
+  the difference.
+- A line's units in a month, and in each hour, are rounded up at the 18th decimal place.
 - A commitment's used cost is rounded down, so part of a cent counts as unused.
 - There's a warning if the bill doesn't span a commitment's hours in the month, since those count as
   unused. There's another if a commitment starts or is paid for in the month, and its prepayment

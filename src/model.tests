@@ -3,7 +3,9 @@
 import csv
 import server/scenarios { run_command }
 import ./main
-import ./worlds { Line, Owner, Plan, Platform, Rule, Small, Use, Word, World }
+import ./worlds {
+  Line, Owner, Plan, PlanName, Platform, Rule, Small, Traits, Use, Word, World, cell,
+}
 
 // A team or a platform, or else why an amount is unassigned. They sort as spare cents are given
 // out.
@@ -16,15 +18,20 @@ fn Figures.total(self) -> Int { @direct + @shared + @unused }
 
 fn unassigned(why: Str) -> Party { Party { is_unassigned: true, label: why } }
 
+fn Traits.all(self) -> List<Word?> { [@account, @service, @resource, @app, @env] }
+
 // Each condition is one point, and a resource is worth more than all the others together.
 fn Rule.rank(self) -> Int {
-  11 * Int(@resource is not none) + Int(@account is not none) + Int(@tag is not none)
+  10 * Int(@traits.resource is not none) + @traits.all().count(word => word is not none)
 }
 
 fn Rule.claims(self, line: Line) -> Bool {
-  (@account else line.account) == line.account
-    and (@resource else line.resource) == line.resource
-    and (@tag else line.tag) == line.tag
+  found = line.traits.all()
+  for at, wanted in @traits.all() {
+    if wanted is not none and wanted != found[at] { return false }
+  }
+
+  true
 }
 
 fn party_of(line: Line, rules: [Rule]) -> Party {
@@ -37,7 +44,9 @@ fn party_of(line: Line, rules: [Rule]) -> Party {
   }
 
   match best {
-    [] => unassigned("no rule: account \"{line.account.name}\", service \"vm\"")
+    [] => unassigned(
+      "no rule: account \"{cell(line.traits.account)}\", service \"{cell(line.traits.service)}\""
+    )
     [only] => Party { label: rules[only].owner.name }
     else =>
       unassigned("claimed equally by rules {best.map(number => "\"{number}\"").join(" and ")}")
@@ -70,15 +79,19 @@ data Model { books: Map<Party, Figures> = Map(), billed: Int = 0, spread: Int = 
 fn Model.of(world: World) -> Model {
   var model = Model {}
   model.charge_lines(world)
-  model.spread_plan(world, world.plan)
+  for name in PlanName.all { model.spread_plan(world, name) }
   for platform in Platform.all { model.pass_on(platform, world.usage) }
   model
+}
+
+fn World.is_charge(self, line: Line) -> Bool {
+  @is_in_month(line.start) and line.kind is not :prepayment(_)
 }
 
 fn Model.charge_lines(edit self, world: World) {
   var mills = Map<Party, i128>()
   for line in world.lines {
-    if line.start >= 0 {
+    if world.is_charge(line) {
       mills.get_or_insert(party_of(line, world.rules), 0) += line.mills
     }
   }
@@ -88,26 +101,31 @@ fn Model.charge_lines(edit self, world: World) {
 }
 
 // A line has up to 4 hours, so its units in each are a whole number of twelfths.
-fn Line.twelfths_in(self, hour: Int, plan: Plan) -> Int {
-  covered = @covered_hours(plan)
-  if covered.has(hour) { 12 * @units / covered.size } else { 0 }
+fn World.twelfths_in(self, hour: Int, line: Line, name: PlanName) -> Int {
+  covered = @covered_hours(line, name)
+  if line.kind is :covered(_, units) and covered.has(hour) { 12 * units / covered.size } else { 0 }
 }
 
-fn Model.spread_plan(edit self, world: World, plan: Plan) {
-  hours = plan.hours().filter(hour => hour >= 0)
+fn Plan.cost_before(self, hour: Int) -> Int {
+  Int(@price).mul_div(hour - @start, @hours().size, :half_up) else panic("it has hours")
+}
+
+fn Model.spread_plan(edit self, world: World, name: PlanName) {
+  plan = world.plans[Int(name)]
+  hours = plan.hours().filter(hour => world.is_in_month(hour))
   if hours.is_empty() { return }
 
-  cost = plan.price() * hours.size / plan.hours().size
+  cost = plan.cost_before(hours[0] + hours.size) - plan.cost_before(hours[0])
   held = 12 * plan.units_per_hour
-  demands = hours.map(hour => world.lines.sum(line => line.twelfths_in(hour, plan)))
+  demands = hours.map(hour => world.lines.sum(line => world.twelfths_in(hour, line, name)))
   used = cost * demands.sum(demand => min(demand, held)) / (held * hours.size)
   @spread += cost
 
   // A line's units in the month are rounded up at the 18th place, which can settle a spare cent.
   var units = Map<Party, i128>()
   for line in world.lines {
-    if not line.covered_hours(plan).any(hour => hours.has(hour)) { continue }
-    twelfths = i128(hours.sum(hour => line.twelfths_in(hour, plan)))
+    if not world.covered_hours(line, name).any(hour => hours.has(hour)) { continue }
+    twelfths = i128(hours.sum(hour => world.twelfths_in(hour, line, name)))
     units.get_or_insert(party_of(line, world.rules), 0) += (
       twelfths * 1_000_000_000_000_000_000 + 11
     ) / 12
@@ -121,7 +139,7 @@ fn Model.spread_plan(edit self, world: World, plan: Plan) {
 
   if used == cost { return }
   buyer = plan.buyer.map(owner => Party { label: owner.name })
-    else unassigned("unused part of commitment \"plan\", which has no buyer")
+    else unassigned("unused part of commitment \"{name.name}\", which has no buyer")
   @books.get_or_insert(buyer, Figures {}).unused += cost - used
 }
 
@@ -237,23 +255,31 @@ fn check(world: World) {
 
 test "the command agrees with the model" (world: World) with scenarios { check(world) }
 
-// Generated worlds seldom have platforms that both cost something and use each other. These do.
+test "the command agrees with the model in a crowded world" (seed: u64) with scenarios {
+  check(World.crowded(seed))
+}
+
+// A quick run may try only a few generated inputs, but it always tries all of these.
+test "the command agrees with the model in a hundred fixed worlds" with scenarios {
+  check(World.crowded(u64(each(0..100))))
+}
+
+// Generated worlds seldom have platforms that all cost something and use each other. These do.
 test "the command agrees with the model when platforms are busy" (
-  plan: Plan,
+  plans: [Plan; 2],
   amounts: [[Small; 5]; 3],
 ) with scenarios {
-  var world = World { rules: [], lines: [], plan, usage: [] }
+  var world = World { edge: :opening, rules: [], lines: [], plans, usage: [] }
   kinds: List<(Owner, Word, Word)> = [(:p, :x, :x), (:q, :x, :y), (:r, :y, :x), (:a, :y, :y)]
-  for (owner, account, tag) in kinds {
-    world.rules.push(Rule { owner, account, resource: none, tag })
+  for (owner, account, app) in kinds {
+    traits = Traits { account, app }
+    world.rules.push(Rule { owner, traits })
     world.lines.push(Line {
       start: 0,
       length: 4,
-      account,
-      resource: :x,
-      tag,
+      traits,
       mills: 1_000_001,
-      units: 1,
+      kind: :covered(:first, 1),
     })
   }
 

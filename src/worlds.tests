@@ -1,4 +1,5 @@
 // Small made-up months, and their files.
+import random { Rng }
 import time
 import server/scenarios { write_file }
 
@@ -6,55 +7,86 @@ import server/scenarios { write_file }
 pub type Word = x | y
 pub type Owner = a | b | p | q | r
 pub type Platform = p | q | r
-pub type Hour = Int where -3 <= it <= 5  // from the start of December 2026
+pub type PlanName = first | second
+pub type Hour = Int where -3 <= it <= 5
 pub type Length = Int where 1 <= it <= 4
 pub type Small = Int where 0 <= it <= 5
 
-pub data Rule { owner: Owner, account: Word?, resource: Word?, tag: Word? }
-
-pub data Line {
-  start: Hour,
-  length: Length,
-  account: Word,
-  resource: Word,
-  tag: Word,
-  mills: i32,
-  units: Small,
+// A rule's conditions, or what's true of a line. `app` and `env` are tags.
+pub data Traits {
+  account: Word? = none,
+  service: Word? = none,
+  resource: Word? = none,
+  app: Word? = none,
+  env: Word? = none,
 }
 
-pub data Plan { buyer: Owner?, start: Hour, length: Length, units_per_hour: Length }
+pub data Rule { owner: Owner, traits: Traits }
+pub type Kind = plain | covered(PlanName, units: Small) | prepayment(PlanName)
+pub data Line { start: Hour, length: Length, traits: Traits, mills: i32, kind: Kind }
+pub data Plan { buyer: Owner?, start: Hour, length: Length, price: u32, units_per_hour: Length }
 pub data Use { platform: Platform, user: Owner, amount: Small }
-pub data World { rules: List<Rule>, lines: List<Line>, plan: Plan, usage: List<Use> }
+
+// December 2026 either starts at hour 0, or ends at hour 3.
+pub table Edge | month_start: Int {
+  opening | 0
+  closing | -741
+}
+
+pub data World {
+  edge: Edge,
+  rules: List<Rule>,
+  lines: List<Line>,
+  plans: [Plan; 2],
+  usage: List<Use>,
+}
+
+pub fn World.is_in_month(self, hour: Int) -> Bool { 0 <= hour - @edge.month_start < 744 }
 
 pub fn Plan.hours(self) -> List<Int> { List.filled_by(2 * @length, offset => @start + offset) }
 
-pub fn Plan.price(self) -> Int { 100_000 * @hours().size }
+pub fn Line.hours(self) -> List<Int> { List.filled_by(@length, offset => @start + offset) }
 
-pub fn Line.covered_hours(self, plan: Plan) -> List<Int> {
-  plan.hours().filter(hour => @start <= hour < @start + @length)
+// A line that misses the plan's term is written as a plain one, since it would be refused.
+pub fn World.covered_hours(self, line: Line, name: PlanName) -> List<Int> {
+  if not (line.kind is :covered(named, _) and named == name) { return [] }
+  @plans[Int(name)].hours().filter(hour => line.hours().has(hour))
 }
 
-fn at(hour: Int) -> Text {
-  time.format((time.parse("2026-12-01T00:00:00Z") else panic("it's a time")) + 1h * hour)
+pub fn cell(word: Word?) -> Text { word?.name else "" }
+
+// The account, service, resource and tags.
+pub fn Traits.cells(self) -> List<Text> {
+  tags = [@app.map(word => "app={word.name}"), @env.map(word => "env={word.name}")]
+  [cell(@account), cell(@service), cell(@resource), tags.filter_map(tag => tag).join(";")]
+}
+
+fn World.period(self, hours: [Int]) -> Text {
+  origin = (time.parse("2026-12-01T00:00:00Z") else panic("it's a time")) - 1h * @edge.month_start
+  "{time.format(origin + 1h * hours[0])},{time.format(origin + 1h * (hours[0] + hours.size))}"
 }
 
 pub fn write_files(world: World) {
-  var owners = "rule,owner,account,resource,tags\n"
+  var owners = "rule,owner,account,service,resource,tags\n"
   for number, rule in world.rules {
-    tags = rule.tag.map(word => "k={word.name}") else ""
-    owners += "{number},{rule.owner.name},{rule.account?.name else ""},{rule.resource?.name else ""},{tags}\n"
+    owners += "{number},{rule.owner.name},{rule.traits.cells().join(",")}\n"
   }
 
-  plan = world.plan
-  var plans = "commitment,buyer,start,end,price,units_per_hour\nplan,{plan.buyer?.name else ""},"
-  plans += "{at(plan.start)},{at(plan.start + plan.hours().size)},"
-  plans += "{plan.price()}e-2,{plan.units_per_hour}\n"
+  var plans = "commitment,buyer,start,end,price,units_per_hour\n"
+  for name in PlanName.all {
+    plan = world.plans[Int(name)]
+    plans += "{name.name},{plan.buyer?.name else ""},{world.period(plan.hours())},"
+    plans += "{plan.price}e-2,{plan.units_per_hour}\n"
+  }
 
-  var bill = "start,end,account,service,resource,tags,cost,commitment,covered_units\n"
+  var bill = "start,end,account,service,resource,tags,cost,kind,commitment,covered_units\n"
   for line in world.lines {
-    bill += "{at(line.start)},{at(line.start + line.length)},{line.account.name},vm,"
-    bill += "{line.resource.name},k={line.tag.name},{line.mills}e-3,"
-    bill += if line.covered_hours(plan).is_empty() { ",\n" } else { "plan,{line.units}\n" }
+    bill += "{world.period(line.hours())},{line.traits.cells().join(",")},{line.mills}e-3,"
+    bill += match line.kind {
+      :covered(name, units) if not world.covered_hours(line, name).is_empty() => "usage,{name.name},{units}\n"
+      :prepayment(name) => "prepayment,{name.name},\n"
+      else => ",,\n"
+    }
   }
 
   var usage = "platform,user,amount\n"
@@ -65,4 +97,72 @@ pub fn write_files(world: World) {
   for (name, text) in [("owners", owners), ("plans", plans), ("bill", bill), ("usage", usage)] {
     write_file(name, text)
   }
+}
+
+fn pick<T: Copy>(edit rng: Rng, choices: [T]) -> T { choices[rng.below(choices.size)] }
+
+fn maybe_word(edit rng: Rng, probability: F64) -> Word? {
+  if rng.chance(probability) { pick(edit rng, Word.all) } else { none }
+}
+
+fn some_traits(edit rng: Rng, probability: F64) -> Traits {
+  Traits {
+    account: maybe_word(edit rng, probability),
+    service: maybe_word(edit rng, probability),
+    resource: maybe_word(edit rng, probability / 2.0),
+    app: maybe_word(edit rng, probability),
+    env: maybe_word(edit rng, probability),
+  }
+}
+
+fn some_plan(edit rng: Rng) -> Plan {
+  Plan {
+    buyer: if rng.chance(0.8) { pick(edit rng, Owner.all) } else { none },
+    start: rng.between(-3, 2),
+    length: rng.between(1, 4),
+    price: u32(rng.below(100_000)),
+    units_per_hour: rng.between(1, 4),
+  }
+}
+
+fn some_line(edit rng: Rng) -> Line {
+  plan = pick(edit rng, PlanName.all)
+  kind: Kind = match rng.below(8) {
+    0 => :prepayment(plan)
+    1 | 2 => :plain
+    else => :covered(plan, rng.between(0, 5))
+  }
+
+  Line {
+    start: rng.between(-3, 5),
+    length: rng.between(1, 4),
+    traits: some_traits(edit rng, 0.9),
+    // Half cents make ties for a spare cent.
+    mills: i32(rng.between(-300, 3000) * pick(edit rng, [1, 5, 1005])),
+    kind,
+  }
+}
+
+// A world with plenty of everything, which generated ones seldom have.
+pub fn World.crowded(seed: u64) -> World {
+  var rng = random.new(seed)
+  var world = World {
+    edge: pick(edit rng, Edge.all),
+    rules: [],
+    lines: [],
+    plans: [some_plan(edit rng), some_plan(edit rng)],
+    usage: [],
+  }
+
+  for _ in 0..rng.between(3, 12) {
+    world.rules.push(Rule { owner: pick(edit rng, Owner.all), traits: some_traits(edit rng, 0.35) })
+  }
+
+  for _ in 0..rng.between(4, 20) { world.lines.push(some_line(edit rng)) }
+  for _ in 0..rng.between(2, 12) {
+    platform = pick(edit rng, Platform.all)
+    world.usage.push(Use { platform, user: pick(edit rng, Owner.all), amount: rng.between(0, 5) })
+  }
+
+  world
 }
