@@ -1,20 +1,15 @@
-// Compares the whole command with a slow model of README.md and NOTES.md, which shares none of its
-// code. The model rounds as they say, so the two have to agree to the cent.
-import csv
-import server/scenarios { run_command }
-import ./main
-import ./worlds {
-  Line, Owner, Plan, PlanName, Platform, Rule, Small, Traits, Use, Word, World, cell,
-}
+// A slow model of README.md and NOTES.md, which shares none of the command's code. It rounds as they
+// say, so the two have to agree to the cent.
+import ./worlds { Line, Owner, Plan, PlanName, Platform, Rule, Traits, Use, Word, World, cell }
 
 // A team or a platform, or else why an amount is unassigned. They sort as spare cents are given
 // out.
-data Party { is_unassigned: Bool = false, label: Text }
-Party is Ordered
+pub data Party { is_unassigned: Bool = false, label: Text }
+pub Party is Ordered
 
-data Figures { direct: Int = 0, shared: Int = 0, unused: Int = 0 }
+pub data Figures { direct: Int = 0, shared: Int = 0, unused: Int = 0 }
 
-fn Figures.total(self) -> Int { @direct + @shared + @unused }
+pub fn Figures.total(self) -> Int { @direct + @shared + @unused }
 
 fn unassigned(why: Str) -> Party { Party { is_unassigned: true, label: why } }
 
@@ -34,7 +29,7 @@ fn Rule.claims(self, line: Line) -> Bool {
   true
 }
 
-fn party_of(line: Line, rules: [Rule]) -> Party {
+pub fn party_of(line: Line, rules: [Rule]) -> Party {
   var best = List<Int>()
   for number, rule in rules {
     if rule.claims(line)
@@ -71,21 +66,25 @@ fn by_weight(total: Int, weights: Map<Party, i128>) -> Map<Party, Int> {
   apportion(total, amounts, weights.values().sum())
 }
 
-fn nearest_cents(mills: Int) -> Int { mills.sign() * ((mills.abs() + 5) / 10) }
+pub fn nearest_cents(mills: Int) -> Int { mills.sign() * ((mills.abs() + 5) / 10) }
+
+pub data PlanCost { name: PlanName, used: Int, cost: Int, is_overdrawn: Bool }
+pub data Transfer { platform: Platform, payer: Party, figures: Figures }
 
 // What the command should find.
-data Model { books: Map<Party, Figures> = Map(), billed: Int = 0, spread: Int = 0 }
+pub data Model {
+  books: Map<Party, Figures> = Map(),
+  billed: Int = 0,
+  plans: List<PlanCost> = [],
+  transfers: List<Transfer> = [],
+}
 
-fn Model.of(world: World) -> Model {
+pub fn Model.of(world: World) -> Model {
   var model = Model {}
   model.charge_lines(world)
   for name in PlanName.all { model.spread_plan(world, name) }
   for platform in Platform.all { model.pass_on(platform, world.usage) }
   model
-}
-
-fn World.is_charge(self, line: Line) -> Bool {
-  @is_in_month(line.start) and line.kind is not :prepayment(_)
 }
 
 fn Model.charge_lines(edit self, world: World) {
@@ -119,7 +118,8 @@ fn Model.spread_plan(edit self, world: World, name: PlanName) {
   held = 12 * plan.units_per_hour
   demands = hours.map(hour => world.lines.sum(line => world.twelfths_in(hour, line, name)))
   used = cost * demands.sum(demand => min(demand, held)) / (held * hours.size)
-  @spread += cost
+  is_overdrawn = cost * demands.sum() / (held * hours.size) > used
+  @plans.push(PlanCost { name, used, cost, is_overdrawn })
 
   // A line's units in the month are rounded up at the 18th place, which can settle a spare cent.
   var units = Map<Party, i128>()
@@ -208,86 +208,11 @@ fn Model.pass_on(edit self, platform: Platform, usage: [Use]) {
     edit figures = @books.get_or_insert(party, Figures {})
     figures.shared += shared
     figures.unused += unused
+    @transfers.push(Transfer { platform, payer: party, figures: Figures { shared, unused } })
   }
 }
 
 // Teams come first, and the costliest of them first.
-fn Model.parties(self) -> List<Party> {
+pub fn Model.parties(self) -> List<Party> {
   @books.keys().sorted().sorted_by(party => (party.is_unassigned, -@books[party].total()))
-}
-
-fn dollars(cents: Int) -> Text {
-  "{if cents < 0 { "-" } else { "" }}{cents.abs() / 100}.{(cents.abs() % 100).zero_pad(2)}"
-}
-
-fn Figures.columns(self) -> List<Int> { [@direct, @shared, @unused, @total()] }
-
-fn Model.totals_csv(self) -> List<List<Text>> {
-  var rows: List<List<Text>> = [
-    ["team", "direct", "shared", "unused_prepaid", "total", "why_unassigned"],
-  ]
-  for party in @parties() {
-    (team, why) = if party.is_unassigned {
-      (Text(""), party.label)
-    } else {
-      (party.label, Text(""))
-    }
-
-    rows.push([team] + @books[party].columns().map(dollars) + [why])
-  }
-
-  rows
-}
-
-const command = "bill --month 2026-12 --owners owners --commitments plans --usage usage"
-
-fn check(world: World) {
-  model = Model.of(world)
-  expect model.books.values().sum(figures => figures.total()) == model.billed + model.spread
-
-  scenarios.run(main.main, autostart: false, () => {
-    worlds.write_files(world)
-    totals = run_command("{command} --show csv")
-    expect totals.exit_code == 0
-    expect csv.rows(totals.stdout, ',') == model.totals_csv()
-  })
-}
-
-test "the command agrees with the model" (world: World) with scenarios { check(world) }
-
-test "the command agrees with the model in a crowded world" (seed: u64) with scenarios {
-  check(World.crowded(seed))
-}
-
-// A quick run may try only a few generated inputs, but it always tries all of these.
-test "the command agrees with the model in a hundred fixed worlds" with scenarios {
-  check(World.crowded(u64(each(0..100))))
-}
-
-// Generated worlds seldom have platforms that all cost something and use each other. These do.
-test "the command agrees with the model when platforms are busy" (
-  plans: [Plan; 2],
-  amounts: [[Small; 5]; 3],
-) with scenarios {
-  var world = World { edge: :opening, rules: [], lines: [], plans, usage: [] }
-  kinds: List<(Owner, Word, Word)> = [(:p, :x, :x), (:q, :x, :y), (:r, :y, :x), (:a, :y, :y)]
-  for (owner, account, app) in kinds {
-    traits = Traits { account, app }
-    world.rules.push(Rule { owner, traits })
-    world.lines.push(Line {
-      start: 0,
-      length: 4,
-      traits,
-      mills: 1_000_001,
-      kind: :covered(:first, 1),
-    })
-  }
-
-  for platform in Platform.all {
-    for user in Owner.all {
-      world.usage.push(Use { platform, user, amount: amounts[Int(platform)][Int(user)] })
-    }
-  }
-
-  check(world)
 }

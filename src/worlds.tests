@@ -43,6 +43,10 @@ pub data World {
 
 pub fn World.is_in_month(self, hour: Int) -> Bool { 0 <= hour - @edge.month_start < 744 }
 
+pub fn World.is_charge(self, line: Line) -> Bool {
+  @is_in_month(line.start) and line.kind is not :prepayment(_)
+}
+
 pub fn Plan.hours(self) -> List<Int> { List.filled_by(2 * @length, offset => @start + offset) }
 
 pub fn Line.hours(self) -> List<Int> { List.filled_by(@length, offset => @start + offset) }

@@ -1,0 +1,250 @@
+// Compares all that the command prints, in each of its views, with what the model says it should.
+import csv
+import server/scenarios { run_command }
+import ./main
+import ./model { Figures, Model, Party }
+import ./worlds { Line, Owner, Plan, PlanName, Platform, Rule, Small, Traits, Use, Word, World }
+
+type Rows = List<List<Text>>
+
+fn dollars(cents: Int) -> Text {
+  "{if cents < 0 { "-" } else { "" }}{cents.abs() / 100}.{(cents.abs() % 100).zero_pad(2)}"
+}
+
+fn grouped(cents: Int) -> Text { dollars(cents).with_commas() }
+
+fn Figures.columns(self) -> List<Int> { [@direct, @shared, @unused, @total()] }
+
+fn Model.spread_cost(self) -> Int { @billed + @plans.sum(plan => plan.cost) }
+
+fn totals_csv(found: Model) -> Rows {
+  var rows: Rows = [["team", "direct", "shared", "unused_prepaid", "total", "why_unassigned"]]
+  for party in found.parties() {
+    (team, why) = if party.is_unassigned {
+      (Text(""), party.label)
+    } else {
+      (party.label, Text(""))
+    }
+
+    rows.push([team] + found.books[party].columns().map(dollars) + [why])
+  }
+
+  rows
+}
+
+// The month's charges, each with its line number in the bill, and whose it is.
+fn charges(world: World) -> List<(Int, Line, Party)> {
+  var found = List<(Int, Line, Party)>()
+  for at, line in world.lines {
+    if world.is_charge(line) {
+      found.push((at + 2, line, model.party_of(line, world.rules)))
+    }
+  }
+
+  found
+}
+
+fn unassigned_csv(world: World) -> Rows {
+  var rows: Rows = [["line", "account", "service", "resource", "tags", "cost", "why_unassigned"]]
+  for (number, line, party) in charges(world) {
+    if not party.is_unassigned { continue }
+    cost = "{F64(line.mills) / 1000.0}"
+    rows.push([Text("{number}")] + line.traits.cells() + [cost, party.label])
+  }
+
+  rows
+}
+
+fn summed_row(label: Str, parts: [Figures]) -> List<Text> {
+  [Text(label)] + List.filled_by(4, column => grouped(parts.sum(part => part.columns()[column])))
+}
+
+fn teams_table(found: Model) -> Rows {
+  teams = found.parties().filter(party => not party.is_unassigned)
+  others = found.parties().filter(party => party.is_unassigned)
+
+  var rows: Rows = [["Team", "Direct", "Shared", "Unused prepaid", "Total"]]
+  for team in teams { rows.push(summed_row(team.label, [found.books[team]])) }
+  rows.push(summed_row("All teams", teams.map(party => found.books[party])))
+  rows.push(summed_row("Unassigned", others.map(party => found.books[party])))
+  rows.push(summed_row("Spread cost", found.books.values()))
+  rows
+}
+
+// A table with no rows is left out.
+fn titled(header: List<Text>, rows: Rows) -> Rows {
+  if rows.is_empty() { [] } else { [header] + rows }
+}
+
+fn unassigned_table(world: World, found: Model) -> Rows {
+  rows = found.parties().filter(party => party.is_unassigned).map(party => {
+    lines = charges(world).filter(charge => charge.2 == party)
+    var row: List<Text> = [grouped(found.books[party].total())]
+    if lines.first() is some(first) { row += [lines.size.with_commas(), "{first.0}"] }
+    row + [party.label]
+  })
+
+  titled(["Unassigned", "Lines", "First line", "Why"], rows)
+}
+
+fn platforms_table(found: Model) -> Rows {
+  var rows: Rows = []
+  for part in found.transfers.sorted_by(part => (Int(part.platform), -part.figures.total())) {
+    payer = if part.payer.is_unassigned { Text("(unassigned)") } else { part.payer.label }
+    rows.push([
+      part.platform.name,
+      payer,
+      grouped(part.figures.shared),
+      grouped(part.figures.unused),
+    ])
+  }
+
+  titled(["Platform", "Paid for by", "Shared", "Unused prepaid"], rows)
+}
+
+fn commitments_table(world: World, found: Model) -> Rows {
+  rows = found.plans.filter(plan => plan.cost > 0).map(plan => {
+    var row: List<Text> = [plan.name.name]
+    if world.plans[Int(plan.name)].buyer is some(buyer) { row.push(buyer.name) }
+    row + [plan.used, plan.cost - plan.used, plan.cost].map(grouped)
+  })
+
+  titled(["Commitment", "Buyer", "Used", "Unused", "This month"], rows)
+}
+
+fn prepaid_mills(world: World, name: PlanName) -> Int {
+  world.lines
+    .filter(line => world.is_in_month(line.start) and line.kind == :prepayment(name))
+    .sum(line => Int(line.mills))
+}
+
+fn reconciliation(world: World, found: Model) -> Rows {
+  prepaid = model.nearest_cents(PlanName.all.sum(name => prepaid_mills(world, name)))
+  [
+    ["Billed", grouped(found.billed + prepaid)],
+    ["Less prepayments", grouped(-prepaid)],
+    ["Plus this month of commitments", grouped(found.plans.sum(plan => plan.cost))],
+    ["Spread cost", grouped(found.spread_cost())],
+  ]
+}
+
+fn report(world: World, found: Model) -> Rows {
+  title: Rows = [["Cloud costs for 2026-12"]]
+  title
+    + teams_table(found)
+    + unassigned_table(world, found)
+    + platforms_table(found)
+    + commitments_table(world, found)
+    + reconciliation(world, found)
+}
+
+// The cells that aren't blank. The examples in main.tests check how they line up.
+fn cells_of(printed: Str) -> Rows {
+  printed.lines().filter(line => not line.is_empty()).map(line => {
+    line.split_text("  ").filter(cell => not cell.is_blank()).map(cell => Text(cell.trim()))
+  })
+}
+
+fn is_bill_short(world: World) -> Bool {
+  seen = world.lines
+    .filter(
+      line => line.kind is not :prepayment(_) and line.hours().any(hour => world.is_in_month(hour))
+    )
+    .flat_map(line => line.hours())
+  world.plans.flat_map(plan => plan.hours()).any(hour => {
+    world.is_in_month(hour) and not (seen.any(it => it <= hour) and seen.any(it => it >= hour))
+  })
+}
+
+fn warnings(world: World, found: Model) -> List<Text> {
+  var all = List<Text>()
+  if charges(world).is_empty() { all.push("the bill has no charges for 2026-12") }
+  left_out = world.lines.count(line => not world.is_in_month(line.start))
+  if left_out > 0 {
+    all.push("left out {left_out.with_noun("line", "lines")} of other months")
+  }
+
+  if is_bill_short(world) {
+    all.push("the bill doesn't span the month, and commitments count as unused where it's silent")
+  }
+
+  for name in PlanName.all {
+    if found.plans.any(plan => plan.name == name and plan.is_overdrawn) {
+      all.push("in some hours the bill draws more on {name.name} than its units_per_hour")
+    }
+
+    plan = world.plans[Int(name)]
+    paid = model.nearest_cents(prepaid_mills(world, name))
+    if paid != plan.price and (paid != 0 or world.is_in_month(plan.start)) {
+      all.push(
+        "{name.name} costs {grouped(plan.price)}, but this month's prepayment lines for it"
+          + " come to {grouped(paid)}"
+      )
+    }
+  }
+
+  for use in world.usage {
+    if not world.rules.any(rule => rule.owner.name == use.platform.name) {
+      all.push_unique("no rule has the platform {use.platform.name} as its owner")
+    }
+  }
+
+  all
+}
+
+const command = "bill --month 2026-12 --owners owners --commitments plans --usage usage"
+
+fn check(world: World) {
+  found = Model.of(world)
+  expect found.books.values().sum(figures => figures.total()) == found.spread_cost()
+  stderr = warnings(world, found).map(warning => "cloud-costs: warning: {warning}\n").join("")
+
+  scenarios.run(main.main, autostart: false, () => {
+    worlds.write_files(world)
+    views = ["csv", "unassigned", "report"]
+    runs = views.map(view => run_command("{command} --show {view}"))
+    for run in runs { expect run.exit_code == 0 and run.stderr == stderr }
+    expect csv.rows(runs[0].stdout, ',') == totals_csv(found)
+    expect csv.rows(runs[1].stdout, ',') == unassigned_csv(world)
+    expect cells_of(runs[2].stdout) == report(world, found)
+  })
+}
+
+test "the command agrees with the model" (world: World) with scenarios { check(world) }
+
+test "the command agrees with the model in a crowded world" (seed: u64) with scenarios {
+  check(World.crowded(seed))
+}
+
+// A quick run may try only a few generated inputs, but it always tries all of these.
+test "the command agrees with the model in a hundred fixed worlds" with scenarios {
+  check(World.crowded(u64(each(0..100))))
+}
+
+// Generated worlds seldom have platforms that all cost something and use each other. These do.
+test "the command agrees with the model when platforms are busy" (
+  plans: [Plan; 2],
+  amounts: [[Small; 5]; 3],
+) with scenarios {
+  var world = World { edge: :opening, rules: [], lines: [], plans, usage: [] }
+  kinds: List<(Owner, Word, Word)> = [(:p, :x, :x), (:q, :x, :y), (:r, :y, :x), (:a, :y, :y)]
+  for (owner, account, app) in kinds {
+    traits = Traits { account, app }
+    world.rules.push(Rule { owner, traits })
+    world.lines.push(Line {
+      start: 0,
+      length: 4,
+      traits,
+      mills: 1_000_001,
+      kind: :covered(:first, 1),
+    })
+  }
+
+  for platform in Platform.all {
+    for user in Owner.all {
+      world.usage.push(Use { platform, user, amount: amounts[Int(platform)][Int(user)] })
+    }
+  }
+
+  check(world)
+}
