@@ -19,3 +19,16 @@ test "a period is widened to whole hours" {
   expect minutes(60, 60) == Span { start: 1, end: 2 }
   expect minutes(-90, -80) == Span { start: -2, end: -1 }
 }
+
+test "a period has just the hours that it touches" (start: i32, length: u16) {
+  end = Int(start) + length
+  span = minutes(start, end)
+  expect span.start * 60 <= start < (span.start + 1) * 60
+  expect if length == 0 { span.size() == 1 } else { (span.end - 1) * 60 < end <= span.end * 60 }
+}
+
+test "each month starts where the one before it ends" {
+  year = each(1969, 2026, 2028, 2100)
+  months = List.filled_by(13, at => month("{year + at / 12}-{(at % 12 + 1).zero_pad(2)}"))
+  for at in 0..12 { expect months[at].end == months[at + 1].start }
+}

@@ -321,3 +321,88 @@ test "each unassigned line of the month can be listed" with scenarios {
     ]
   })
 }
+
+const good_row = "2026-12-01,2026-12-02,lab,vm,,,1"
+
+test "a damaged file stops the report, wherever the damage is" with scenarios {
+  with_tool(() => {
+    for (row, message) in [
+      (",,,,,,", `start: expected 2026-12-01 or 2026-12-01T09:00:00Z, but found ""`),
+      ("2026-12-01,2026-12-02,lab", "a row has a different number of cells than the header"),
+      ("{good_row}\r{good_row}", "a CR isn't followed by an LF"),
+      (`2026-12-01,2026-12-02,lab,vm,a"b,,1`, "an unquoted cell contains a quote"),
+      (
+        "2026-11-01,2026-11-02,lab,vm,,,x",
+        `cost: expected a number below 10^19, such as 12.50, but found "x"`,
+      ),
+    ] {
+      expect_refusal("bill", "{bill_header}{good_row}\n{row}\n{good_row}\n", "bill:3: {message}")
+      expect_refusal("bill", "{bill_header}{good_row}\n{row}", "bill:3: {message}")
+    }
+
+    write_file("bill", concat([bill_header, good_row, "\n", [u8(255)], good_row]))
+    expect run_command(command)
+      == CommandResult { exit_code: 1, stderr: "cloud-costs: bill:3: the data isn't valid UTF-8\n" }
+
+    expect_refusal("bill", "cost,{bill_header}", "bill:1: two columns have the same name")
+  })
+}
+
+test "a bad line ends the list of unassigned lines, which are numbered as in the file"
+    with scenarios {
+  lines = """
+    2026-12-01,2026-12-02,prod,db,"two
+    lines",,1
+
+    2026-12-01,2026-12-02,prod,db,,,2
+    2026-12-01,2026-12-02,prod,db,,,?
+    2026-12-01,2026-12-02,prod,db,,,4
+    """
+  with_tool(() => {
+    write_file("bill", "{bill_header}{lines}")
+    run = run_command("{command} --show unassigned")
+    expect run.exit_code == 1 and run.stderr.starts_with("cloud-costs: bill:6: cost:")
+    expect csv.rows(run.stdout, ',').map(row => row[0]) == ["line", "2", "5"]
+  })
+}
+
+test "units that are too many to count stop the report" with scenarios {
+  row = "2026-12-01,2026-12-02,lab,vm,,,0,,year,5e18\n"
+  message = "bill:3: the units that year covers add up to 10^19 or more"
+  with_tool(() => {
+    write_file("plans", plans)
+    expect_refusal("bill", "{full_header}{row}{row}", message, with_plans)
+  })
+}
+
+test "names and tags keep their case, and lose the spaces around them" with scenarios {
+  lines = """
+    2026-12-01,2026-12-02, lab ,vm,,,1
+    2026-12-01,2026-12-02,Lab,vm,,,2
+    2026-12-01,2026-12-02,Lab,vm,,Team=shop;team=Shop;team=shop=x,4
+    2026-12-01,2026-12-02,Lab,vm,, ; team = shop ;,8
+    """
+  with_tool(() => {
+    write_file("bill", "{bill_header}{lines}")
+    totals = csv.rows(run_command("{command} --show csv").stdout, ',')
+    expect totals[1..].map(row => (row[0], row[4]))
+      == [("shop", "8.00"), ("research", "1.00"), ("", "6.00")]
+  })
+}
+
+test "a misspelled column of the commitments or the usage is refused" with scenarios {
+  with_tool(() => {
+    expect_refusal(
+      "plans",
+      "commitment,start,end,price,units_per_hour\n",
+      `plans:1: the column "buyer" is missing`,
+      with_plans,
+    )
+    expect_refusal(
+      "usage",
+      "platform,user,amount,amuont\n",
+      `usage:1: unknown column "amuont" (expected platform, user, amount or note)`,
+      with_usage,
+    )
+  })
+}

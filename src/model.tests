@@ -1,5 +1,5 @@
-// A slow model of README.md and NOTES.md, which shares none of the command's code. It rounds as they
-// say, so the two have to agree to the cent.
+// A slow model of README.md and NOTES.md, which shares none of the command's code. It rounds as
+// they say, so the two have to agree to the cent.
 import ./worlds { Line, Owner, Plan, PlanName, Platform, Rule, Traits, Use, Word, World, cell }
 
 // A team or a platform, or else why an amount is unassigned. They sort as spare cents are given

@@ -25,3 +25,10 @@ test "half a cent rounds away from zero" {
 }
 
 expect grouped_text(-123_456_705) == "-1,234,567.05"
+
+test "any number that's written out in full reads back the same" (whole: Int, fraction: u64) {
+  places_text = Int(fraction % 1_000_000_000_000_000_000).zero_pad(18)
+  size = i128(whole).abs() * 1_000_000_000_000_000_000 + i128(fraction % 1_000_000_000_000_000_000)
+  expect read("{whole}.{places_text}") == if whole < 0 { -size } else { size }
+  expect read(exact_text(size)) == size
+}

@@ -29,8 +29,8 @@ pub data Use { platform: Platform, user: Owner, amount: Small }
 
 // December 2026 either starts at hour 0, or ends at hour 3.
 pub table Edge | month_start: Int {
-  opening | 0
-  closing | -741
+  opening      | 0
+  closing      | -741
 }
 
 pub data World {
@@ -87,7 +87,8 @@ pub fn write_files(world: World) {
   for line in world.lines {
     bill += "{world.period(line.hours())},{line.traits.cells().join(",")},{line.mills}e-3,"
     bill += match line.kind {
-      :covered(name, units) if not world.covered_hours(line, name).is_empty() => "usage,{name.name},{units}\n"
+      :covered(name, units) if not world.covered_hours(line, name).is_empty() =>
+        "usage,{name.name},{units}\n"
       :prepayment(name) => "prepayment,{name.name},\n"
       else => ",,\n"
     }
