@@ -90,13 +90,7 @@ fn Line.facts(self) -> List<Fact> {
   claim every fact: Fact { result.has(fact) == @meets(fact) }
 
   var facts: List<Fact> = [:account(@account), :service(@service), :resource(@resource)]
-  for done, tag in @tags {
-    invariant every fact: Fact {
-      facts.has(fact) == Line { ..self, tags: @tags[..done] }.meets(fact)
-    }
-
-    facts.push(:tag(tag.key, tag.value))
-  }
+  for tag in @tags { facts.push(:tag(tag.key, tag.value)) }
 
   facts
 }

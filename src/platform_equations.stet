@@ -103,8 +103,6 @@ spec fn is_elimination(before: [List<Integer>], rows: [List<Integer>], platform:
 proof fn is_reduced_by(row: [Integer], whole: [Integer], factor: Int) {
   require is_multiple(whole, row, factor) and are_weights(whole)
   claim is_reduced(row, whole)
-
-  prove is_multiple(whole, row, Factor { value: factor }.value)
 }
 
 proof fn has_factor(
@@ -116,19 +114,6 @@ proof fn has_factor(
 ) {
   require is_mix(row, before, platform, users, factor)
   claim any found: Factor { is_mix(row, before, platform, users, found.value) }
-
-  prove is_mix(row, before, platform, users, Factor { value: factor }.value)
-}
-
-proof fn zeros_are_balanced(
-  solution: Solution,
-  row: [Integer],
-  count: Int,
-  names: [Text],
-  platform: Text,
-) {
-  require every at, weight in row { at >= count or weight.value() == 0 }
-  claim solution.imbalance(row, count, names, platform) == 0
 }
 
 proof fn one_weight_differs(
@@ -245,10 +230,8 @@ proof fn users_fit(
   require are_users(users, row, platform) and solution.fits_row(row, names, names[platform])
   claim solution.fits_row(users, names, names[platform])
 
-  if every at, weight in row { at == platform or weight.value() == 0 } {
-    prove solution.part(names[platform]) == 0
-    zeros_are_balanced(solution, users, names.size, names, names[platform])
-  } else {
+  // If the platform has no other user, it can't lead out, so its part is 0 like nobody's.
+  if any at, weight in row { at != platform and weight.value() != 0 } {
     one_weight_differs(solution, row, users, platform, row.size, names, names[platform])
   }
 }

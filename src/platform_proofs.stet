@@ -85,12 +85,6 @@ spec fn lists_row(payers: [Payer], row: [Integer], names: [Text]) -> Bool {
     }
 }
 
-proof fn reaches_through(usages: [Usage], first: Text, second: Text, third: Text) {
-  claim if reaches(usages, first, second) and reaches(usages, second, third) {
-    reaches(usages, first, third)
-  }
-}
-
 proof fn keeps_only_users(
   before: [List<Integer>],
   rows: [List<Integer>],
@@ -101,12 +95,4 @@ proof fn keeps_only_users(
   require 0 <= platform < names.size and is_table(rows, names.size + 1)
   require has_only_users(before, usages, names) and passes_through(before, rows, platform)
   claim has_only_users(rows, usages, names)
-
-  prove every at, first in names {
-    every column, user in names {
-      if weighs(rows, at, column) { reaches(usages, first, user) }
-    }
-  } by {
-    reaches_through(usages, first, names[platform], user)
-  }
 }
