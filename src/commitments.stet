@@ -225,9 +225,11 @@ pub fn Drawdown.shares(self) -> Map<Holder, Cents> {
   users = @by_holder.entry_list().sorted_by(user => user.key.sort_key())
   weights = users.map(user => Integer.from_i128(user.value))
   used = @used_cost()
+  proof permutation_sum(users, @by_holder.entry_list(), user => user.value)
+  prove users.sum(user => user.value) == @drawn
+  prove weights.sum(weight => weight.value()) == @drawn
   cents = rounding.split(used, weights)
 
-  prove weights.sum(weight => weight.value()) == @drawn
   prove every at in 0..users.size {
     (cents[at] - 1) * @capacity() <= @cost() * users[at].value
   } by {

@@ -1,4 +1,6 @@
 // Works out who pays what for the month, in whole cents.
+part statement_proofs
+
 import big { Integer }
 import ./commitments { Commitment, Drawdown }
 import ./holders { Holder, Reason }
@@ -338,23 +340,6 @@ fn pass_along(own: Books, platforms: Map<Text, List<Payer>>) -> (Books, List<Tra
   }
 
   (books, transfers)
-}
-
-proof fn sent_by_one(earlier: [Transfer], parts: [Transfer], platform: Text, name: Text) {
-  require every part in parts { part.platform == platform }
-  claim sent_by(earlier + parts, name)
-    == sent_by(earlier, name) + if name == platform { parts } else { [] }
-}
-
-proof fn has_weight(payers: [Payer]) {
-  require can_share(payers)
-  claim payers.sum(payer => payer.weight.value()) > 0
-}
-
-proof fn only_payers_receive(transfers: [Transfer], team: Text) {
-  require every part in transfers { part.team != team }
-  claim transfers.sum(part => if part.goes_to(:owner(team)) { part.costs.shared } else { 0 }) == 0
-  claim transfers.sum(part => if part.goes_to(:owner(team)) { part.costs.unused } else { 0 }) == 0
 }
 
 // A platform's unused commitment is split by itself, so that it stays unused on its users' books.
