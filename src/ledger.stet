@@ -91,7 +91,6 @@ fn Line.facts(self) -> List<Fact> {
 
   var facts: List<Fact> = [:account(@account), :service(@service), :resource(@resource)]
   for tag in @tags { facts.push(:tag(tag.key, tag.value)) }
-
   facts
 }
 
@@ -134,6 +133,16 @@ pub fn Ledger.add_commitment(edit self, commitment: Commitment) {
   if @drawdowns.has(commitment.name) { fail Refusal.repeated_commitment(commitment.name) }
   @count_money(i128(commitment.price) * numbers.fine_per_cent)
   @drawdowns[commitment.name] = Drawdown.new(commitment, @hours)
+}
+
+spec fn Ledger.has_room_for(self, line: Line) -> Bool {
+  @turnover + max(line.cost, -line.cost) < money_limit and match line.kind {
+    :plain => true
+    :prepayment(name) => @drawdowns.has(name)
+    :covered(name, units) => @drawdowns.get(name) is some(drawdown)
+      and line.hours.overlap(drawdown.commitment.term) is not none
+      and drawdown.drawn + units < numbers.limit
+  }
 }
 
 // A line's cost belongs to the month in which it starts, but its units count in their own hours.
@@ -191,6 +200,10 @@ pub fn Ledger.add(edit self, line: Line, rulebook: Rulebook) -> Holder? {
       }
     }
   }
+
+  // A line is only refused for its commitment, or for a sum that's too large to count.
+  claim if (old self).has_room_for(line) { succeeds }
+  claim old @turnover <= @turnover <= old @turnover + max(line.cost, -line.cost)
 
   starts_in_month = @hours.has(line.hours.start)
   if not starts_in_month { @lines_of_other_months += 1 }
