@@ -48,3 +48,9 @@ test "a prepayment for an unknown commitment is refused, unless it's wholly in o
   expect ledger_of([prepayment("gone", "1", -1, 1)]) fails :unknown_commitment("gone")
   expect ledger_of([prepayment("gone", "1", -5, 0), prepayment("gone", "1", 744, 800)]) succeeds
 }
+
+test "prices and prepayments count toward the limit on amounts too" {
+  var ledger = ledger_of([prepayment("plan", "5e14", 0, 1)])
+  dear = Commitment { ..commitment(50_000_000_000_000_000, 0, 1), name: "dear" }
+  expect ledger.add_commitment(dear) fails :too_much_money
+}

@@ -93,6 +93,7 @@ test "a bill that can't be understood stops the report" with scenarios {
 test "rules that can't be understood stop the report" with scenarios {
   with_tool(() => {
     expect_refusal("owners", "rule,owner\na,x\na,y", "owners:3: there's already a rule named a")
+    expect_refusal("owners", "rule,owner\n,x", "owners:2: rule: can't be blank")
     expect_refusal("owners", "rule,owner\na, ", "owners:2: owner: can't be blank")
     expect_refusal(
       "owners",
@@ -194,6 +195,7 @@ test "a line that doesn't fit the commitments stops the report" with scenarios {
       ("usage,year,", "usage needs both commitment and covered_units, or neither"),
       ("usage,,1", "usage needs both commitment and covered_units, or neither"),
       ("prepayment,,", "a prepayment needs a commitment, and no covered_units"),
+      ("prepayment,year,1", "a prepayment needs a commitment, and no covered_units"),
       ("usage,year,-1", `covered_units: expected 0 or more, but found "-1"`),
       ("upfront,year,", `kind: expected usage or prepayment, but found "upfront"`),
     ] {
@@ -216,6 +218,11 @@ test "a commitment that can't be understood stops the report" with scenarios {
         `price: expected 0 or more in whole cents, below 10^15, but found "-1"`,
       ),
       ("b,,2026-12-01,2027-01-01,1,0", `units_per_hour: expected a number above 0, but found "0"`),
+      (
+        "b,,2026-12-01,2027-01-01T00:30:00Z,1,1",
+        `end: expected a whole hour in UTC, but found "2027-01-01T00:30:00Z"`,
+      ),
+      (",,2026-12-01,2027-01-01,1,1", "commitment: can't be blank"),
       ("a,,2026-12-01,2027-01-01,1,1", "there's already a commitment named a"),
     ] {
       contents = "{plans_header}a,,2026-01-01,2027-01-01,1,1\n{row}"
@@ -274,6 +281,14 @@ test "platforms that use each other are passed on to teams" with scenarios {
 
     message = `usage:2: amount: expected 0 or more, but found "-1"`
     expect_refusal("usage", "platform,user,amount\nlogs,shop,-1", message, with_usage)
+    for (row, column) in [(",shop,1", "platform"), ("logs,,1", "user")] {
+      expect_refusal(
+        "usage",
+        "platform,user,amount\n{row}",
+        "usage:2: {column}: can't be blank",
+        with_usage,
+      )
+    }
   })
 }
 
@@ -404,5 +419,17 @@ test "a misspelled column of the commitments or the usage is refused" with scena
       `usage:1: unknown column "amuont" (expected platform, user, amount or note)`,
       with_usage,
     )
+  })
+}
+
+test "a line that's an instant long, or has a great many tags, is charged" with scenarios {
+  many_tags = "k=v;".repeat(20_000)
+  lines = "2026-12-31,2026-12-31,lab,vm,,,1\n2026-12-01,2026-12-02,,vm,,{many_tags}team=shop,2"
+  with_tool(() => {
+    write_file("bill", "{bill_header}{lines}")
+    expect run_command("{command} --show csv") == CommandResult {
+      stdout: "team,direct,shared,unused_prepaid,total,why_unassigned\n"
+        + "shop,2.00,0.00,0.00,2.00,\nresearch,1.00,0.00,0.00,1.00,\n",
+    }
   })
 }
