@@ -148,7 +148,16 @@ proof fn hours_hold_their_part(units: Int, part: Int, hourly: Int, hours: Int, a
   claim part <= hourly * hours
 }
 
-pub fn Drawdown.cost(self) -> Cents { @commitment.cost_in(@month) }
+pub fn Drawdown.cost(self) -> Cents {
+  claim result == @commitment.cost_in(@month)
+  claim rounding.is_within_a_cent(
+    result,
+    @commitment.price * @by_hour.size,
+    @commitment.term.end - @commitment.term.start,
+  )
+
+  @commitment.cost_in(@month)
+}
 
 // No more than the bill says was drawn, and in no hour more than that hour holds.
 fn Drawdown.used_units(self) -> Units {

@@ -309,3 +309,19 @@ proof fn elimination_fits(
     substituted_row_fits(solution, row, before[at], platform, rows[platform], names, names[at])
   }
 }
+
+// `solves` can be met, so the claim about it isn't empty. If p and q each give half to the other,
+// and half to a and to b, then a ends up with two thirds of p and one third of q.
+pub proof fn two_platforms_are_solved(solution: Solution) {
+  require solution.part("a") == 3 and solution.part("b") == 0
+  require solution.part("p") == 2 and solution.part("q") == 1
+  require solution.distances.get("a") == 0
+    and solution.distances.get("p") == 1
+    and solution.distances.get("q") == 2
+  claim solution.solves([
+    Usage { platform: "p", user: "a", amount: 1 },
+    Usage { platform: "p", user: "q", amount: 1 },
+    Usage { platform: "q", user: "b", amount: 1 },
+    Usage { platform: "q", user: "p", amount: 1 },
+  ])
+}
