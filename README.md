@@ -78,20 +78,54 @@ pass to it, are divided among its users by amount. The report traces each platfo
 the teams that end up paying. Its unused commitment reaches them as unused, and not as shared cost.
 
 ## What's proved, and what's tested
-Proved, for any run that reaches its end:
+The proofs start from the rules, commitments, usage and billing lines as they were parsed, and stop
+at the statement, which holds the figures before they're printed. They cover any run that reaches
+its end, and don't show that a run can't crash.
+
+**The totals**
 - Team totals plus the unassigned amount equal the spread cost, to the cent. That cost is the
   month's lines apart from prepayments, rounded once, plus the month's part of each commitment.
-- Given a line's account, service, resource and tags, it has an owner only if one rule is more
-  specific than all the others that claim it. In a tie, exactly the tied rules are named.
-- A commitment's months add up to its price, and each is within a cent of its hours' share.
-- A commitment's users together never pay more than the units they drew are worth, and none pays
-  more than a cent over its own. The rest is unused, and the unused column adds up to exactly
-  that, even after platforms have passed it on.
-- When an amount is split, the shares add up, and each is within a cent of its exact value.
+- Each line is charged, is a prepayment of this month, is counted as another month's, or is refused.
+  It's only refused for its commitment, or for a sum that's too large.
 
-Only tested, by examples and against an independent model:
-- Reading the files, and laying out and totaling what's printed.
-- Counting a line's units in the right hours, so that an idle hour can't pay for a busy one.
-- The proportions in which teams pay for platforms. They're exact fractions, and are also tested
-  against the equations that define them.
-- That each amount, on its way from a line's owner to the report, lands in the right team's row.
+**Whose a line is**
+- A line has an owner exactly when one rule is more specific than all the others that claim it. In a
+  tie it's unassigned, and exactly the tied rules are named.
+- Its cost goes to that owner, or to that reason for being unassigned, and to nobody else. Before
+  platforms are passed on, each one's direct cost is its own lines, within a cent, plus its share of
+  each commitment.
+
+**Commitments**
+- A commitment's months add up to its price, and each is within a cent of its hours' share. A
+  prepayment line is charged to nobody, and counts as paid only in the month in which it starts.
+- A line's units are drawn for its own owner, on the commitment that it names, evenly over its own
+  hours in the term. They're rounded up at the 18th decimal place.
+- A commitment's users together never pay more than the units they drew are worth, nor for what an
+  hour left idle, however busy the other hours were. If no hour is overdrawn, they pay that worth to
+  within a cent. Each one's share is by its units, within a cent.
+- The rest is unused. It's the buyer's, or is unassigned if there's none, and it stays in the unused
+  column, even after platforms have passed it on.
+
+**Platforms**
+- A platform's costs are passed on in full, and none stays on a platform. A team that uses a platform
+  neither itself nor through another pays nothing for it.
+- The proportions are exactly those of the reciprocal method, in which a team's part of a platform is
+  the average, by usage, of its parts of that platform's users. That's proved of any solution to
+  those equations. That there always is one is standard mathematics, and isn't proved here.
+- For each platform, a team's shared and unused amounts are each within a cent of its proportion,
+  and they're added to that team's row and no other.
+
+**Checked as it runs:** the proportions are kept short by the library's greatest common divisor,
+which isn't proved. Each division by it is checked, and a remainder would stop the program.
+
+**Only tested**
+- Reading the files, refusing what can't be understood, and turning dates and months into hours.
+- That the command hands each line to the proved code once, with the files that it was given.
+- Laying out and totaling what's printed, including the reconciliation with the bill and the lines
+  listed as unassigned, and the warnings.
+- Who gets a spare cent, and that the order of the lines doesn't matter.
+
+Besides examples, the whole command is compared with an independent model, on thousands of small
+made-up months. The report, both kinds of CSV and the warnings have to match it, to the cent. A
+million lines are run through the built program, where only the total and one tie are checked. It
+hasn't been tried on a real cloud's export.
