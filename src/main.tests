@@ -433,3 +433,23 @@ test "a line that's an instant long, or has a great many tags, is charged" with 
     }
   })
 }
+
+test "an option that's given twice is refused, so that no file is left unread" with scenarios {
+  (option, first, second) = each(
+    ("--usage", "usage", "more-usage"),
+    ("--commitments", "plans", "more-plans"),
+    ("--owners", "more-owners", "more-owners"),
+    ("--month", "2026-11", "2026-10"),
+  )
+  with_tool(() => {
+    write_file("usage", "platform,user,amount\nlogs,shop,1")
+    write_file("more-usage", "platform,user,amount\ncluster,shop,1")
+    write_file("plans", plans)
+    write_file("more-plans", plans_header)
+    write_file("more-owners", "rule,owner\nall,shop")
+    expect run_command("{command} {option} {first} {option} {second}") == CommandResult {
+      exit_code: 2,
+      stderr: "cloud-costs: {option} was given twice (see --help)\n",
+    }
+  })
+}
