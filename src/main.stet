@@ -70,7 +70,7 @@ fn run(options: Options) {
 }
 
 fn main() -> u8 {
-  options = cli.read<Options>("cloud-costs") catch e { return cli.report(e) }
+  options = cli.read<Options>("cloud-costs", reject_repeats: true) catch e { return cli.report(e) }
   run(options) catch e {
     return io.report(1, "cloud-costs: {system.unquoted_line("{e}")}")
   }
