@@ -453,3 +453,21 @@ test "an option that's given twice is refused, so that no file is left unread" w
     }
   })
 }
+
+test "a bill whose optional columns are in capitals is refused" with scenarios {
+  header = bill_header.trim()
+  with_tool(() => {
+    write_file("plans", "{plans_header}year,shop,2027-01-01,2028-01-01,8760,2")
+    expect_refusal(
+      "bill",
+      "{header},Kind,Commitment\n2026-12-01,2026-12-02,lab,plans,,,8760,prepayment,year",
+      `bill:1: the column "Kind" has to be written "kind"`,
+      with_plans,
+    )
+    expect_refusal(
+      "bill",
+      "{header},Currency\n{good_row},USD\n{good_row},JPY",
+      `bill:1: the column "Currency" has to be written "currency"`,
+    )
+  })
+}
