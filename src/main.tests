@@ -471,3 +471,25 @@ test "a bill whose optional columns are in capitals is refused" with scenarios {
     )
   })
 }
+
+test "no column of the bill is skipped for the way that it's written" (capitals: u16)
+    with scenarios {
+  column = each("kind", "commitment", "covered_units", "currency")
+  var written = ""
+  for at, letter in column.replace("_", each("_", " ", "-", ".", "")).char_list() {
+    written.push_char(if (capitals >> at) & 1 == 1 { letter.upper_ascii() } else { letter })
+  }
+
+  written += each("", "\u{a0}", ":")
+  if written == column { return }
+
+  header = "{bill_header.trim()},{written}"
+  with_tool(() => {
+    message = "bill:1: the column \"{written}\" has to be written \"{column}\""
+    expect_refusal("bill", "{header}\n{good_row},x", message)
+
+    // Beside the real column, it's just one of the cloud's own.
+    write_file("bill", "{header},{column}\n{good_row},x,")
+    expect run_command("{command} --show csv").stdout.ends_with("research,1.00,0.00,0.00,1.00,\n")
+  })
+}
