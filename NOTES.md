@@ -43,8 +43,10 @@
 - A rule with no conditions claims every line, and loses to any other that does.
 - Two rules, or two commitments, can't have the same name.
 - An option can't be given twice. Several files of one kind have to be joined into one.
-- The bill's other columns are ignored. The other files may add only `note`, so that a misspelled
-  column is refused. Identical billing lines are all counted.
+- The bill's other columns are ignored, but one that differs from a missing column only in capitals
+  or punctuation, such as `Kind` or `Covered Units`, is refused. The other files may add only `note`,
+  so that a misspelled column is refused.
+- Identical billing lines are all counted.
 - Digits past the 18th decimal place are dropped. Each number has to be below 10^19, as do the units
   drawn on a commitment, and the month's amounts and the commitments' prices, added without their
   signs, below 10^15.

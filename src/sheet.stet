@@ -53,7 +53,8 @@ pub fn each_record<T: csv.Csv + Owned>(
   }
 }
 
-// A misspelled optional column would otherwise be read as empty, which would widen every rule.
+// A misspelled optional column would otherwise be read as empty, which would widen every rule, or
+// make a prepayment an ordinary charge.
 fn check_header(names: [Text], known: [Text], layout: Layout) {
   found = names.map(name => Text(name.trim()))
   for name in found {
@@ -63,8 +64,18 @@ fn check_header(names: [Text], known: [Text], layout: Layout) {
   }
 
   for name in known {
-    if not (found.has(name) or layout.optional.has(name)) {
+    if found.has(name) { continue }
+    if found.first_where(other => letters_of(other) == letters_of(name)) is some(lookalike) {
+      fail Mistake { message: "the column \"{lookalike}\" has to be written \"{name}\"" }
+    }
+
+    if not layout.optional.has(name) {
       fail Mistake { message: "the column \"{name}\" is missing" }
     }
   }
+}
+
+// What's left of a name without its capitals and punctuation.
+fn letters_of(name: Str) -> List<u8> {
+  name.lower_ascii().bytes.filter(byte => byte.is_letter() or byte.is_digit())
 }
