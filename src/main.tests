@@ -493,3 +493,14 @@ test "no column of the bill is skipped for the way that it's written" (capitals:
     expect run_command("{command} --show csv").stdout.ends_with("research,1.00,0.00,0.00,1.00,\n")
   })
 }
+
+test "a bill that keeps the cloud's names for the commitment columns gets a warning"
+    with scenarios {
+  bill = "{bill_header.trim()},plan_id,quantity\n2026-12-01,2027-01-01,lab,vm,,,0,old,1488"
+  with_tool(() => {
+    write_file("plans", "{plans_header}old,shop,2026-06-01,2027-06-01,8760,2")
+    write_file("bill", bill)
+    expect run_command(with_plans).stderr
+      == "cloud-costs: warning: no line has covered_units of old, so it all counts as unused\n"
+  })
+}
