@@ -169,6 +169,10 @@ fn warnings(world: World, found: Model) -> List<Text> {
   }
 
   for name in PlanName.all {
+    if found.plans.any(plan => plan.name == name and plan.cost > 0 and plan.is_idle) {
+      all.push("no line has covered_units of {name.name}, so it all counts as unused")
+    }
+
     if found.plans.any(plan => plan.name == name and plan.is_overdrawn) {
       all.push("in some hours the bill draws more on {name.name} than its units_per_hour")
     }

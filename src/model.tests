@@ -68,7 +68,7 @@ fn by_weight(total: Int, weights: Map<Party, i128>) -> Map<Party, Int> {
 
 pub fn nearest_cents(mills: Int) -> Int { mills.sign() * ((mills.abs() + 5) / 10) }
 
-pub data PlanCost { name: PlanName, used: Int, cost: Int, is_overdrawn: Bool }
+pub data PlanCost { name: PlanName, used: Int, cost: Int, is_idle: Bool, is_overdrawn: Bool }
 pub data Transfer { platform: Platform, payer: Party, figures: Figures }
 
 // What the command should find.
@@ -119,7 +119,7 @@ fn Model.spread_plan(edit self, world: World, name: PlanName) {
   demands = hours.map(hour => world.lines.sum(line => world.twelfths_in(hour, line, name)))
   used = cost * demands.sum(demand => min(demand, held)) / (held * hours.size)
   is_overdrawn = cost * demands.sum() / (held * hours.size) > used
-  @plans.push(PlanCost { name, used, cost, is_overdrawn })
+  @plans.push(PlanCost { name, used, cost, is_idle: demands.sum() == 0, is_overdrawn })
 
   // A line's units in the month are rounded up at the 18th place, which can settle a spare cent.
   var units = Map<Party, i128>()
