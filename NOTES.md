@@ -35,6 +35,8 @@
 - There's a warning if the bill doesn't span a commitment's hours in the month, since those count as
   unused. There's another if a commitment starts or is paid for in the month, and its prepayment
   lines don't come to its price, since an unmarked purchase would be charged as well as spread.
+- There's a warning if a commitment costs something in the month and no line draws on it, since the
+  bill's columns for it may be misnamed.
 - A platform's use of itself is ignored, and usage rows for the same platform and user are added up.
 - Platform cost that can reach no team, as in a closed loop or with no usage, is unassigned.
 - There's a warning if no rule has a platform as its owner, since its name may be misspelled.

@@ -176,6 +176,7 @@ test "a short bill, a missing purchase and an overdrawn hour each get a warning"
     cloud-costs: warning: the bill doesn't span the month, and commitments count as unused where it's silent
     cloud-costs: warning: in some hours the bill draws more on year than its units_per_hour
     cloud-costs: warning: year costs 8,760.00, but this month's prepayment lines for it come to 0.00
+    cloud-costs: warning: no line has covered_units of ending, so it all counts as unused
 
     """
   with_tool(() => {

@@ -16,6 +16,11 @@ pub fn about_bill(ledger: Ledger) -> List<Text> {
   }
 
   for name, drawdown in ledger.drawdowns {
+    // The bill's columns for commitments are optional, so they may be there under other names.
+    if drawdown.drawn == 0 and drawdown.cost() > 0 {
+      found.push("no line has covered_units of {name}, so it all counts as unused")
+    }
+
     if drawdown.is_overdrawn() {
       found.push("in some hours the bill draws more on {name} than its units_per_hour")
     }
