@@ -505,3 +505,13 @@ test "a bill that keeps the cloud's names for the commitment columns gets a warn
       == "cloud-costs: warning: no line has covered_units of old, so it all counts as unused\n"
   })
 }
+
+test "a renewal that's missing from the commitments gets a warning" with scenarios {
+  renewal = "2026-12-01,2027-12-01,prod,plans,,,8760,prepayment,old,"
+  with_tool(() => {
+    write_file("plans", "{plans_header}old,shop,2025-12-01,2026-12-01,8760,2")
+    write_file("bill", "{full_header}{renewal}\n{good_row},,,")
+    expect run_command(with_plans).stderr
+      == "cloud-costs: warning: old is prepaid after its term, so a renewal may be missing\n"
+  })
+}
