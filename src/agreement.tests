@@ -156,6 +156,15 @@ fn is_bill_short(world: World) -> Bool {
   })
 }
 
+// Whether a prepayment that reaches this month has none of its plan left to pay for.
+fn is_prepaid_too_late(world: World, name: PlanName) -> Bool {
+  world.lines.any(
+    line => line.kind == :prepayment(name)
+      and line.hours().any(hour => world.is_in_month(hour))
+      and world.plans[Int(name)].hours().all(hour => hour < line.start)
+  )
+}
+
 fn warnings(world: World, found: Model) -> List<Text> {
   var all = List<Text>()
   if charges(world).is_empty() { all.push("the bill has no charges for 2026-12") }
@@ -175,6 +184,10 @@ fn warnings(world: World, found: Model) -> List<Text> {
 
     if found.plans.any(plan => plan.name == name and plan.is_overdrawn) {
       all.push("in some hours the bill draws more on {name.name} than its units_per_hour")
+    }
+
+    if is_prepaid_too_late(world, name) {
+      all.push("{name.name} is prepaid after its term, so a renewal may be missing")
     }
 
     plan = world.plans[Int(name)]
