@@ -24,8 +24,8 @@
 - A line's cost belongs to the month in which it starts. Other months' lines are left out, with a
   warning that counts them.
 - A line's covered units are taken to be even over those of its hours that are in the commitment's
-  term, and count in the month of those hours. A line wholly outside the term is refused, unless it's
-  wholly in other months too.
+  term, and count in the month of those hours. If none of them is in the term, the line is refused,
+  unless it's wholly in other months too.
 - A line that names a commitment that wasn't given is refused, unless it's wholly in other months.
 - A commitment starts and ends on a whole hour, and its price is in whole cents.
 - A commitment's cost so far is rounded to the nearest cent at each month's end, and a month costs
@@ -37,6 +37,8 @@
   lines don't come to its price, since an unmarked purchase would be charged as well as spread.
 - There's a warning if a commitment costs something in the month and no line draws on it, since the
   bill's columns for it may be misnamed.
+- There's a warning if a prepayment line touches the month and starts after its commitment has ended.
+  It's still charged to nobody, since it may be a late invoice. A renewal needs a name of its own.
 - A platform's use of itself is ignored, and usage rows for the same platform and user are added up.
 - Platform cost that can reach no team, as in a closed loop or with no usage, is unassigned.
 - There's a warning if no rule has a platform as its owner, since its name may be misspelled.

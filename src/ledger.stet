@@ -55,6 +55,7 @@ pub type Ledger {
   pub readonly tallies: Map<Holder, Tally> = Map(),
   pub readonly drawdowns: Map<Text, Drawdown> = Map(),
   pub readonly prepaid: Map<Text, Fine> = Map(),  // by commitment, and no part of `billed`
+  pub readonly prepaid_after_term: Set<Text> = Set(),
   pub readonly lines_of_other_months: Int = 0,
   pub readonly hours_seen: Span? = none,  // from the first charge to the last
   turnover: Fine = 0,                     // every amount so far, without its sign
@@ -211,7 +212,9 @@ pub fn Ledger.add(edit self, line: Line, rulebook: Rulebook) -> Holder? {
 
   if line.kind is :prepayment(commitment) {
     // Even if it was paid for earlier, this month's part of the commitment would be missing.
-    if not @drawdowns.has(commitment) { fail Refusal.unknown_commitment(commitment) }
+    term =
+      @drawdowns.get(commitment)?.commitment.term else fail Refusal.unknown_commitment(commitment)
+    if line.hours.start >= term.end { @prepaid_after_term.add(commitment) }
     if starts_in_month { @prepay(commitment, line.cost) }
     return none
   }

@@ -25,6 +25,11 @@ pub fn about_bill(ledger: Ledger) -> List<Text> {
       found.push("in some hours the bill draws more on {name} than its units_per_hour")
     }
 
+    // It's charged to nobody, and no hours are left to spread it over.
+    if ledger.prepaid_after_term.has(name) {
+      found.push("{name} is prepaid after its term, so a renewal may be missing")
+    }
+
     // A purchase that isn't marked as a prepayment would be charged on top of being spread.
     prepaid = numbers.nearest_cents(ledger.prepaid.get(name) else 0)
     price = drawdown.commitment.price
