@@ -515,3 +515,37 @@ test "a renewal that's missing from the commitments gets a warning" with scenari
       == "cloud-costs: warning: old is prepaid after its term, so a renewal may be missing\n"
   })
 }
+
+// Returns each team and its total. The commitment costs 1.00 a minute, for a unit a minute.
+fn totals_by_the_minute(term: Str, price: Int, lines: Str) -> List<(Text, Text)> {
+  write_file("plans", "{plans_header}plan,buyer,{term},{price},60")
+  write_file("bill", "{full_header}{lines}")
+  csv.rows(run_command("{with_plans} --show csv").stdout, ',')[1..].map(row => (row[0], row[4]))
+}
+
+test "lines that change over in mid-hour can use all of a commitment" with scenarios {
+  lines = """
+    2026-12-01T00:00:00Z,2026-12-01T00:50:00Z,,vm,,team=shop,0,,plan,50
+    2026-12-01T00:50:00Z,2026-12-01T02:00:00Z,,vm,,team=search,0,,plan,70
+    """
+  with_tool(() => {
+    expect totals_by_the_minute("2026-12-01,2026-12-01T02:00:00Z", 120, lines)
+      == [("search", "70.00"), ("shop", "50.00")]
+  })
+}
+
+test "a line that runs for the month's last minute isn't charged for the idle ones before it"
+    with scenarios {
+  line = "2026-12-31T23:59:00Z,2027-01-01T01:00:00Z,,vm,,team=shop,0,,plan,61"
+  with_tool(() => {
+    expect totals_by_the_minute("2026-12-31T23:00:00Z,2027-01-01T01:00:00Z", 120, line)
+      == [("buyer", "59.00"), ("shop", "1.00")]
+  })
+}
+
+test "a line that ends at 23:59:59 fills its day" with scenarios {
+  line = "2026-12-01,2026-12-01T{each("23:59:59", "23:59:59.999")}Z,,vm,,team=shop,0,,plan,1440"
+  with_tool(() => {
+    expect totals_by_the_minute("2026-12-01,2026-12-02", 1440, line) == [("shop", "1440.00")]
+  })
+}
