@@ -99,10 +99,15 @@ fn Model.charge_lines(edit self, world: World) {
   for party, direct in apportion(@billed, mills, 10) { @books[party] = Figures { direct } }
 }
 
-// A line has up to 4 hours, so its units in each are a whole number of twelfths.
-fn World.twelfths_in(self, hour: Int, line: Line, name: PlanName) -> Int {
+// A line lasts for up to 12 thirds of an hour, and every number up to 12 divides this.
+const parts_per_unit = 27_720
+
+fn World.parts_in(self, hour: Int, line: Line, name: PlanName) -> Int {
   covered = @covered_hours(line, name)
-  if line.kind is :covered(_, units) and covered.has(hour) { 12 * units / covered.size } else { 0 }
+  :covered(_, units) = line.kind else return 0
+  if not covered.has(hour) { return 0 }
+  parts_per_unit * units * line.thirds_in(hour)
+    / covered.sum(each_hour => line.thirds_in(each_hour))
 }
 
 fn Plan.cost_before(self, hour: Int) -> Int {
@@ -115,8 +120,8 @@ fn Model.spread_plan(edit self, world: World, name: PlanName) {
   if hours.is_empty() { return }
 
   cost = plan.cost_before(hours[0] + hours.size) - plan.cost_before(hours[0])
-  held = 12 * plan.units_per_hour
-  demands = hours.map(hour => world.lines.sum(line => world.twelfths_in(hour, line, name)))
+  held = parts_per_unit * plan.units_per_hour
+  demands = hours.map(hour => world.lines.sum(line => world.parts_in(hour, line, name)))
   used = cost * demands.sum(demand => min(demand, held)) / (held * hours.size)
   is_overdrawn = cost * demands.sum() / (held * hours.size) > used
   @plans.push(PlanCost { name, used, cost, is_idle: demands.sum() == 0, is_overdrawn })
@@ -125,10 +130,9 @@ fn Model.spread_plan(edit self, world: World, name: PlanName) {
   var units = Map<Party, i128>()
   for line in world.lines {
     if not world.covered_hours(line, name).any(hour => hours.has(hour)) { continue }
-    twelfths = i128(hours.sum(hour => world.twelfths_in(hour, line, name)))
-    units.get_or_insert(party_of(line, world.rules), 0) += (
-      twelfths * 1_000_000_000_000_000_000 + 11
-    ) / 12
+    parts = i128(hours.sum(hour => world.parts_in(hour, line, name)))
+    rounded = (parts * 1_000_000_000_000_000_000 + parts_per_unit - 1) / parts_per_unit
+    units.get_or_insert(party_of(line, world.rules), 0) += rounded
   }
 
   if demands.sum() > 0 {

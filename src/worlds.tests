@@ -23,7 +23,17 @@ pub data Traits {
 
 pub data Rule { owner: Owner, traits: Traits }
 pub type Kind = plain | covered(PlanName, units: Small) | prepayment(PlanName)
-pub data Line { start: Hour, length: Length, traits: Traits, mills: i32, kind: Kind }
+
+pub data Line {
+  start: Hour,
+  length: Length,
+  starts_late: Bool = false,  // by a third of an hour
+  ends_early: Bool = false,   // likewise
+  traits: Traits,
+  mills: i32,
+  kind: Kind,
+}
+
 pub data Plan { buyer: Owner?, start: Hour, length: Length, price: u32, units_per_hour: Length }
 pub data Use { platform: Platform, user: Owner, amount: Small }
 
@@ -51,6 +61,11 @@ pub fn Plan.hours(self) -> List<Int> { List.filled_by(2 * @length, offset => @st
 
 pub fn Line.hours(self) -> List<Int> { List.filled_by(@length, offset => @start + offset) }
 
+// How many thirds of one of its hours the line lasts for.
+pub fn Line.thirds_in(self, hour: Int) -> Int {
+  3 - Int(@starts_late and hour == @start) - Int(@ends_early and hour == @start + @length - 1)
+}
+
 // A line that misses the plan's term is written as a plain one, since it would be refused.
 pub fn World.covered_hours(self, line: Line, name: PlanName) -> List<Int> {
   if not (line.kind is :covered(named, _) and named == name) { return [] }
@@ -65,9 +80,11 @@ pub fn Traits.cells(self) -> List<Text> {
   [cell(@account), cell(@service), cell(@resource), tags.filter_map(tag => tag).join(";")]
 }
 
-fn World.period(self, hours: [Int]) -> Text {
+fn World.period(self, hours: [Int], starts_late: Bool = false, ends_early: Bool = false) -> Text {
   origin = (time.parse("2026-12-01T00:00:00Z") else panic("it's a time")) - 1h * @edge.month_start
-  "{time.format(origin + 1h * hours[0])},{time.format(origin + 1h * (hours[0] + hours.size))}"
+  start = origin + 1h * hours[0] + 20m * Int(starts_late)
+  end = origin + 1h * (hours[0] + hours.size) - 20m * Int(ends_early)
+  "{time.format(start)},{time.format(end)}"
 }
 
 pub fn write_files(world: World) {
@@ -85,7 +102,8 @@ pub fn write_files(world: World) {
 
   var bill = "start,end,account,service,resource,tags,cost,kind,commitment,covered_units\n"
   for line in world.lines {
-    bill += "{world.period(line.hours())},{line.traits.cells().join(",")},{line.mills}e-3,"
+    bill += "{world.period(line.hours(), line.starts_late, line.ends_early)},"
+    bill += "{line.traits.cells().join(",")},{line.mills}e-3,"
     bill += match line.kind {
       :covered(name, units) if not world.covered_hours(line, name).is_empty() =>
         "usage,{name.name},{units}\n"
@@ -141,6 +159,8 @@ fn some_line(edit rng: Rng) -> Line {
   Line {
     start: rng.between(-3, 5),
     length: rng.between(1, 4),
+    starts_late: rng.chance(0.3),
+    ends_early: rng.chance(0.3),
     traits: some_traits(edit rng, 0.9),
     // Half cents make ties for a spare cent.
     mills: i32(rng.between(-300, 3000) * pick(edit rng, [1, 5, 1005])),
