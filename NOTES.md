@@ -23,9 +23,11 @@
 ## Other rules
 - A line's cost belongs to the month in which it starts. Other months' lines are left out, with a
   warning that counts them.
-- A line's covered units are taken to be even over those of its hours that are in the commitment's
-  term, and count in the month of those hours. If none of them is in the term, the line is refused,
-  unless it's wholly in other months too.
+- A line's covered units are taken to be even over the part of its time that's in the commitment's
+  term, so half an hour gets half as many as a whole one. They count in the month of that time. If
+  none of it is in the term, the line is refused, unless it's wholly in other months too.
+- A line that ends in the last second of an hour, as at 23:59:59, lasts until the end of that hour.
+  One that ends when it starts draws all of its units in that hour.
 - A line that names a commitment that wasn't given is refused, unless it's wholly in other months.
 - A commitment starts and ends on a whole hour, and its price is in whole cents.
 - A commitment's cost so far is rounded to the nearest cent at each month's end, and a month costs

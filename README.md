@@ -99,7 +99,7 @@ its end, and don't show that a run can't crash.
 - A commitment's months add up to its price, and each is within a cent of its hours' share. A
   prepayment line is charged to nobody, and counts as paid only in the month in which it starts.
 - A line's units are drawn for its own owner, on the commitment that it names, evenly over its own
-  hours in the term. They're rounded up at the 18th decimal place.
+  time in the term, even if that's part of an hour. They're rounded up at the 18th decimal place.
 - A commitment's users together never pay more than the units they drew are worth, nor for what an
   hour left idle, however busy the other hours were. If no hour is overdrawn, they pay that worth to
   within a cent. Each one's share is by its units, within a cent.
@@ -119,7 +119,7 @@ its end, and don't show that a run can't crash.
 which isn't proved. Each division by it is checked, and a remainder would stop the program.
 
 **Only tested**
-- Reading the files, refusing what can't be understood, and turning dates and months into hours.
+- Reading the files, refusing what can't be understood, and turning dates and months into times.
 - That the command hands each line to the proved code once, with the files that it was given.
 - Laying out and totaling what's printed, including the reconciliation with the bill and the lines
   listed as unassigned, and the warnings.

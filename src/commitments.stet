@@ -1,7 +1,7 @@
 // Spreads a prepayment over the hours that it covers, and tells what was used from what wasn't.
 import big { Integer }
 import ./holders { Holder }
-import ./hours { Hour, Span }
+import ./hours { Hour, Period, Span, micros_per_hour }
 import ./numbers { Cents, Fine }
 import ./rounding
 
@@ -67,18 +67,18 @@ spec fn is_rounded_up(quotient: Int, numerator: Int, denominator: Int) -> Bool {
   (quotient - 1) * denominator < numerator <= quotient * denominator
 }
 
-// Whether this is `before` with one more line. The line's units are even over those of its hours
-// that are in the term, and the month's part of them goes to `holder` and to nobody else.
+// Whether this is `before` with one more line. The line's units are even over the part of its time
+// that's in the term, and the month's part of them goes to `holder` and to nobody else.
 pub spec fn Drawdown.adds_line(
   self,
   before: Drawdown,
   holder: Holder,
-  line_hours: Span,
+  period: Period,
   units: Int,
 ) -> Bool {
   term = @commitment.term
-  in_term = line_hours.count_within(term.start, term.end)
-  in_month = line_hours.count_within(max(term.start, @month.start), min(term.end, @month.end))
+  in_term = period.time_within(term.start, term.end)
+  in_month = period.time_within(max(term.start, @month.start), min(term.end, @month.end))
   added = @drawn - before.drawn
 
   @commitment == before.commitment
@@ -89,11 +89,8 @@ pub spec fn Drawdown.adds_line(
       @units_of(other) == before.units_of(other) + if other == holder { added } else { 0 }
     })
     and every hour in @month.start..@month.end {
-      if line_hours.has(hour) and term.has(hour) {
-        is_rounded_up(@units_in(hour) - before.units_in(hour), units, in_term)
-      } else {
-        @units_in(hour) == before.units_in(hour)
-      }
+      in_hour = if term.has(hour) { period.time_within(hour, hour + 1) } else { 0 }
+      is_rounded_up(@units_in(hour) - before.units_in(hour), units * in_hour, in_term)
     }
 }
 
@@ -107,45 +104,118 @@ pub fn Drawdown.new(take commitment: Commitment, month: Span) -> Drawdown {
   Drawdown { commitment, month, by_hour: List.filled(hour_count, 0) }
 }
 
-// The units are taken to be even over those of the line's hours that are in the term.
-pub fn Drawdown.draw(edit self, holder: Holder, line_hours: Span, units: Units) {
-  claim if succeeds { @adds_line(old self, holder, line_hours, units) }
+// The units are taken to be even over the part of the line's time that's in the term.
+pub fn Drawdown.draw(edit self, holder: Holder, period: Period, units: Units) {
+  claim if succeeds { @adds_line(old self, holder, period, units) }
   claim if fails { identical(self, old self) }
-  claim if line_hours.overlap(@commitment.term) is not none and old @drawn + units < numbers.limit {
+  claim if period.hours().overlap(@commitment.term) is not none
+      and old @drawn + units < numbers.limit {
     succeeds
   }
 
-  covered = line_hours.overlap(@commitment.term) else fail Overdraw.outside_term
+  covered = period.hours().overlap(@commitment.term) else fail Overdraw.outside_term
   counted = covered.overlap(@month) else return
-  units_in_month = units.mul_div(counted.size(), covered.size(), :up) else panic("it's a part")
+  in_term = period.time_in(covered)
+  units_in_month = part_of(units, period.time_in(counted), in_term)
   if units_in_month >= numbers.limit - @drawn { fail Overdraw.too_many_units }
 
   @drawn += units_in_month
   @by_holder.get_or_insert(holder, 0) += units_in_month
 
-  // This rounds up, so that a fully used hour never looks short. `used_units` takes that back.
-  hourly = (units + covered.size() - 1) / covered.size()
-  prove covered.size() == line_hours.count_within(@commitment.term.start, @commitment.term.end)
-  prove is_rounded_up(hourly, units, covered.size())
-  prove units_in_month <= hourly * counted.size() by {
-    hours_hold_their_part(units, units_in_month, hourly, counted.size(), covered.size())
+  first_hour = max(@month.start, @commitment.term.start)
+  prove in_term == period.time_within(@commitment.term.start, @commitment.term.end)
+  prove period.time_within(counted.start, counted.end)
+    == period.time_within(first_hour, min(@commitment.term.end, @month.end))
+  spread(edit @by_hour, first_hour, counted, period, units, in_term)
+  proof hours_hold_their_part(
+    units * period.time_in(counted),
+    units_in_month,
+    @by_hour.sum() - (old @by_hour).sum(),
+    in_term,
+  )
+}
+
+// Gives each of the `counted` hours its part of the units, by how much of `whole_time` is in it.
+fn spread(
+  edit by_hour: [Units],
+  first_hour: Hour,
+  counted: Span,
+  period: Period,
+  units: Units,
+  whole_time: Int,
+) {
+  proved require first_hour <= counted.start and counted.end <= first_hour + by_hour.size
+  proved require whole_time > 0 and period.time_in(counted) <= whole_time
+  claim (by_hour.sum() - (old by_hour).sum()) * whole_time
+    >= units * period.time_within(counted.start, counted.end)
+  claim every at, drawn in by_hour {
+    hour = first_hour + at
+    in_hour = if counted.has(hour) { period.time_within(hour, hour + 1) } else { 0 }
+    is_rounded_up(drawn - (old by_hour)[at], units * in_hour, whole_time)
   }
 
-  first_hour = max(@month.start, @commitment.term.start)
+  // A line may last all month, so the units of its whole hours are worked out just once.
+  hourly = part_of(units, min(micros_per_hour, whole_time), whole_time)
   for hour in counted.start..counted.end {
-    invariant @by_hour.sum() == (old @by_hour).sum() + (hour - counted.start) * hourly
-    invariant every at, drawn in @by_hour {
-      drawn == (old @by_hour)[at] + if counted.start <= first_hour + at < hour { hourly } else { 0 }
+    invariant (by_hour.sum() - (old by_hour).sum()) * whole_time
+      >= units * period.time_within(counted.start, hour)
+    invariant every at, drawn in by_hour {
+      done = first_hour + at
+      if counted.start <= done < hour {
+        is_rounded_up(
+          drawn - (old by_hour)[at],
+          units * period.time_within(done, done + 1),
+          whole_time,
+        )
+      } else {
+        drawn == (old by_hour)[at]
+      }
     }
 
-    @by_hour[hour - first_hour] += hourly
+    in_hour = period.time_in(Span { start: hour, end: hour + 1 })
+    added = if in_hour == micros_per_hour { hourly } else { part_of(units, in_hour, whole_time) }
+    spec so_far = by_hour.sum() - (old by_hour).sum()
+    prove is_rounded_up(added, units * in_hour, whole_time)
+    proof parts_add_up(
+      units,
+      so_far,
+      added,
+      period.time_within(counted.start, hour),
+      in_hour,
+      period.time_within(counted.start, hour + 1),
+      whole_time,
+    )
+    by_hour[hour - first_hour] += added
+    prove by_hour.sum() - (old by_hour).sum() == so_far + added
   }
 }
 
-proof fn hours_hold_their_part(units: Int, part: Int, hourly: Int, hours: Int, all_hours: Int) {
-  require hours > 0 and all_hours > 0
-  require units <= hourly * all_hours and (part - 1) * all_hours < units * hours
-  claim part <= hourly * hours
+proof fn parts_add_up(
+  units: Int,
+  part: Int,
+  more: Int,
+  time: Int,
+  more_time: Int,
+  both: Int,
+  whole_time: Int,
+) {
+  require part * whole_time >= units * time and more * whole_time >= units * more_time
+  require both == time + more_time
+  claim (part + more) * whole_time >= units * both
+}
+
+proof fn hours_hold_their_part(numerator: Int, part: Int, in_hours: Int, whole_time: Int) {
+  require whole_time > 0 and is_rounded_up(part, numerator, whole_time)
+  require in_hours * whole_time >= numerator
+  claim part <= in_hours
+}
+
+// This rounds up, so that a fully used hour never looks short. `used_units` takes that back.
+fn part_of(units: Units, time: Int, whole_time: Int) -> Units {
+  require 0 <= time <= whole_time and whole_time > 0
+  claim is_rounded_up(result, units * time, whole_time)
+
+  units.mul_div(time, whole_time, :up) else panic("it's a part")
 }
 
 pub fn Drawdown.cost(self) -> Cents {

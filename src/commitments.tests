@@ -4,7 +4,7 @@ import ./samples { commitment, number }
 fn drawdown(plan: Commitment, draws: [(Str, Int, Int, Str)]) -> Drawdown {
   var found = Drawdown.new(plan, Span.of_month(samples.month()))
   for (owner, start, end, units) in draws {
-    found.draw(:owner(owner), Span { start, end }, number(units))
+    found.draw(:owner(owner), samples.whole_hours(start, end), number(units))
   }
 
   found
@@ -64,4 +64,13 @@ test "the largest numbers that can be read don't overflow" {
   plan = Commitment { ..commitment(99_999_999_999_999_999, 0, 744), units_per_hour: number("9e18") }
   expect cents_of(drawdown(plan, [("a", 0, 744, "9e18")]))
     == ([134_408_602_150_537], 99_865_591_397_849_462)
+}
+
+test "the most units that can be read fit in the shortest line, and in the longest" {
+  plan = commitment(1000, 0, 10)
+  var found = Drawdown.new(plan, Span.of_month(samples.month()))
+  (period, unused) =
+    each((Period { start: 5, end: 6 }, 900), (samples.whole_hours(-100_000_000, 100_000_000), 0))
+  found.draw(:owner("a"), period, number("9e18"))
+  expect found.unused_cost() == unused
 }

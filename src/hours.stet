@@ -1,7 +1,8 @@
-// Stretches of whole hours, in UTC.
+// Stretches of time, in UTC.
 import time
 
-const micros_per_hour = 3_600_000_000
+const micros_per_second = 1_000_000
+pub const micros_per_hour = 3600 * micros_per_second
 
 // Hours since 1970 began. The range holds every Moment.
 pub type Hour = Int where -200_000_000 <= it <= 200_000_000
@@ -10,10 +11,7 @@ pub type Hour = Int where -200_000_000 <= it <= 200_000_000
 pub data Span { start: Hour, end: Hour } where start < end
 
 // Every hour that the period touches. An instant touches the hour that it's in.
-pub fn Span.touched_by(start: Moment, end: Moment) -> Span {
-  first = start.micros().floor_div(micros_per_hour)
-  Span { start: first, end: max(end.micros().ceil_div(micros_per_hour), first + 1) }
-}
+pub fn Span.touched_by(start: Moment, end: Moment) -> Span { Period.between(start, end).hours() }
 
 pub fn Span.of_month(month: time.YearMonth) -> Span {
   Span.touched_by(month.first_day().start_of_day(), month.last_day().start_of_day() + 24h)
@@ -44,3 +42,36 @@ pub fn Span.joined(self, other: Span) -> Span {
 }
 
 pub fn is_on_the_hour(moment: Moment) -> Bool { moment.micros() % micros_per_hour == 0 }
+
+// Microseconds since 1970 began, over the same range as Hour.
+pub type Micros = Int where -200_000_000 * micros_per_hour <= it <= 200_000_000 * micros_per_hour
+
+// The time from `start` up to `end`, which needn't be whole hours.
+pub data Period { start: Micros, end: Micros } where start < end
+
+// An instant lasts a microsecond. Some exports end a day at 23:59:59, so an end in the last second
+// of an hour stands for the end of that hour.
+pub fn Period.between(start: Moment, end: Moment) -> Period {
+  rest_of_hour = (-end.micros()).floor_mod(micros_per_hour)
+  full_end = end.micros() + if rest_of_hour <= micros_per_second { rest_of_hour } else { 0 }
+  Period { start: start.micros(), end: max(full_end, start.micros() + 1) }
+}
+
+// How many of its microseconds are in the hours from `start` up to `end`.
+pub spec fn Period.time_within(self, start: Int, end: Int) -> Int {
+  max(min(@end, end * micros_per_hour) - max(@start, start * micros_per_hour), 0)
+}
+
+pub fn Period.time_in(self, span: Span) -> Int {
+  claim result == @time_within(span.start, span.end)
+
+  (span.end * micros_per_hour).clamp(@start, @end)
+    - (span.start * micros_per_hour).clamp(@start, @end)
+}
+
+// Every hour that it touches.
+pub fn Period.hours(self) -> Span {
+  claim every hour: Int { result.has(hour) == (@time_within(hour, hour + 1) > 0) }
+
+  Span { start: @start.floor_div(micros_per_hour), end: @end.ceil_div(micros_per_hour) }
+}

@@ -32,3 +32,10 @@ test "each month starts where the one before it ends" {
   months = List.filled_by(13, at => month("{year + at / 12}-{(at % 12 + 1).zero_pad(2)}"))
   for at in 0..12 { expect months[at].end == months[at + 1].start }
 }
+
+test "only an end in the last second of an hour is moved" {
+  ends = [3_598_999, 3_599_000, 3_599_999, 3_600_000, 3_600_001, -1000, -1001].map(
+    ms => Period.between(Moment.from_seconds(-60), Moment.from_ms(ms)).end / 1000
+  )
+  expect ends == [3_598_999, 3_600_000, 3_600_000, 3_600_000, 3_600_001, 0, -1001]
+}

@@ -4,7 +4,7 @@ import decimal
 import io
 import time
 import ./commitments { Capacity, Commitment, Price, Units }
-import ./hours { Span }
+import ./hours { Period, Span }
 import ./ledger { Kind, Line, Tag }
 import ./numbers { Fine }
 import ./ownership { Fact, Rule, Rulebook }
@@ -128,7 +128,7 @@ pub fn each_billing_line(take input: io.Reader, handle: fn(Line) fails ledger.Re
 
     line = Line {
       number,
-      hours: Span.touched_by(start, end),
+      period: Period.between(start, end),
       account: row.account,
       service: row.service,
       resource: row.resource,

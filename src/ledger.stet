@@ -2,7 +2,7 @@
 import time
 import ./commitments { Commitment, Drawdown, Units }
 import ./holders { Holder }
-import ./hours { Span }
+import ./hours { Period, Span }
 import ./numbers { Fine }
 import ./ownership { Fact, Rulebook }
 
@@ -15,7 +15,7 @@ pub type Kind =
 
 pub data Line {
   number: Int,  // where it starts in the billing file
-  hours: Span,
+  period: Period,
   account: Text,
   service: Text,
   resource: Text,
@@ -141,7 +141,7 @@ spec fn Ledger.has_room_for(self, line: Line) -> Bool {
     :plain => true
     :prepayment(name) => @drawdowns.has(name)
     :covered(name, units) => @drawdowns.get(name) is some(drawdown)
-      and line.hours.overlap(drawdown.commitment.term) is not none
+      and line.period.hours().overlap(drawdown.commitment.term) is not none
       and drawdown.drawn + units < numbers.limit
   }
 }
@@ -149,8 +149,8 @@ spec fn Ledger.has_room_for(self, line: Line) -> Bool {
 // A line's cost belongs to the month in which it starts, but its units count in their own hours.
 // Returns who was charged the cost, if anyone was.
 pub fn Ledger.add(edit self, line: Line, rulebook: Rulebook) -> Holder? {
-  spec touches_month = line.hours.overlap(old @hours) is not none
-  spec is_of_month = (old @hours).has(line.hours.start)
+  spec touches_month = line.period.hours().overlap(old @hours) is not none
+  spec is_of_month = (old @hours).has(line.period.hours().start)
   spec is_charge = is_of_month and line.kind is not :prepayment(_)
   claim @hours == old @hours
   claim if succeeds {
@@ -195,7 +195,7 @@ pub fn Ledger.add(edit self, line: Line, rulebook: Rulebook) -> Holder? {
   claim if succeeds {
     every name, before in old @drawdowns {
       if line.kind is :covered(named, units) and named == name and touches_month {
-        @drawdowns[name].adds_line(before, line.holder(rulebook), line.hours, units)
+        @drawdowns[name].adds_line(before, line.holder(rulebook), line.period, units)
       } else {
         identical(@drawdowns[name], before)
       }
@@ -206,22 +206,23 @@ pub fn Ledger.add(edit self, line: Line, rulebook: Rulebook) -> Holder? {
   claim if (old self).has_room_for(line) { succeeds }
   claim old @turnover <= @turnover <= old @turnover + max(line.cost, -line.cost)
 
-  starts_in_month = @hours.has(line.hours.start)
+  line_hours = line.period.hours()
+  starts_in_month = @hours.has(line_hours.start)
   if not starts_in_month { @lines_of_other_months += 1 }
-  if @hours.overlap(line.hours) is none { return none }
+  if @hours.overlap(line_hours) is none { return none }
 
   if line.kind is :prepayment(commitment) {
     // Even if it was paid for earlier, this month's part of the commitment would be missing.
     term =
       @drawdowns.get(commitment)?.commitment.term else fail Refusal.unknown_commitment(commitment)
-    if line.hours.start >= term.end { @prepaid_after_term.add(commitment) }
+    if line_hours.start >= term.end { @prepaid_after_term.add(commitment) }
     if starts_in_month { @prepay(commitment, line.cost) }
     return none
   }
 
-  @hours_seen = line.hours.joined(@hours_seen else line.hours)
+  @hours_seen = line_hours.joined(@hours_seen else line_hours)
   holder = line.holder(rulebook)
-  if line.kind is :covered(commitment, units) { @draw(commitment, holder, line.hours, units) }
+  if line.kind is :covered(commitment, units) { @draw(commitment, holder, line.period, units) }
   if not starts_in_month { return none }
 
   @charge(holder, line)
@@ -236,9 +237,9 @@ fn Ledger.charge(edit self, take holder: Holder, line: Line) {
   @billed += line.cost
 }
 
-fn Ledger.draw(edit self, commitment: Str, holder: Holder, line_hours: Span, units: Units) {
+fn Ledger.draw(edit self, commitment: Str, holder: Holder, period: Period, units: Units) {
   edit drawdown = @drawdowns.get(commitment) else fail Refusal.unknown_commitment(commitment)
-  drawdown.draw(holder, line_hours, units) catch overdraw {
+  drawdown.draw(holder, period, units) catch overdraw {
     match overdraw {
       :outside_term => fail Refusal.outside_term(commitment)
       :too_many_units => fail Refusal.too_many_units(commitment)

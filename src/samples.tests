@@ -2,7 +2,7 @@
 // month's first and hour 743 its last.
 import time
 import ./commitments { Commitment }
-import ./hours { Span }
+import ./hours { Period, Span }
 import ./ledger { Line }
 import ./numbers { Fine }
 import ./ownership { Rule, Rulebook }
@@ -23,10 +23,14 @@ pub fn rulebook() -> Rulebook {
   book
 }
 
+pub fn whole_hours(start: Int, end: Int) -> Period {
+  Period.between(Moment.from_seconds(start * 3600), Moment.from_seconds(end * 3600))
+}
+
 pub fn line(account: Str, cost: Str, start: Int = 0, end: Int = 1) -> Line {
   Line {
     number: 2,
-    hours: Span { start, end },
+    period: whole_hours(start, end),
     account,
     service: "vm",
     resource: "",
