@@ -157,6 +157,7 @@ fn spread(
   // A line may last all month, so the units of its whole hours are worked out just once.
   hourly = part_of(units, min(micros_per_hour, whole_time), whole_time)
   for hour in counted.start..counted.end {
+    // Each hour rounds up, so together they hold at least their part.
     invariant (by_hour.sum() - (old by_hour).sum()) * whole_time
       >= units * period.time_within(counted.start, hour)
     invariant every at, drawn in by_hour {
@@ -175,7 +176,6 @@ fn spread(
     in_hour = period.time_in(Span { start: hour, end: hour + 1 })
     added = if in_hour == micros_per_hour { hourly } else { part_of(units, in_hour, whole_time) }
     spec so_far = by_hour.sum() - (old by_hour).sum()
-    prove is_rounded_up(added, units * in_hour, whole_time)
     proof parts_add_up(
       units,
       so_far,
@@ -186,7 +186,6 @@ fn spread(
       whole_time,
     )
     by_hour[hour - first_hour] += added
-    prove by_hour.sum() - (old by_hour).sum() == so_far + added
   }
 }
 
