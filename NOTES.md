@@ -9,6 +9,16 @@
   it, it goes to the platform's users, still as unused. If no buyer is named, it's unassigned.
 - **What if the bill says that a commitment covered more in an hour than it holds?** Here the hour
   costs no more than its price, the commitment's users share the saving, and there's a warning.
+- **Should a bill with a hole in it be warned of?** Here only its first and last hours are looked
+  at, and one month-long line, such as support, spans them. So days that are missing from an export
+  count as unused commitment, as idle ones do. A file cut off inside its last cell isn't noticed.
+- **Should there be a list of teams?** Here any name that isn't a platform is a team. So a misspelled
+  `user` or `buyer` gets a row of its own and keeps its costs, with no warning.
+- **Should `--show unassigned` account for commitments?** Here it lists the month's lines as billed.
+  A covered line may show 0 though its units are worth more, and an earlier month's line isn't
+  listed though its units run into this one. So the list can come to less than the report says.
+- **Do the platforms' proportions have to be exact?** Here they are, which takes many minutes if
+  hundreds of platforms use each other in loops. Rounding them would be quick, but isn't what's proved.
 
 ## Rules that must always hold
 1. Team totals plus the unassigned amount equal the month's spread cost, to the cent.
@@ -56,5 +66,5 @@
 - Digits past the 18th decimal place are dropped. Each number has to be below 10^19, as do the units
   drawn on a commitment, and the month's amounts and the commitments' prices, added without their
   signs, below 10^15.
-- `--show unassigned` prints as it reads, so a bad line ends the list early, with exit code 1. Its
-  costs are as billed, without the value of covered units.
+- `--show unassigned` prints as it reads, so a bad line ends the list early, with exit code 1.
+- The report replaces control characters in names, but the CSV outputs keep them.

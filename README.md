@@ -45,7 +45,8 @@ Spread cost                      20,771.56
 Add `--show csv` for the totals as CSV, or `--show unassigned` to list each unassigned billing line.
 `--commitments` and `--usage` are optional, and a bill of `-` is read from standard input. The bill
 is read a line at a time: ten million lines (1.1 GB) took about 20 seconds and 14 MB. Thirty
-platforms that all use each other add little to that, and a hundred add about 14 seconds.
+platforms that all use each other add little to that. A hundred add from 14 seconds to a minute,
+by how many digits their usage has, and two hundred that form loops can take many minutes.
 
 Warnings go to standard error. The exit code is 1 for a file that can't be read or understood, and
 2 for a wrong command line.
@@ -61,6 +62,8 @@ was billed, and is negative for a credit. Rename your cloud's columns to these. 
 - `kind`, which is `prepayment` on a line that paid for its `commitment`, and otherwise `usage` or
   blank. A prepayment isn't charged to anyone, since the commitment is spread in its place.
 - `currency`, which has to be the same throughout.
+
+Other columns are ignored, so mixed currencies aren't noticed in one such as `BillingCurrency`.
 
 **Owners** has a `rule` name and an `owner`, with any of the conditions `account`, `service`,
 `resource` and `tags`. A rule claims the lines that meet all of its conditions. One that names a
