@@ -549,3 +549,70 @@ test "a line that ends at 23:59:59 fills its day" with scenarios {
     expect totals_by_the_minute("2026-12-01,2026-12-02", 1440, line) == [("shop", "1440.00")]
   })
 }
+
+const web_owners = "rule,owner,tags\nweb-tag,web,team=web\nlog-tag,logging,app=logging\n"
+const web_plan = "plan,web,2026-11-01,2027-01-01,1464,1"  // 1.00 an hour, for 1 unit
+const list_header = "line,account,service,resource,tags,cost,covered_cost,why_unassigned"
+
+fn run_with_plans(view: Str, plan_rows: Str, lines: Str, rules: Str = web_owners) -> CommandResult {
+  write_file("owners", rules)
+  write_file("plans", "{plans_header}{plan_rows}")
+  write_file("bill", "{full_header}{lines}")
+  run_command("{with_plans} --show {view}")
+}
+
+test "the unassigned list has what covered lines cost, even if they started last month"
+    with scenarios {
+  lines = """
+    2026-12-01,2027-01-01,prod,compute,vm-1,,0,usage,plan,600
+    2026-11-30,2026-12-02,prod,compute,vm-2,,7,usage,plan,4
+    2026-12-01,2027-01-01,prod,storage,b-1,,1.50,,,
+    2026-11-30,2026-12-02,prod,storage,b-2,,9,,,
+    """
+  with_tool(() => {
+    run = run_with_plans("unassigned", web_plan, lines)
+    expect run.exit_code == 0
+    expect run.stdout.lines() == [
+      list_header,
+      `2,prod,compute,vm-1,,0,600,"no rule: account ""prod"", service ""compute"""`,
+      `3,prod,compute,vm-2,,0,2,"no rule: account ""prod"", service ""compute"""`,
+      `4,prod,storage,b-1,,1.5,0,"no rule: account ""prod"", service ""storage"""`,
+    ]
+  })
+}
+
+test "a covered cost is for the units in the month, to six places" with scenarios {
+  rules = """
+    rule,owner,account,service,tags
+    web-tag,web,,,team=web
+    lab,research,lab,,
+    gpus,vision,,gpu,
+    """
+  lines = """
+    2026-12-01,2027-02-01,prod,plans,,,1000,prepayment,plan,
+    2026-12-31,2027-01-02,lab,gpu,vm-1,,0.25,usage,plan,20
+    2026-12-05T09:00:00Z,2026-12-05T10:00:00Z,prod,compute,vm-2,,0,usage,plan,2
+    2026-12-01,2027-01-01,prod,compute,vm-3,team=web,0,usage,plan,744
+    """
+  with_tool(() => {
+    run = run_with_plans("unassigned", "plan,web,2026-12-01,2027-02-01,1000,3", lines, rules)
+    expect run.exit_code == 0
+    expect run.stdout.lines() == [
+      list_header,
+      `3,lab,gpu,vm-1,,0.25,2.240143,"claimed equally by rules ""lab"" and ""gpus"""`,
+      `4,prod,compute,vm-2,,0,0.448029,"no rule: account ""prod"", service ""compute"""`,
+    ]
+  })
+}
+
+test "an overdrawn hour doesn't lower a covered cost" with scenarios {
+  line = "2026-12-01T00:00:00Z,2026-12-01T01:00:00Z,prod,compute,vm-1,,0,usage,plan,2.5"
+  with_tool(() => {
+    run = run_with_plans("unassigned", web_plan, line)
+    expect run.exit_code == 0 and run.stderr.contains("draws more on plan than its units_per_hour")
+    expect run.stdout.lines() == [
+      list_header,
+      `2,prod,compute,vm-1,,0,2.5,"no rule: account ""prod"", service ""compute"""`,
+    ]
+  })
+}
