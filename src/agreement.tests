@@ -209,6 +209,23 @@ fn warnings(world: World, found: Model) -> List<Text> {
   all
 }
 
+fn amount(cell: Str) -> F64 { cell.to_float() else panic("not a number") }
+
+// For each reason, the listed lines account for the direct cost that the report leaves unassigned.
+fn check_list_adds_up(list: Rows, totals: Rows, is_overdrawn: Bool) {
+  reasons = totals.filter(row => row[0].is_empty()).map(row => row[5])
+  for row in list[1..] { expect reasons.has(row[row.size - 1]) }
+  for total in totals.filter(row => row[0].is_empty()) {
+    lines = list.filter(row => row[row.size - 1] == total[5])
+    excess = lines.sum(row => row[5..row.size - 1].sum(cell => amount(cell))) - amount(total[1])
+
+    // The report rounds the lines' costs once. For each of the two commitments, it rounds the used
+    // cost down, and then rounds the shares of that.
+    expect excess > -0.0301
+    expect excess < 0.0501 or is_overdrawn
+  }
+}
+
 const command = "bill --month 2026-12 --owners owners --commitments plans --usage usage"
 
 fn check(world: World) {
@@ -221,8 +238,11 @@ fn check(world: World) {
     views = ["csv", "unassigned", "report"]
     runs = views.map(view => run_command("{command} --show {view}"))
     for run in runs { expect run.exit_code == 0 and run.stderr == stderr }
-    expect csv.rows(runs[0].stdout, ',') == totals_csv(found)
-    expect csv.rows(runs[1].stdout, ',') == unassigned_csv(world)
+    totals = csv.rows(runs[0].stdout, ',')
+    list = csv.rows(runs[1].stdout, ',')
+    check_list_adds_up(list, totals, found.plans.any(plan => plan.is_overdrawn))
+    expect totals == totals_csv(found)
+    expect list == unassigned_csv(world)
     expect cells_of(runs[2].stdout) == report(world, found)
   })
 }

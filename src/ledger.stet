@@ -170,6 +170,16 @@ pub fn Ledger.add(edit self, line: Line, rulebook: Rulebook) -> Holder? {
     result == if is_charge { line.holder(rulebook) } else { none }
   }
 
+  // Nobody comes to owe more, for a cost or for units, without the caller being told.
+  claim if succeeds {
+    every holder: Holder {
+      result == holder or (@cost_of(holder) == (old self).cost_of(holder)
+        and every name, before in old @drawdowns {
+          @drawdowns[name].units_of(holder) == before.units_of(holder)
+        })
+    }
+  }
+
   // A prepayment counts for its own commitment, and only in the month in which it starts.
   claim if succeeds {
     every name: Text {
