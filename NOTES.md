@@ -14,9 +14,6 @@
   count as unused commitment, as idle ones do. A file cut off inside its last cell isn't noticed.
 - **Should there be a list of teams?** Here any name that isn't a platform is a team. So a misspelled
   `user` or `buyer` gets a row of its own and keeps its costs, with no warning.
-- **Should `--show unassigned` account for commitments?** Here it lists the month's lines as billed.
-  A covered line may show 0 though its units are worth more, and an earlier month's line isn't
-  listed though its units run into this one. So the list can come to less than the report says.
 - **Do the platforms' proportions have to be exact?** Here they are, which takes many minutes if
   hundreds of platforms use each other in loops. Rounding them would be quick, but isn't what's proved.
 
@@ -29,6 +26,8 @@
 5. A platform's cost is passed on in full, by usage, even when platforms use each other. A team that
    uses a platform neither itself nor through another pays nothing for it.
 6. Input that can't be understood stops the report. No line is dropped without a word.
+7. If no hour is overdrawn, the listed lines' `cost` and `covered_cost` add up, apart from rounding,
+   to the report's unassigned direct cost.
 
 ## Other rules
 - A line's cost belongs to the month in which it starts. Other months' lines are left out, with a
@@ -66,5 +65,7 @@
 - Digits past the 18th decimal place are dropped. Each number has to be below 10^19, as do the units
   drawn on a commitment, and the month's amounts and the commitments' prices, added without their
   signs, below 10^15.
+- An earlier month's line that `--show unassigned` lists for its units isn't in the report's `Lines`
+  or `First line`, and still counts in the warning about other months' lines.
 - `--show unassigned` prints as it reads, so a bad line ends the list early, with exit code 1.
 - The report replaces control characters in names, but the CSV outputs keep them.

@@ -51,6 +51,18 @@ by how many digits their usage has, and two hundred that form loops can take man
 Warnings go to standard error. The exit code is 1 for a file that can't be read or understood, and
 2 for a wrong command line.
 
+## The unassigned lines
+`--show unassigned` gives each line two amounts, which together are what it costs this month:
+- `cost` is what was billed. A line that starts in an earlier month is listed if any of its units
+  fall in this one, with a `cost` of 0, since that belongs to the earlier month.
+- `covered_cost` is the line's units in the month, times its commitment's cost for the month, divided
+  by the units that the commitment holds in the month. It's rounded to six decimal places, with a
+  half going up, and is 0 for a line that drew nothing.
+
+Apart from rounding, the two columns add up to the report's unassigned direct cost. But an overdrawn
+hour, in which the bill draws more on a commitment than it holds, doesn't lower `covered_cost`. The
+report charges no more than the hour's price, so the list can then come to more than the report.
+
 ## The files
 Each is CSV with a header row. A time is `2026-12-01` or `2026-12-01T09:00:00Z`, months are in UTC,
 and an `end` isn't part of its period. Tags are written `key=value;key=value`.
@@ -108,6 +120,9 @@ its end, and don't show that a run can't crash.
   within a cent. Each one's share is by its units, within a cent.
 - The rest is unused. It's the buyer's, or is unassigned if there's none, and it stays in the unused
   column, even after platforms have passed it on.
+- A line's `covered_cost` is its units in the month at its commitment's rate for the month, to the
+  nearest millionth. Each line that adds a cost or units to the month is handed on for listing, with
+  just what it added and whose it is.
 
 **Platforms**
 - A platform's costs are passed on in full, and none stays on a platform. A team that uses a platform
@@ -124,11 +139,12 @@ which isn't proved. Each division by it is checked, and a remainder would stop t
 **Only tested**
 - Reading the files, refusing what can't be understood, and turning dates and months into times.
 - That the command hands each line to the proved code once, with the files that it was given.
-- Laying out and totaling what's printed, including the reconciliation with the bill and the lines
-  listed as unassigned, and the warnings.
+- Laying out and totaling what's printed, including the reconciliation with the bill, and the
+  warnings.
+- That the list of unassigned lines prints just those lines, and adds up to the report's figure.
 - Who gets a spare cent, and that the order of the lines doesn't matter.
 
 Besides examples, the whole command is compared with an independent model, on thousands of small
 made-up months. The report, both kinds of CSV and the warnings have to match it, to the cent. A
-million lines are run through the built program, where only the total and one tie are checked. It
-hasn't been tried on a real cloud's export.
+million lines are run through the built program, where only the total, one tie and the sum of the
+unassigned lines are checked. It hasn't been tried on a real cloud's export.

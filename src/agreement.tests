@@ -45,11 +45,16 @@ fn charges(world: World) -> List<(Int, Line, Party)> {
 }
 
 fn unassigned_csv(world: World) -> Rows {
-  var rows: Rows = [["line", "account", "service", "resource", "tags", "cost", "why_unassigned"]]
-  for (number, line, party) in charges(world) {
-    if not party.is_unassigned { continue }
-    cost = "{F64(line.mills) / 1000.0}"
-    rows.push([Text("{number}")] + line.traits.cells() + [cost, party.label])
+  var rows: Rows = [
+    ["line", "account", "service", "resource", "tags", "cost", "covered_cost", "why_unassigned"],
+  ]
+  for at, line in world.lines {
+    party = model.party_of(line, world.rules)
+    covered = model.covered_millionths(world, line)
+    if not party.is_unassigned or not (world.is_charge(line) or covered is not none) { continue }
+    cost = "{if world.is_charge(line) { F64(line.mills) / 1000.0 } else { 0.0 }}"
+    covered_cost = (F64(covered else 0) / 1e6).to_fixed(6).without_trailing_zeros()
+    rows.push([Text("{at + 2}")] + line.traits.cells() + [cost, covered_cost, party.label])
   }
 
   rows

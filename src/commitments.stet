@@ -2,7 +2,7 @@
 import big { Integer }
 import ./holders { Holder }
 import ./hours { Hour, Period, Span, micros_per_hour }
-import ./numbers { Cents, Fine }
+import ./numbers { Cents, Fine, Millionths }
 import ./rounding
 
 pub type Price = Cents where it >= 0
@@ -104,9 +104,11 @@ pub fn Drawdown.new(take commitment: Commitment, month: Span) -> Drawdown {
   Drawdown { commitment, month, by_hour: List.filled(hour_count, 0) }
 }
 
-// The units are taken to be even over the part of the line's time that's in the term.
-pub fn Drawdown.draw(edit self, holder: Holder, period: Period, units: Units) {
+// The units are taken to be even over the part of the line's time that's in the term. Returns those
+// that fall in the month.
+pub fn Drawdown.draw(edit self, holder: Holder, period: Period, units: Units) -> Units {
   claim if succeeds { @adds_line(old self, holder, period, units) }
+  claim if succeeds { result == @drawn - old @drawn }
   claim if fails { identical(self, old self) }
   claim if period.hours().overlap(@commitment.term) is not none
       and old @drawn + units < numbers.limit {
@@ -114,7 +116,7 @@ pub fn Drawdown.draw(edit self, holder: Holder, period: Period, units: Units) {
   }
 
   covered = period.hours().overlap(@commitment.term) else fail Overdraw.outside_term
-  counted = covered.overlap(@month) else return
+  counted = covered.overlap(@month) else return 0
   in_term = period.time_in(covered)
   units_in_month = part_of(units, period.time_in(counted), in_term)
   if units_in_month >= numbers.limit - @drawn { fail Overdraw.too_many_units }
@@ -133,6 +135,8 @@ pub fn Drawdown.draw(edit self, holder: Holder, period: Period, units: Units) {
     @by_hour.sum() - (old @by_hour).sum(),
     in_term,
   )
+
+  units_in_month
 }
 
 // Gives each of the `counted` hours its part of the units, by how much of `whole_time` is in it.
@@ -252,10 +256,31 @@ fn Drawdown.worth_of(self, units: Units) -> Integer {
 
   if units == 0 { return Integer.from_int(0) }
 
-  capacity = Integer.from_i128(@commitment.units_per_hour).mul_int(@by_hour.size)
-  worth = Integer.from_i128(units).mul_int(@cost()).div_rem_floor(capacity)
+  worth = Integer.from_i128(units).mul_int(@cost()).div_rem_floor(@units_held())
     else panic("units are only drawn in the term's hours")
   worth.quotient
+}
+
+fn Drawdown.units_held(self) -> Integer {
+  Integer.from_i128(@commitment.units_per_hour).mul_int(@by_hour.size)
+}
+
+// Whether `amount` is the nearest millionth to what `units` cost at the month's rate. A half goes
+// up.
+pub spec fn Drawdown.values_at(self, units: Int, amount: Int) -> Bool {
+  if units == 0 { return amount == 0 }
+  exact = units * @cost() * numbers.millionths_per_cent
+  (2 * amount - 1) * @capacity() <= 2 * exact < (2 * amount + 1) * @capacity()
+}
+
+// What some of the month's units cost, even if they overdraw their hours.
+pub fn Drawdown.covered_cost(self, units: Units) -> Millionths {
+  claim @values_at(units, result.value())
+
+  if units == 0 { return Integer.from_int(0) }
+
+  exact = Integer.from_i128(units).mul_int(@cost()).mul_int(numbers.millionths_per_cent)
+  exact.div_rounded(@units_held(), :half_up) else panic("units are only drawn in the term's hours")
 }
 
 pub fn Drawdown.used_cost(self) -> Cents {

@@ -4,7 +4,7 @@ import ./samples { commitment, number }
 fn drawdown(plan: Commitment, draws: [(Str, Int, Int, Str)]) -> Drawdown {
   var found = Drawdown.new(plan, Span.of_month(samples.month()))
   for (owner, start, end, units) in draws {
-    found.draw(:owner(owner), samples.whole_hours(start, end), number(units))
+    _ = found.draw(:owner(owner), samples.whole_hours(start, end), number(units))
   }
 
   found
@@ -71,6 +71,6 @@ test "the most units that can be read fit in the shortest line, and in the longe
   var found = Drawdown.new(plan, Span.of_month(samples.month()))
   (period, unused) =
     each((Period { start: 5, end: 6 }, 900), (samples.whole_hours(-100_000_000, 100_000_000), 0))
-  found.draw(:owner("a"), period, number("9e18"))
+  _ = found.draw(:owner("a"), period, number("9e18"))
   expect found.unused_cost() == unused
 }

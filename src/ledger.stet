@@ -1,9 +1,10 @@
 // Adds up a month's billing lines as they're read, so that the bill needn't fit in memory.
+import big { Integer }
 import time
 import ./commitments { Commitment, Drawdown, Units }
 import ./holders { Holder }
 import ./hours { Period, Span }
-import ./numbers { Fine }
+import ./numbers { Fine, Millionths }
 import ./ownership { Fact, Rulebook }
 
 pub data Tag { key: Text, value: Text }
@@ -23,6 +24,9 @@ pub data Line {
   cost: Fine,
   kind: Kind = :plain,
 }
+
+// What a line adds to the month: its cost if it starts there, and the units that fall there.
+pub data Charge { holder: Holder, cost: Fine, units: Units }
 
 pub data Tally { cost: Fine = 0, line_count: Int = 0, first_line: Int }
 
@@ -77,6 +81,11 @@ pub spec fn Ledger.cost_of(self, holder: Holder) -> Int { @tallies.get(holder)?.
 spec fn Ledger.prepaid_for(self, commitment: Text) -> Int { @prepaid.get(commitment) else 0 }
 
 spec fn Ledger.charge_count(self) -> Int { @tallies.values().sum(tally => tally.line_count) }
+
+// All the units that are drawn so far on the commitment that the line draws on.
+spec fn Ledger.drawn_for(self, line: Line) -> Int {
+  if line.kind is :covered(name, _) { @drawdowns.get(name)?.drawn else 0 } else { 0 }
+}
 
 spec fn Line.meets(self, condition: Fact) -> Bool {
   match condition {
@@ -147,8 +156,8 @@ spec fn Ledger.has_room_for(self, line: Line) -> Bool {
 }
 
 // A line's cost belongs to the month in which it starts, but its units count in their own hours.
-// Returns who was charged the cost, if anyone was.
-pub fn Ledger.add(edit self, line: Line, rulebook: Rulebook) -> Holder? {
+// Returns what was charged for it, if it's a charge of this month or has units here.
+pub fn Ledger.add(edit self, line: Line, rulebook: Rulebook) -> Charge? {
   spec touches_month = line.period.hours().overlap(old @hours) is not none
   spec is_of_month = (old @hours).has(line.period.hours().start)
   spec is_charge = is_of_month and line.kind is not :prepayment(_)
@@ -167,16 +176,24 @@ pub fn Ledger.add(edit self, line: Line, rulebook: Rulebook) -> Holder? {
   }
 
   claim if succeeds {
-    result == if is_charge { line.holder(rulebook) } else { none }
+    units = @drawn_for(line) - (old self).drawn_for(line)
+    match result {
+      some(charge) => (is_charge or units > 0)
+        and charge.holder == line.holder(rulebook)
+        and charge.cost == (if is_charge { line.cost } else { 0 })
+        and charge.units == units
+      none => not is_charge and units == 0
+    }
   }
 
   // Nobody comes to owe more, for a cost or for units, without the caller being told.
   claim if succeeds {
     every holder: Holder {
-      result == holder or (@cost_of(holder) == (old self).cost_of(holder)
-        and every name, before in old @drawdowns {
-          @drawdowns[name].units_of(holder) == before.units_of(holder)
-        })
+      result?.holder == holder
+        or (@cost_of(holder) == (old self).cost_of(holder)
+          and every name, before in old @drawdowns {
+            @drawdowns[name].units_of(holder) == before.units_of(holder)
+          })
     }
   }
 
@@ -232,11 +249,28 @@ pub fn Ledger.add(edit self, line: Line, rulebook: Rulebook) -> Holder? {
 
   @hours_seen = line_hours.joined(@hours_seen else line_hours)
   holder = line.holder(rulebook)
-  if line.kind is :covered(commitment, units) { @draw(commitment, holder, line.period, units) }
-  if not starts_in_month { return none }
+  units = match line.kind {
+    :covered(commitment, all_units) => @draw(commitment, holder, line.period, all_units)
+    else => 0
+  }
+
+  if not starts_in_month {
+    return if units > 0 { Charge { holder, cost: 0, units } } else { none }
+  }
 
   @charge(holder, line)
-  holder
+  Charge { holder, cost: line.cost, units }
+}
+
+// What the units of a line's charge cost, on the commitment that the line names.
+pub fn Ledger.covered_cost(self, line: Line, charge: Charge) -> Millionths {
+  claim match line.kind {
+    :covered(name, _) => @drawdowns[name].values_at(charge.units, result.value())
+    else => result.value() == 0
+  }
+
+  :covered(commitment, _) = line.kind else return Integer.from_int(0)
+  @drawdowns[commitment].covered_cost(charge.units)
 }
 
 fn Ledger.charge(edit self, take holder: Holder, line: Line) {
@@ -247,7 +281,7 @@ fn Ledger.charge(edit self, take holder: Holder, line: Line) {
   @billed += line.cost
 }
 
-fn Ledger.draw(edit self, commitment: Str, holder: Holder, period: Period, units: Units) {
+fn Ledger.draw(edit self, commitment: Str, holder: Holder, period: Period, units: Units) -> Units {
   edit drawdown = @drawdowns.get(commitment) else fail Refusal.unknown_commitment(commitment)
   drawdown.draw(holder, period, units) catch overdraw {
     match overdraw {

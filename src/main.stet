@@ -51,9 +51,11 @@ fn run(options: Options) {
   bill = io.reader_or_stdin(options.bill.path())
   if options.show == :unassigned { print(spreadsheet.unassigned_header()) }
   inputs.each_billing_line(bill, line => {
-    charged = ledger.add(line, rulebook)
-    if options.show == :unassigned and charged is some(:nobody(reason)) {
-      print(spreadsheet.unassigned_row(line, reason))
+    charge = ledger.add(line, rulebook) else return
+    if options.show == :unassigned and charge.holder is :nobody(reason) {
+      print(
+        spreadsheet.unassigned_row(line, charge.cost, ledger.covered_cost(line, charge), reason)
+      )
     }
   })
 

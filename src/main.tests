@@ -331,9 +331,9 @@ test "each unassigned line of the month can be listed" with scenarios {
   with_tool(() => {
     write_file("bill", "{bill_header}{mixed_lines}")
     expect csv.rows(run_command("{command} --show unassigned").stdout, ',') == [
-      ["line", "account", "service", "resource", "tags", "cost", "why_unassigned"],
-      ["3", "lab", "vm", "vm-2", "team=search", "0.0000125", tie],
-      ["5", "prod", "db", "'=1+1", "", "-30", no_rule],
+      ["line", "account", "service", "resource", "tags", "cost", "covered_cost", "why_unassigned"],
+      ["3", "lab", "vm", "vm-2", "team=search", "0.0000125", "0", tie],
+      ["5", "prod", "db", "'=1+1", "", "-30", "0", no_rule],
     ]
   })
 }
@@ -614,5 +614,31 @@ test "an overdrawn hour doesn't lower a covered cost" with scenarios {
       list_header,
       `2,prod,compute,vm-1,,0,2.5,"no rule: account ""prod"", service ""compute"""`,
     ]
+  })
+}
+
+test "a covered cost is exact at the edges" with scenarios {
+  first_hour = "2026-12-01,2026-12-01T01:00:00Z"
+
+  // The commitment's term, price and units_per_hour, the line's period and units, and what's
+  // listed.
+  cases: List<(Text, Text, Text, List<Text>)> = [
+    ("{first_hour},1,1", first_hour, "0.0000005", ["7,0.000001"]),
+    ("{first_hour},1,1", first_hour, "0.000000499999999999", ["7,0"]),
+    ("{first_hour},1,1", first_hour, "0", ["7,0"]),
+    ("{first_hour},1e14,1e-18", first_hour, "9e18", ["7,9{"0".repeat(50)}"]),
+    // This month's line, whose units are all next month's.
+    ("2027-01-01,2027-01-02,24,1", "2026-12-31,2027-01-02", "24", ["7,0"]),
+    // Last month's line is listed for its units here, even free ones, and not without any.
+    ("2026-11-01,2027-01-01,0,1", "2026-11-30,2026-12-02", "4", ["0,0"]),
+    ("2026-11-01,2027-01-01,1464,1", "2026-11-30,2026-12-02", "0", []),
+    ("2026-11-01,2026-12-01,720,1", "2026-11-30,2026-12-02", "4", []),
+  ]
+  with_tool(() => {
+    for (plan, period, units, listed) in cases {
+      run = run_with_plans("unassigned", "plan,web,{plan}", "{period},prod,vm,,,7,,plan,{units}")
+      expect run.exit_code == 0
+      expect csv.rows(run.stdout, ',')[1..].map(row => row[5..7].join(",")) == listed
+    }
   })
 }

@@ -114,6 +114,19 @@ fn Plan.cost_before(self, hour: Int) -> Int {
   Int(@price).mul_div(hour - @start, @hours().size, :half_up) else panic("it has hours")
 }
 
+// What the line's units in the month cost, or none if it has none there.
+pub fn covered_millionths(world: World, line: Line) -> Int? {
+  :covered(name, _) = line.kind else return none
+  plan = world.plans[Int(name)]
+  hours = plan.hours().filter(hour => world.is_in_month(hour))
+  parts = hours.sum(hour => world.parts_in(hour, line, name))
+  if parts == 0 { return none }
+
+  cost = plan.cost_before(hours[0] + hours.size) - plan.cost_before(hours[0])
+  held = parts_per_unit * plan.units_per_hour * hours.size
+  (cost * 10_000).mul_div(parts, held, :half_up) else panic("it has hours")
+}
+
 fn Model.spread_plan(edit self, world: World, name: PlanName) {
   plan = world.plans[Int(name)]
   hours = plan.hours().filter(hour => world.is_in_month(hour))

@@ -1,5 +1,6 @@
 // Exact numbers. Clouds bill in tiny fractions of a cent, so costs and quantities are kept to 18
 // decimal places, and become whole cents only after they've been added up.
+import big { Integer }
 import decimal
 
 // A count of 10^-18ths of a dollar, or of a unit of usage.
@@ -7,8 +8,12 @@ pub type Fine = i128
 
 pub type Cents = Int
 
+// Of a dollar. Units that overdraw a commitment can be worth more than a Fine holds.
+pub type Millionths = Integer
+
 const places = 18
 const max_whole_digits = 19
+pub const millionths_per_cent = 10_000
 pub const fine_per_cent: Fine = 10_000_000_000_000_000
 pub const fine_per_unit: Fine = 100 * fine_per_cent
 
@@ -48,6 +53,15 @@ pub fn plain_text(cents: Cents) -> Text { decimal.text(cents, 2) }
 
 // With every place that isn't zero, as in 0.0000125.
 pub fn exact_text(amount: Fine) -> Text { decimal.text(amount, places).without_trailing_zeros() }
+
+// Written as `exact_text` would write it.
+pub fn millionths_text(amount: Millionths) -> Text {
+  require amount.sign() >= 0
+
+  digits = amount.decimal().pad_start(7, '0')
+  point = digits.size - 6
+  "{digits[..point]}.{digits[point..]}".without_trailing_zeros()
+}
 
 // As in -1,234.50.
 pub fn grouped_text(cents: Cents) -> Text { plain_text(cents).with_commas() }

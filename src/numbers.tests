@@ -32,3 +32,8 @@ test "any number that's written out in full reads back the same" (whole: Int, fr
   expect read("{whole}.{places_text}") == if whole < 0 { -size } else { size }
   expect read(exact_text(size)) == size
 }
+
+test "millionths are written as any other amount is" (count: u64) {
+  expect millionths_text(Integer.from_i128(i128(count)))
+    == exact_text(i128(count) * 1_000_000_000_000)
+}

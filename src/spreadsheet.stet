@@ -2,7 +2,7 @@
 import csv
 import ./holders { Reason }
 import ./ledger { Line }
-import ./numbers { plain_text }
+import ./numbers { Fine, Millionths, plain_text }
 import ./report
 import ./statement { Books, Costs }
 
@@ -23,17 +23,18 @@ fn totals_row(team: Str, costs: Costs, why: Str) -> Text {
 }
 
 pub fn unassigned_header() -> Text {
-  row(["line", "account", "service", "resource", "tags", "cost", "why_unassigned"])
+  row(["line", "account", "service", "resource", "tags", "cost", "covered_cost", "why_unassigned"])
 }
 
-pub fn unassigned_row(line: Line, reason: Reason) -> Text {
+pub fn unassigned_row(line: Line, cost: Fine, covered_cost: Millionths, reason: Reason) -> Text {
   row([
     "{line.number}",
     line.account,
     line.service,
     line.resource,
     line.tags.map(tag => "{tag.key}={tag.value}").join(";"),
-    numbers.exact_text(line.cost),
+    numbers.exact_text(cost),
+    numbers.millionths_text(covered_cost),
     report.explain(reason),
   ])
 }

@@ -48,3 +48,11 @@ grep -q 'rule4999.*rival' totals.csv
 found=$(tr -d '".' < totals.csv | awk -F, 'NR > 1 { cents += $5 } END { printf "%.0f", cents }')
 expected=$(((lines * 12345 + 5000) / 10000 + 50 * 744 * 10000))
 [ "$found" = "$expected" ] || { echo "the totals come to $found cents, not $expected"; exit 1; }
+
+# The listed lines come to the unassigned direct cost, but for a few cents of each commitment.
+"$PROGRAM" bill.csv --month 2026-12 --owners owners.csv --commitments commitments.csv \
+  --show unassigned > list.csv
+listed=$(tr -d '"' < list.csv | awk -F, 'NR > 1 { sum += $6 + $7 } END { printf "%.0f", sum * 100 }')
+direct=$(tr -d '".' < totals.csv | awk -F, '$1 == "" { cents += $2 } END { printf "%.0f", cents }')
+gap=$((listed - direct))
+[ "${gap#-}" -le 150 ] || { echo "the list comes to $listed cents, not $direct"; exit 1; }
