@@ -642,3 +642,37 @@ test "a covered cost is exact at the edges" with scenarios {
     }
   })
 }
+
+const totals_header = "team,direct,shared,unused_prepaid,total,why_unassigned\n"
+
+fn warned(messages: [Str]) -> Text {
+  messages.map(message => "cloud-costs: warning: {message}\n").join("")
+}
+
+test "a bill that stops early gets a warning, even with a line for the whole month" with scenarios {
+  lines = """
+    2026-12-01,2026-12-16,prod,compute,vm-1,team=web,0,usage,plan,360
+    2026-12-01,2027-01-01,prod,support,,team=web,100,,,
+    """
+  stderr = warned([
+    "no line draws on plan on 16 days, starting with 2026-12-16, so check that the bill is whole",
+  ])
+  with_tool(() => {
+    expect run_with_plans("csv", web_plan, lines)
+      == CommandResult { stdout: "{totals_header}web,460.00,0.00,384.00,844.00,\n", stderr }
+  })
+}
+
+test "a day that's missing from the middle of the bill gets a warning" with scenarios {
+  lines = """
+    2026-12-01,2026-12-10T01:00:00Z,prod,compute,vm-1,team=web,0,usage,plan,217
+    2026-12-12,2027-01-01,prod,compute,vm-1,team=web,0,usage,plan,480
+    """
+  stderr = warned([
+    "no line draws on plan on 1 day, starting with 2026-12-11, so check that the bill is whole",
+  ])
+  with_tool(() => {
+    expect run_with_plans("csv", web_plan, lines)
+      == CommandResult { stdout: "{totals_header}web,697.00,0.00,47.00,744.00,\n", stderr }
+  })
+}
