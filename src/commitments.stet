@@ -59,6 +59,14 @@ spec fn Drawdown.units_in(self, hour: Int) -> Int {
   @by_hour.get(hour - max(@month.start, @commitment.term.start)) else 0
 }
 
+// Whether the term has an hour in the month's `day`, counted from 0, and nothing is drawn that day.
+pub spec fn Drawdown.is_idle_on(self, day: Int) -> Bool {
+  midnight = @month.start + 24 * day
+  start = max(midnight, @commitment.term.start)
+  end = min(midnight + 24, min(@commitment.term.end, @month.end))
+  day >= 0 and start < end and every hour in start..end { @units_in(hour) == 0 }
+}
+
 pub spec fn Drawdown.is_untouched(self) -> Bool {
   @by_holder.is_empty() and every units in @by_hour { units == 0 }
 }

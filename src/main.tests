@@ -1,5 +1,6 @@
 // These tests run the real main on a simulated machine.
 import csv
+import time
 import server/scenarios { CommandResult, run_command, write_file }
 
 const owners = """
@@ -674,5 +675,53 @@ test "a day that's missing from the middle of the bill gets a warning" with scen
   with_tool(() => {
     expect run_with_plans("csv", web_plan, lines)
       == CommandResult { stdout: "{totals_header}web,697.00,0.00,47.00,744.00,\n", stderr }
+  })
+}
+
+// Hours from the start of December 2026, and some of the months on either side.
+type NearDecember = Int where -48 <= it <= 792
+data Draw { start: NearDecember, end: NearDecember, has_units: Bool }
+
+fn hour_text(hour: Int) -> Text {
+  time.format((time.parse("2026-12-01T00:00:00Z") else panic("it's a time")) + 1h * hour)
+}
+
+test "a commitment's days without units are all warned of, wherever they fall" (
+  ends: (NearDecember, NearDecember),
+  draws: List<Draw>,
+) with scenarios {
+  (start, end) = (min(ends.0, ends.1), max(ends.0, ends.1) + 1)
+  var lines = "2026-11-01,2027-02-01,prod,support,,team=web,100,,,\n", busy_days = Set<Int>()
+  for draw in draws {
+    (from, to) = (min(draw.start, draw.end), max(draw.start, draw.end) + 1)
+    if to <= start or end <= from { continue }
+    lines += "{hour_text(from)},{hour_text(to)},prod,vm,,team=web,0,,plan,{Int(draw.has_units)}\n"
+    for hour in max(max(from, start), 0)..min(min(to, end), 744) {
+      if draw.has_units { busy_days.add(hour / 24 + 1) }
+    }
+  }
+
+  var idle_days = List<Int>()
+  for hour in max(start, 0)..min(end, 744) {
+    if not busy_days.has(hour / 24 + 1) { idle_days.push_unique(hour / 24 + 1) }
+  }
+
+  expected: List<Text> = match idle_days.first() {
+    none => []
+    some(_) if busy_days.is_empty() => [
+      "no line has covered_units of plan, so it all counts as unused",
+    ]
+    some(first) => [
+      "no line draws on plan on {idle_days.size} day{if idle_days.size == 1 { "" } else { "s" }},"
+        + " starting with 2026-12-{first.zero_pad(2)}, so check that the bill is whole",
+    ]
+  }
+
+  plan = "plan,web,{hour_text(start)},{hour_text(end)},1000,1"
+  with_tool(() => {
+    run = run_with_plans(each("report", "csv", "unassigned"), plan, lines)
+    warnings = run.stderr.lines().map(line => Text(line.trim_prefix("cloud-costs: warning: ")))
+    expect run.exit_code == 0
+    expect warnings.filter(warning => warning.starts_with("no line ")) == expected
   })
 }

@@ -5,6 +5,13 @@ import ./numbers { grouped_text }
 import ./ownership { Rulebook }
 
 pub fn about_bill(ledger: Ledger) -> List<Text> {
+  // A whole day of a commitment is never charged as unused without a warning.
+  claim every _, drawdown in ledger.drawdowns {
+    every day: Int {
+      if drawdown.cost() > 0 and drawdown.is_idle_on(day) { not result.is_empty() }
+    }
+  }
+
   var found = List<Text>()
   if ledger.tallies.is_empty() { found.push("the bill has no charges for {ledger.month}") }
   if ledger.lines_of_other_months > 0 {
