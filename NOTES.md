@@ -9,9 +9,6 @@
   it, it goes to the platform's users, still as unused. If no buyer is named, it's unassigned.
 - **What if the bill says that a commitment covered more in an hour than it holds?** Here the hour
   costs no more than its price, the commitment's users share the saving, and there's a warning.
-- **Should a bill with a hole in it be warned of?** Here only its first and last hours are looked
-  at, and one month-long line, such as support, spans them. So days that are missing from an export
-  count as unused commitment, as idle ones do. A file cut off inside its last cell isn't noticed.
 - **Should there be a list of teams?** Here any name that isn't a platform is a team. So a misspelled
   `user` or `buyer` gets a row of its own and keeps its costs, with no warning.
 - **Do the platforms' proportions have to be exact?** Here they are, which takes many minutes if
@@ -28,6 +25,7 @@
 6. Input that can't be understood stops the report. No line is dropped without a word.
 7. If no hour is overdrawn, the listed lines' `cost` and `covered_cost` add up, apart from rounding,
    to the report's unassigned direct cost.
+8. A whole day of a commitment is never charged as unused without a warning.
 
 ## Other rules
 - A line's cost belongs to the month in which it starts. Other months' lines are left out, with a
@@ -47,7 +45,10 @@
   unused. There's another if a commitment starts or is paid for in the month, and its prepayment
   lines don't come to its price, since an unmarked purchase would be charged as well as spread.
 - There's a warning if a commitment costs something in the month and no line draws on it, since the
-  bill's columns for it may be misnamed.
+  bill's columns for it may be misnamed. Otherwise, if it costs something, there's one for the days
+  (in UTC) on which it's in its term for at least an hour and no units are drawn, even if it was
+  truly idle. It gives their number and the first. A line of 0 units draws nothing.
+- The bill isn't checked against an expected total.
 - There's a warning if a prepayment line touches the month and starts after its commitment has ended.
   It's still charged to nobody, since it may be a late invoice. A renewal needs a name of its own.
 - A platform's use of itself is ignored, and usage rows for the same platform and user are added up.

@@ -51,6 +51,12 @@ by how many digits their usage has, and two hundred that form loops can take man
 Warnings go to standard error. The exit code is 1 for a file that can't be read or understood, and
 2 for a wrong command line.
 
+Days that are missing from a bill count as unused commitment, so there's a warning for each
+commitment that has days with no units drawn on it. Truly idle days get it too. A covered line's
+units are spread over all of its time, so a month-long one leaves no day without any. There's no
+expected total to check the bill against, and a file that's cut off inside its last cell can go
+unnoticed.
+
 ## The unassigned lines
 `--show unassigned` gives each line two amounts, which together are what it costs this month:
 - `cost` is what was billed. A line that starts in an earlier month is listed if any of its units
@@ -120,6 +126,8 @@ its end, and don't show that a run can't crash.
   within a cent. Each one's share is by its units, within a cent.
 - The rest is unused. It's the buyer's, or is unassigned if there's none, and it stays in the unused
   column, even after platforms have passed it on.
+- If a commitment costs something in the month, and has a day in its term with no units drawn, it
+  gets a warning of its own. Just those days are found. What the warning says is only tested.
 - A line's `covered_cost` is its units in the month at its commitment's rate for the month, to the
   nearest millionth. Each line that adds a cost or units to the month is handed on for listing, with
   just what it added and whose it is.
@@ -139,8 +147,8 @@ which isn't proved. Each division by it is checked, and a remainder would stop t
 **Only tested**
 - Reading the files, refusing what can't be understood, and turning dates and months into times.
 - That the command hands each line to the proved code once, with the files that it was given.
-- Laying out and totaling what's printed, including the reconciliation with the bill, and the
-  warnings.
+- Laying out and totaling what's printed, including the reconciliation with the bill.
+- The warnings' words, and when they're given, apart from the rule about idle days above.
 - That the list of unassigned lines prints just those lines, and adds up to the report's figure.
 - Who gets a spare cent, and that the order of the lines doesn't matter.
 

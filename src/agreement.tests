@@ -187,6 +187,15 @@ fn warnings(world: World, found: Model) -> List<Text> {
       all.push("no line has covered_units of {name.name}, so it all counts as unused")
     }
 
+    // A term is too short to have more than one idle day beside a busy one.
+    if found.plans.any(plan => plan.name == name and plan.cost > 0 and not plan.is_idle)
+        and model.idle_days(world, name) is [day] {
+      all.push(
+        "no line draws on {name.name} on 1 day, starting with 2026-12-{day},"
+          + " so check that the bill is whole"
+      )
+    }
+
     if found.plans.any(plan => plan.name == name and plan.is_overdrawn) {
       all.push("in some hours the bill draws more on {name.name} than its units_per_hour")
     }
@@ -261,6 +270,10 @@ test "the command agrees with the model in a crowded world" (seed: u64) with sce
 // A quick run may try only a few generated inputs, but it always tries all of these.
 test "the command agrees with the model in a hundred fixed worlds" with scenarios {
   check(World.crowded(u64(each(0..100))))
+}
+
+test "the command agrees with the model when those worlds have two days" with scenarios {
+  check(World { ..World.crowded(u64(each(0..100))), edge: :midnight })
 }
 
 // Generated worlds seldom have platforms that all cost something and use each other. These do.

@@ -310,6 +310,25 @@ pub fn Drawdown.unused_cost(self) -> Cents { @cost() - @used_cost() }
 // Whether the bill draws more than some hours hold, by enough to change the cost.
 pub fn Drawdown.is_overdrawn(self) -> Bool { @worth_of(@drawn) != @worth_of(@used_units()) }
 
+// The month's days, counted from 0, that are at least partly in the term and have no units.
+pub fn Drawdown.idle_days(self) -> List<Int> {
+  claim every day: Int { result.has(day) == @is_idle_on(day) }
+  claim every at in 1..result.size { result[at - 1] < result[at] }
+
+  active = @commitment.term.overlap(@month) else return []
+  var days = List<Int>()
+  for day in 0..@month.size().ceil_div(24) {
+    invariant every done: Int { days.has(done) == (done < day and @is_idle_on(done)) }
+
+    midnight = @month.start + 24 * day
+    start = max(midnight, active.start) - active.start
+    end = min(midnight + 24, active.end) - active.start
+    if start < end and @by_hour[start..end].all(units => units == 0) { days.push(day) }
+  }
+
+  days
+}
+
 // Whether each holder has its own part of the used cost, by the units that it drew.
 pub spec fn Drawdown.is_divided_as(self, used: Int, shares: Map<Holder, Cents>) -> Bool {
   every holder: Holder {

@@ -175,6 +175,7 @@ test "commitments are spread, and the report leads from the bill to the spread c
 test "a short bill, a missing purchase and an overdrawn hour each get a warning" with scenarios {
   expected = """
     cloud-costs: warning: the bill doesn't span the month, and commitments count as unused where it's silent
+    cloud-costs: warning: no line draws on year on 30 days, starting with 2026-12-02, so check that the bill is whole
     cloud-costs: warning: in some hours the bill draws more on year than its units_per_hour
     cloud-costs: warning: year costs 8,760.00, but this month's prepayment lines for it come to 0.00
     cloud-costs: warning: no line has covered_units of ending, so it all counts as unused
@@ -723,5 +724,15 @@ test "a commitment's days without units are all warned of, wherever they fall" (
     warnings = run.stderr.lines().map(line => Text(line.trim_prefix("cloud-costs: warning: ")))
     expect run.exit_code == 0
     expect warnings.filter(warning => warning.starts_with("no line ")) == expected
+  })
+}
+
+test "idle days get no warning if their commitment costs nothing in the month" with scenarios {
+  lines = """
+    2026-12-01,2026-12-02,prod,compute,vm-1,team=web,0,usage,plan,24
+    2026-12-01,2027-01-01,prod,support,,team=web,100,,,
+    """
+  with_tool(() => {
+    expect run_with_plans("csv", "plan,web,2026-11-01,2027-01-01,0,1", lines).stderr == ""
   })
 }

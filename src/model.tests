@@ -127,6 +127,14 @@ pub fn covered_millionths(world: World, line: Line) -> Int? {
   (cost * 10_000).mul_div(parts, held, :half_up) else panic("it has hours")
 }
 
+// The days of the month in which the plan has hours, and no line draws on any of them.
+pub fn idle_days(world: World, name: PlanName) -> List<Int> {
+  hours = world.plans[Int(name)].hours().filter(hour => world.is_in_month(hour))
+  busy = hours.filter(hour => world.lines.any(line => world.parts_in(hour, line, name) > 0))
+  days = hours.map(hour => world.day_of(hour))
+  Set.of(days.filter(day => not busy.any(hour => world.day_of(hour) == day))).keys()
+}
+
 fn Model.spread_plan(edit self, world: World, name: PlanName) {
   plan = world.plans[Int(name)]
   hours = plan.hours().filter(hour => world.is_in_month(hour))

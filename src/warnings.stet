@@ -1,4 +1,5 @@
 // Signs that the files don't belong together. The report still balances, but may mislead.
+import time
 import ./commitments { Drawdown }
 import ./ledger { Ledger }
 import ./numbers { grouped_text }
@@ -8,7 +9,9 @@ pub fn about_bill(ledger: Ledger) -> List<Text> {
   // A whole day of a commitment is never charged as unused without a warning.
   claim every _, drawdown in ledger.drawdowns {
     every day: Int {
-      if drawdown.cost() > 0 and drawdown.is_idle_on(day) { not result.is_empty() }
+      if drawdown.cost() > 0 and drawdown.is_idle_on(day) {
+        about_idle_time(drawdown, ledger.month) is some(warning) and result.has(warning)
+      }
     }
   }
 
@@ -23,11 +26,7 @@ pub fn about_bill(ledger: Ledger) -> List<Text> {
   }
 
   for name, drawdown in ledger.drawdowns {
-    // The bill's columns for commitments are optional, so they may be there under other names.
-    if drawdown.drawn == 0 and drawdown.cost() > 0 {
-      found.push("no line has covered_units of {name}, so it all counts as unused")
-    }
-
+    if about_idle_time(drawdown, ledger.month) is some(warning) { found.push(warning) }
     if drawdown.is_overdrawn() {
       found.push("in some hours the bill draws more on {name} than its units_per_hour")
     }
@@ -49,6 +48,22 @@ pub fn about_bill(ledger: Ledger) -> List<Text> {
   }
 
   found
+}
+
+// What's missing from a bill looks just like time in which a commitment was idle.
+fn about_idle_time(drawdown: Drawdown, month: time.YearMonth) -> Text? {
+  if drawdown.cost() == 0 { return none }
+
+  // The bill's columns for commitments are optional, so they may be there under other names.
+  name = drawdown.commitment.name
+  if drawdown.drawn == 0 {
+    return "no line has covered_units of {name}, so it all counts as unused"
+  }
+
+  days = drawdown.idle_days()
+  first = try days.first()
+  "no line draws on {name} on {days.size.with_noun("day", "days")},"
+    + " starting with {month}-{(first + 1).zero_pad(2)}, so check that the bill is whole"
 }
 
 fn outlasts_bill(drawdown: Drawdown, ledger: Ledger) -> Bool {

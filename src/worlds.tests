@@ -37,10 +37,11 @@ pub data Line {
 pub data Plan { buyer: Owner?, start: Hour, length: Length, price: u32, units_per_hour: Length }
 pub data Use { platform: Platform, user: Owner, amount: Small }
 
-// December 2026 either starts at hour 0, or ends at hour 3.
+// December 2026 starts at hour 0, or ends at hour 3, or its 16th day starts at hour 2.
 pub table Edge | month_start: Int {
   opening      | 0
   closing      | -741
+  midnight     | -358
 }
 
 pub data World {
@@ -52,6 +53,8 @@ pub data World {
 }
 
 pub fn World.is_in_month(self, hour: Int) -> Bool { 0 <= hour - @edge.month_start < 744 }
+
+pub fn World.day_of(self, hour: Int) -> Int { (hour - @edge.month_start) / 24 + 1 }
 
 pub fn World.is_charge(self, line: Line) -> Bool {
   @is_in_month(line.start) and line.kind is not :prepayment(_)
@@ -172,7 +175,7 @@ fn some_line(edit rng: Rng) -> Line {
 pub fn World.crowded(seed: u64) -> World {
   var rng = random.new(seed)
   var world = World {
-    edge: pick(edit rng, Edge.all),
+    edge: pick(edit rng, [Edge.opening, :closing]),
     rules: [],
     lines: [],
     plans: [some_plan(edit rng), some_plan(edit rng)],
