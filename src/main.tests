@@ -736,3 +736,26 @@ test "idle days get no warning if their commitment costs nothing in the month" w
     expect run_with_plans("csv", "plan,web,2026-11-01,2027-01-01,0,1", lines).stderr == ""
   })
 }
+
+test "a misspelled user gets a warning, and keeps its costs" with scenarios {
+  with_tool(() => {
+    write_file("owners", web_owners)
+    write_file("bill", "{full_header}2026-12-01,2027-01-01,prod,storage,logs,app=logging,400,,,")
+    write_file("usage", "platform,user,amount\nlogging,web,1\nlogging,wbe,3")
+    expect run_command("{with_usage} --show csv") == CommandResult {
+      stdout: "{totals_header}wbe,0.00,300.00,0.00,300.00,\nweb,0.00,100.00,0.00,100.00,\n",
+      stderr: warned(["no rule has the team wbe as its owner"]),
+    }
+  })
+}
+
+test "a misspelled buyer gets a warning, and keeps its costs" with scenarios {
+  line = "2026-12-01,2027-01-01,prod,compute,vm-1,team=web,0,usage,plan,558"
+  with_tool(() => {
+    expect run_with_plans("csv", "plan,loging,2026-11-01,2027-01-01,1464,1", line)
+      == CommandResult {
+        stdout: "{totals_header}web,558.00,0.00,0.00,558.00,\nloging,0.00,0.00,186.00,186.00,\n",
+        stderr: warned(["no rule has the team loging as its owner"]),
+      }
+  })
+}
