@@ -220,6 +220,13 @@ fn warnings(world: World, found: Model) -> List<Text> {
     }
   }
 
+  for name in world.usage.map(use => use.user) + world.plans.filter_map(plan => plan.buyer) {
+    if not world.usage.any(use => use.platform.name == name.name)
+        and not world.rules.any(rule => rule.owner == name) {
+      all.push_unique("no rule has the team {name.name} as its owner")
+    }
+  }
+
   all
 }
 
@@ -240,6 +247,13 @@ fn check_list_adds_up(list: Rows, totals: Rows, is_overdrawn: Bool) {
   }
 }
 
+// Wherever its name came from, a team that's charged is one that the rules know, or is warned of.
+fn check_teams_are_known(totals: Rows, rules: [Rule], stderr: Str) {
+  for team in totals[1..].map(row => row[0]).filter(team => not team.is_empty()) {
+    expect rules.any(rule => rule.owner.name == team) or stderr.contains("the team {team} ")
+  }
+}
+
 const command = "bill --month 2026-12 --owners owners --commitments plans --usage usage"
 
 fn check(world: World) {
@@ -251,9 +265,10 @@ fn check(world: World) {
     worlds.write_files(world)
     views = ["csv", "unassigned", "report"]
     runs = views.map(view => run_command("{command} --show {view}"))
-    for run in runs { expect run.exit_code == 0 and run.stderr == stderr }
     totals = csv.rows(runs[0].stdout, ',')
     list = csv.rows(runs[1].stdout, ',')
+    check_teams_are_known(totals, world.rules, runs[0].stderr)
+    for run in runs { expect run.exit_code == 0 and run.stderr == stderr }
     check_list_adds_up(list, totals, found.plans.any(plan => plan.is_overdrawn))
     expect totals == totals_csv(found)
     expect list == unassigned_csv(world)
