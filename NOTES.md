@@ -9,8 +9,6 @@
   it, it goes to the platform's users, still as unused. If no buyer is named, it's unassigned.
 - **What if the bill says that a commitment covered more in an hour than it holds?** Here the hour
   costs no more than its price, the commitment's users share the saving, and there's a warning.
-- **Should there be a list of teams?** Here any name that isn't a platform is a team. So a misspelled
-  `user` or `buyer` gets a row of its own and keeps its costs, with no warning.
 - **Do the platforms' proportions have to be exact?** Here they are, which takes many minutes if
   hundreds of platforms use each other in loops. Rounding them would be quick, but isn't what's proved.
 
@@ -54,6 +52,8 @@
 - A platform's use of itself is ignored, and usage rows for the same platform and user are added up.
 - Platform cost that can reach no team, as in a closed loop or with no usage, is unassigned.
 - There's a warning if no rule has a platform as its owner, since its name may be misspelled.
+- There's no list of teams. A `user` or `buyer` that's neither a platform nor any rule's owner gets
+  one warning, however often it's named, and even if it pays nothing in the month.
 - Spare cents go to the largest fractions, and then by name. The order of the lines doesn't matter.
 - Names and tags are compared exactly, with their case, but without the spaces around them.
 - A rule with no conditions claims every line, and loses to any other that does.

@@ -98,6 +98,10 @@ is one, and every other owner or user is a team. A platform's costs, including w
 pass to it, are divided among its users by amount. The report traces each platform's own costs to
 the teams that end up paying. Its unused commitment reaches them as unused, and not as shared cost.
 
+A `user` or `buyer` that's neither a platform nor the owner in any rule may be misspelled, so it gets
+a warning. It's still a team, and keeps its row and its costs. Giving a real team a rule ends the
+warning, even if the rule claims no line. Give that rule a condition, or it claims them all.
+
 ## What's proved, and what's tested
 The proofs start from the rules, commitments, usage and billing lines as they were parsed, and stop
 at the statement, which holds the figures before they're printed. They cover any run that reaches

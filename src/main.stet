@@ -66,7 +66,7 @@ fn run(options: Options) {
     :unassigned => {}  // Those were printed as they were read, since there may be millions.
   }
 
-  for warning in warnings.about_bill(ledger) + warnings.about_platforms(payers.keys(), rulebook) {
+  for warning in warnings.about_bill(ledger) + warnings.about_names(usages, ledger, rulebook) {
     Log.line("cloud-costs: warning: {system.unquoted_line(warning)}")
   }
 }

@@ -279,7 +279,11 @@ test "platforms that use each other are passed on to teams" with scenarios {
     write_file("usage", usage)
     expect run_command(with_usage) == CommandResult {
       stdout: expected,
-      stderr: "cloud-costs: warning: no rule has the platform lgos as its owner\n",
+      stderr: warned([
+        "no rule has the platform lgos as its owner",
+        "no rule has the team shop as its owner",
+        "no rule has the team search as its owner",
+      ]),
     }
 
     message = `usage:2: amount: expected 0 or more, but found "-1"`
@@ -757,5 +761,21 @@ test "a misspelled buyer gets a warning, and keeps its costs" with scenarios {
         stdout: "{totals_header}web,558.00,0.00,0.00,558.00,\nloging,0.00,0.00,186.00,186.00,\n",
         stderr: warned(["no rule has the team loging as its owner"]),
       }
+  })
+}
+
+test "a team is warned of once, even if it pays nothing, until it has a rule" with scenarios {
+  arguments = "{with_plans} --usage usage --show {each("report", "csv", "unassigned")}"
+  with_tool(() => {
+    write_file("owners", web_owners)
+    write_file("bill", "{bill_header}{good_row}")
+    write_file("plans", "{plans_header}old,data,2025-01-01,2026-01-01,8760,2")
+    write_file("usage", "platform,user,amount\nlogging,web,1\nlogging,data,0\nlogging,data,0")
+    before = run_command(arguments)
+    expect before.exit_code == 0
+    expect before.stderr == warned(["no rule has the team data as its owner"])
+
+    write_file("owners", "{web_owners}data-tag,data,team=data")
+    expect run_command(arguments) == CommandResult { stdout: before.stdout }
   })
 }

@@ -4,6 +4,7 @@ import ./commitments { Drawdown }
 import ./ledger { Ledger }
 import ./numbers { grouped_text }
 import ./ownership { Rulebook }
+import ./platforms { Usage }
 
 pub fn about_bill(ledger: Ledger) -> List<Text> {
   // A whole day of a commitment is never charged as unused without a warning.
@@ -72,10 +73,20 @@ fn outlasts_bill(drawdown: Drawdown, ledger: Ledger) -> Bool {
   active.start < seen.start or active.end > seen.end
 }
 
-// If a platform's name is misspelled, its costs are reported as those of a team.
-pub fn about_platforms(platforms: [Text], rulebook: Rulebook) -> List<Text> {
-  owners = Set.of(rulebook.rules.map(rule => rule.owner))
-  platforms
-    .filter(name => not owners.has(name))
-    .map(name => "no rule has the platform {name} as its owner")
+// If a platform's name is misspelled, its costs are reported as those of a team. If a user's or a
+// buyer's is, it becomes a team, and takes what another should pay.
+pub fn about_names(usages: [Usage], ledger: Ledger, rulebook: Rulebook) -> List<Text> {
+  users = usages.map(usage => usage.user)
+  buyers = ledger.drawdowns.filter_map((_, drawdown) => drawdown.commitment.buyer)
+
+  var known = Set.of(rulebook.rules.map(rule => rule.owner)), found = List<Text>()
+  for name in usages.map(usage => usage.platform) {
+    if known.add(name) { found.push("no rule has the platform {name} as its owner") }
+  }
+
+  for name in users + buyers {
+    if known.add(name) { found.push("no rule has the team {name} as its owner") }
+  }
+
+  found
 }
