@@ -1,16 +1,9 @@
 # Notes
 
 ## Open questions about the spec
-- **What makes a rule more specific?** The spec doesn't say. Here a rule that names a resource beats
-  any that doesn't, and after that the rule with more conditions wins.
-- **What if two equally specific rules name the same owner?** The spec makes no exception, so the
-  line stays unassigned, and both rules are named.
-- **Whose is unused commitment?** Here it's the buyer's, in a column of its own. If a platform bought
-  it, it goes to the platform's users, still as unused. If no buyer is named, it's unassigned.
-- **What if the bill says that a commitment covered more in an hour than it holds?** Here the hour
-  costs no more than its price, the commitment's users share the saving, and there's a warning.
-- **Do the platforms' proportions have to be exact?** Here they are, which takes many minutes if
-  hundreds of platforms use each other in loops. Rounding them would be quick, but isn't what's proved.
+- **Should a day with next to no units be warned of?** Here a day counts as drawn on if it has any
+  units at all, however few. So a covered line that lasts all month hides the days on which the
+  commitment's other lines are missing. The alternative is to warn below some share of a day's units.
 
 ## Rules that must always hold
 1. Team totals plus the unassigned amount equal the month's spread cost, to the cent.
@@ -26,6 +19,13 @@
 8. A whole day of a commitment is never charged as unused without a warning.
 
 ## Other rules
+- A rule that names a resource beats any that doesn't, and after that more conditions win.
+- A tie stays unassigned, with its rules named, even if they all have the same owner.
+- Unused commitment is the buyer's, or is unassigned if there's none. If a platform bought it, it
+  passes to the platform's users, still as unused.
+- If the bill draws more on a commitment in an hour than it holds, the hour costs no more than its
+  price, the commitment's users share the saving, and there's a warning.
+- The platforms' proportions are exact, even where that's slow.
 - A line's cost belongs to the month in which it starts. Other months' lines are left out, with a
   warning that counts them.
 - A line's covered units are taken to be even over the part of its time that's in the commitment's
@@ -46,7 +46,7 @@
   bill's columns for it may be misnamed. Otherwise, if it costs something, there's one for the days
   (in UTC) on which it's in its term for at least an hour and no units are drawn, even if it was
   truly idle. It gives their number and the first. A line of 0 units draws nothing.
-- The bill isn't checked against an expected total.
+- There's no expected total, so a file that's cut off inside its last cell can go unnoticed.
 - There's a warning if a prepayment line touches the month and starts after its commitment has ended.
   It's still charged to nobody, since it may be a late invoice. A renewal needs a name of its own.
 - A platform's use of itself is ignored, and usage rows for the same platform and user are added up.
