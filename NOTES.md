@@ -2,8 +2,9 @@
 
 ## Open questions about the spec
 - **Should a day with next to no units be warned of?** Here a day counts as drawn on if it has any
-  units at all, however few. So a covered line that lasts all month hides the days on which the
-  commitment's other lines are missing. The alternative is to warn below some share of a day's units.
+  units at all, even less than a cent's worth, and that's how rule 8 is read. So a covered line that
+  lasts all month hides the days on which the commitment's other lines are missing. The alternative
+  is to warn below some share of a day's units.
 
 ## Rules that must always hold
 1. Team totals plus the unassigned amount equal the month's spread cost, to the cent.

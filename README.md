@@ -104,8 +104,8 @@ warning, even if the rule claims no line. Give that rule a condition, or it clai
 
 ## What's proved, and what's tested
 The proofs start from the rules, commitments, usage and billing lines as they were parsed, and stop
-at the statement, which holds the figures before they're printed. They cover any run that reaches
-its end, and don't show that a run can't crash.
+at the figures and warnings, before they're printed. They cover any run that reaches its end, and
+don't show that a run can't crash.
 
 **The totals**
 - Team totals plus the unassigned amount equal the spread cost, to the cent. That cost is the
