@@ -1,23 +1,27 @@
 # Notes
 
 ## Open questions about the spec
-- **Should a day with next to no units be warned of?** Here a day counts as drawn on if it has any
-  units at all, even less than a cent's worth, and that's how rule 8 is read. So a covered line that
-  lasts all month hides the days on which the commitment's other lines are missing. The alternative
-  is to warn below some share of a day's units.
+- **Should a FOCUS row with status `Unused` and no `CommitmentDiscountId` be refused?** Here it's an
+  ordinary line, like any row that names no commitment, so its owner pays whatever it was billed.
+  Rule 11 is read as being about the `Usage` rows that name one.
 
 ## Rules that must always hold
 1. Team totals plus the unassigned amount equal the month's spread cost, to the cent.
 2. A line claimed by two equally specific rules stays unassigned, with both rules named. No team
    pays for a line unless its rule is the one most specific match.
 3. Unused commitment is never passed off as a team's usage, even by way of a platform.
-4. A prepayment is counted once: its months add up to its price, and its purchase isn't charged too.
+4. A commitment is counted once: its months add up to its price, and its prepayments and fees aren't
+   charged too.
 5. A platform's cost is passed on in full, by usage, even when platforms use each other. A team that
    uses a platform neither itself nor through another pays nothing for it.
 6. Input that can't be understood stops the report. No line is dropped without a word.
 7. If no hour is overdrawn, the listed lines' `cost` and `covered_cost` add up, apart from rounding,
    to the report's unassigned direct cost.
 8. A whole day of a commitment is never charged as unused without a warning.
+9. The same charges give every team the same costs, in either format, however they're divided among
+   files.
+10. How a commitment is paid for, up front, monthly or both, changes nobody's costs.
+11. The cloud's own rows for unused commitment never become anyone's usage.
 
 ## Other rules
 - A rule that names a resource beats any that doesn't, and after that more conditions win.
@@ -42,14 +46,28 @@
 - A commitment's used cost is rounded down, so part of a cent counts as unused.
 - There's a warning if the bill doesn't span a commitment's hours in the month, since those count as
   unused. There's another if a commitment starts or is paid for in the month, and its prepayment
-  lines don't come to its price, since an unmarked purchase would be charged as well as spread.
+  lines don't come to its `upfront`, since an unmarked purchase would be charged as well as spread.
 - There's a warning if a commitment costs something in the month and no line draws on it, since the
   bill's columns for it may be misnamed. Otherwise, if it costs something, there's one for the days
   (in UTC) on which it's in its term for at least an hour and no units are drawn, even if it was
   truly idle. It gives their number and the first. A line of 0 units draws nothing.
+- Any units at all keep a day from being idle, with no threshold.
 - There's no expected total, so a file that's cut off inside its last cell can go unnoticed.
-- There's a warning if a prepayment line touches the month and starts after its commitment has ended.
-  It's still charged to nobody, since it may be a late invoice. A renewal needs a name of its own.
+- There's a warning if a prepayment or a fee touches the month and starts after its commitment has
+  ended. It's still charged to nobody, since it may be a late invoice. A renewal needs a name of its
+  own.
+- A commitment's fees due are its `price` less its `upfront`, divided among months and rounded as the
+  price is. There's a warning if its fee lines that start in the month, summed and rounded to cents,
+  differ from that by more than 0.01, even if there are none.
+- The report has `Less commitment fees` if a fee line starts in the month, even one of 0. Charges,
+  prepayments and fees are each rounded once, and `Billed` is the sum of the three.
+- A FOCUS `Unused` row changes no warning either: it isn't counted among other months' lines, and
+  doesn't make the bill span its hours. It may be outside its commitment's term. One that costs
+  something is refused in any month.
+- FOCUS's categories, statuses and frequencies are compared with their case. A status, frequency or
+  quantity that a row's kind doesn't need isn't read.
+- A JSON tag loses the spaces around its key and value, and a repeated key keeps each of its values,
+  as in our own format. The unassigned list writes it as `key=value`, with nothing escaped.
 - A platform's use of itself is ignored, and usage rows for the same platform and user are added up.
 - Platform cost that can reach no team, as in a closed loop or with no usage, is unassigned.
 - There's a warning if no rule has a platform as its owner, since its name may be misspelled.
@@ -59,7 +77,8 @@
 - Names and tags are compared exactly, with their case, but without the spaces around them.
 - A rule with no conditions claims every line, and loses to any other that does.
 - Two rules, or two commitments, can't have the same name.
-- An option can't be given twice. Several files of one kind have to be joined into one.
+- An option can't be given twice. Several files of owners, commitments or usage have to be joined.
+- Bills' names are compared as they're written, so `a.csv` and `./a.csv` are both read and counted.
 - The bill's other columns are ignored, but one that differs from a missing column only in capitals
   or punctuation, such as `Kind` or `Covered Units`, is refused. The other files may add only `note`,
   so that a misspelled column is refused.
@@ -69,5 +88,6 @@
   signs, below 10^15.
 - An earlier month's line that `--show unassigned` lists for its units isn't in the report's `Lines`
   or `First line`, and still counts in the warning about other months' lines.
-- `--show unassigned` prints as it reads, so a bad line ends the list early, with exit code 1.
+- `--show unassigned` prints as it reads, so a bad line or a missing part ends the list early, with
+  exit code 1.
 - The report replaces control characters in names, but the CSV outputs keep them.
