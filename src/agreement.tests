@@ -206,9 +206,9 @@ fn warnings(world: World, found: Model) -> List<Text> {
 
     plan = world.plans[Int(name)]
     paid = model.nearest_cents(prepaid_mills(world, name))
-    if paid != plan.price and (paid != 0 or world.is_in_month(plan.start)) {
+    if paid != plan.upfront() and (paid != 0 or world.is_in_month(plan.start)) {
       all.push(
-        "{name.name} costs {grouped(plan.price)}, but this month's prepayment lines for it"
+        "{name.name} costs {grouped(plan.upfront())}, but this month's prepayment lines for it"
           + " come to {grouped(paid)}"
       )
     }

@@ -10,7 +10,14 @@ pub type Units = Fine where it >= 0
 pub type Capacity = Fine where it > 0
 
 // `price` buys `units_per_hour` in each hour of the term. What an hour doesn't use is lost.
-pub data Commitment { name: Text, buyer: Text?, term: Span, price: Price, units_per_hour: Capacity }
+pub data Commitment {
+  name: Text,
+  buyer: Text?,
+  term: Span,
+  price: Price,
+  upfront: Price,  // the part of the price that's prepaid
+  units_per_hour: Capacity,
+} where upfront <= price
 
 // Rounding the running total, and not each month, is what makes the months add up to the price.
 fn Commitment.cost_before(self, hour: Hour) -> Cents {

@@ -54,23 +54,26 @@ data CommitmentRow {
   end: Text,
   price: Text,
   units_per_hour: Text,
+  upfront: Text = "",
 }
 
 CommitmentRow is csv.Csv
 
 pub fn each_commitment(take input: io.Reader, handle: fn(Commitment) fails ledger.Refusal) {
-  sheet.each_record<CommitmentRow>(input, Layout {}, (row, _) => {
+  sheet.each_record<CommitmentRow>(input, Layout { optional: ["upfront"] }, (row, _) => {
     start = parse_hour("start", row.start)
     end = parse_hour("end", row.end)
     if end <= start {
       fail Mistake { message: "the term has to end after it starts" }
     }
 
+    price = parse_price(row.price)
     commitment = Commitment {
       name: row.commitment,
       buyer: row.buyer,
       term: Span.touched_by(start, end),
-      price: parse_price(row.price),
+      price,
+      upfront: parse_upfront(row.upfront, price),
       units_per_hour: Capacity.of(parse_number("units_per_hour", row.units_per_hour))
         else fail bad_cell("units_per_hour", row.units_per_hour, "a number above 0"),
     }
@@ -179,6 +182,12 @@ fn parse_units(column: Str, text: Str) -> Units {
 fn parse_price(text: Str) -> Price {
   if decimal.read(text, 2) is some(cents) and cents >= 0 { return cents }
   fail bad_cell("price", text, "0 or more in whole cents, below 10^15")
+}
+
+fn parse_upfront(text: Str, price: Price) -> Price {
+  if text.is_empty() { return price }
+  if decimal.read(text, 2) is some(cents) and 0 <= cents <= price { return cents }
+  fail bad_cell("upfront", text, "whole cents from 0 to the price")
 }
 
 fn parse_hour(column: Str, text: Str) -> Moment {

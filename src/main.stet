@@ -18,7 +18,7 @@ data Options {
   bill: cli.FileOrDash,
   month: time.YearMonth,   // the month to report, in UTC
   owners: cli.File,        // rule, owner [, account, service, resource, tags]
-  commitments: cli.File?,  // commitment, buyer, start, end, price, units_per_hour
+  commitments: cli.File?,  // commitment, buyer, start, end, price, units_per_hour [, upfront]
   usage: cli.File?,        // platform, user, amount
   show: View = :report,    // the report, its totals as CSV, or each unassigned line as CSV
 }

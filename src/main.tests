@@ -779,3 +779,47 @@ test "a team is warned of once, even if it pays nothing, until it has a rule" wi
     expect run_command(arguments) == CommandResult { stdout: before.stdout }
   })
 }
+
+const upfront_header = "commitment,buyer,start,end,price,units_per_hour,upfront\n"
+
+test "an upfront is in whole cents, from 0 to the price" with scenarios {
+  upfront = each("8760.01", "-0.01", "0.005", "half", "NULL")
+  plan = "plan,logging,2026-06-01,2027-06-01,8760,1,{upfront}"
+  message = "plans:2: upfront: expected whole cents from 0 to the price, but found \"{upfront}\""
+  with_tool(() => expect_refusal("plans", "{upfront_header}{plan}", message, with_plans))
+}
+
+// Web uses all of the plan's December, and `payments` are the bill's other lines.
+fn run_with_payments(view: Str, plan: Str, payments: Str) -> CommandResult {
+  used = "2026-12-01T00:00:00Z,2027-01-01T00:00:00Z,prod,compute,vm-1,team=web,0,usage,plan,744"
+  write_file("owners", web_owners)
+  write_file("plans", "{upfront_header}{plan}")
+  write_file("bill", "{full_header}{used}\n{payments}")
+  run_command("{with_plans} --show {view}")
+}
+
+test "prepayments are compared with the upfront, which is the whole price if it's blank"
+    with scenarios {
+  cases: List<(Text, Text, Text?)> = [
+    ("500", "500.00", none),
+    ("500", "744.00", "500.00"),
+    ("0", "0.00", none),
+    ("0", "0.01", "0.00"),
+    ("744", "744.00", none),
+    ("", "744.00", none),
+    ("", "500.00", "744.00"),
+  ]
+  with_tool(() => {
+    for (upfront, paid, shown) in cases {
+      plan = "plan,web,2026-12-01,2027-01-01,744,1,{upfront}"
+      run = run_with_payments("csv", plan, "2026-12-01,2027-01-01,,,,,{paid},prepayment,plan,")
+      expect run.stdout == "{totals_header}web,744.00,0.00,0.00,744.00,\n"
+      expect match shown {
+        some(due) => run.stderr.contains(
+          "plan costs {due}, but this month's prepayment lines for it come to {paid}\n"
+        )
+        none => not run.stderr.contains("prepayment")
+      }
+    }
+  })
+}

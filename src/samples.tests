@@ -40,5 +40,12 @@ pub fn line(account: Str, cost: Str, start: Int = 0, end: Int = 1) -> Line {
 }
 
 pub fn commitment(price: Int, start: Int, end: Int, buyer: Text? = "c") -> Commitment {
-  Commitment { name: "plan", buyer, term: Span { start, end }, price, units_per_hour: number("1") }
+  Commitment {
+    name: "plan",
+    buyer,
+    term: Span { start, end },
+    price,
+    upfront: price,
+    units_per_hour: number("1"),
+  }
 }

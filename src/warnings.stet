@@ -39,10 +39,10 @@ pub fn about_bill(ledger: Ledger) -> List<Text> {
 
     // A purchase that isn't marked as a prepayment would be charged on top of being spread.
     prepaid = numbers.nearest_cents(ledger.prepaid.get(name) else 0)
-    price = drawdown.commitment.price
-    if prepaid != price and (prepaid != 0 or ledger.hours.has(drawdown.commitment.term.start)) {
+    upfront = drawdown.commitment.upfront
+    if prepaid != upfront and (prepaid != 0 or ledger.hours.has(drawdown.commitment.term.start)) {
       found.push(
-        "{name} costs {grouped_text(price)}, but this month's prepayment lines for it"
+        "{name} costs {grouped_text(upfront)}, but this month's prepayment lines for it"
           + " come to {grouped_text(prepaid)}"
       )
     }

@@ -34,7 +34,15 @@ pub data Line {
   kind: Kind,
 }
 
-pub data Plan { buyer: Owner?, start: Hour, length: Length, price: u32, units_per_hour: Length }
+pub data Plan {
+  buyer: Owner?,
+  start: Hour,
+  length: Length,
+  price: u32,
+  units_per_hour: Length,
+  fifths_upfront: Small? = none,  // of the price, or none to leave `upfront` blank
+}
+
 pub data Use { platform: Platform, user: Owner, amount: Small }
 
 // December 2026 starts at hour 0, or ends at hour 3, or its 16th day starts at hour 2.
@@ -61,6 +69,8 @@ pub fn World.is_charge(self, line: Line) -> Bool {
 }
 
 pub fn Plan.hours(self) -> List<Int> { List.filled_by(2 * @length, offset => @start + offset) }
+
+pub fn Plan.upfront(self) -> Int { Int(@price) * (@fifths_upfront else 5) / 5 }
 
 pub fn Line.hours(self) -> List<Int> { List.filled_by(@length, offset => @start + offset) }
 
@@ -96,11 +106,12 @@ pub fn write_files(world: World) {
     owners += "{number},{rule.owner.name},{rule.traits.cells().join(",")}\n"
   }
 
-  var plans = "commitment,buyer,start,end,price,units_per_hour\n"
+  var plans = "commitment,buyer,start,end,price,units_per_hour,upfront\n"
   for name in PlanName.all {
     plan = world.plans[Int(name)]
     plans += "{name.name},{plan.buyer?.name else ""},{world.period(plan.hours())},"
-    plans += "{plan.price}e-2,{plan.units_per_hour}\n"
+    plans += "{plan.price}e-2,{plan.units_per_hour},"
+    plans += if plan.fifths_upfront is none { "\n" } else { "{plan.upfront()}e-2\n" }
   }
 
   var bill = "start,end,account,service,resource,tags,cost,kind,commitment,covered_units\n"
@@ -190,6 +201,10 @@ pub fn World.crowded(seed: u64) -> World {
   for _ in 0..rng.between(2, 12) {
     platform = pick(edit rng, Platform.all)
     world.usage.push(Use { platform, user: pick(edit rng, Owner.all), amount: rng.between(0, 5) })
+  }
+
+  for edit plan in world.plans {
+    if rng.chance(0.7) { plan.fifths_upfront = rng.between(0, 5) }
   }
 
   world
