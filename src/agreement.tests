@@ -3,7 +3,9 @@ import csv
 import server/scenarios { run_command }
 import ./main
 import ./model { Figures, Model, Party }
-import ./worlds { Line, Owner, Plan, PlanName, Platform, Rule, Small, Traits, Use, Word, World }
+import ./worlds {
+  Kind, Line, Owner, Plan, PlanName, Platform, Rule, Small, Traits, Use, Word, World,
+}
 
 type Rows = List<List<Text>>
 
@@ -117,20 +119,24 @@ fn commitments_table(world: World, found: Model) -> Rows {
   titled(["Commitment", "Buyer", "Used", "Unused", "This month"], rows)
 }
 
-fn prepaid_mills(world: World, name: PlanName) -> Int {
+fn paid_mills(world: World, kind: Kind) -> Int {
   world.lines
-    .filter(line => world.is_in_month(line.start) and line.kind == :prepayment(name))
+    .filter(line => world.is_in_month(line.start) and line.kind == kind)
     .sum(line => Int(line.mills))
 }
 
 fn reconciliation(world: World, found: Model) -> Rows {
-  prepaid = model.nearest_cents(PlanName.all.sum(name => prepaid_mills(world, name)))
-  [
-    ["Billed", grouped(found.billed + prepaid)],
+  prepaid = model.nearest_cents(PlanName.all.sum(name => paid_mills(world, :prepayment(name))))
+  fees = model.nearest_cents(PlanName.all.sum(name => paid_mills(world, :fee(name))))
+  has_fees = world.lines.any(line => world.is_in_month(line.start) and line.kind is :fee(_))
+  rows: Rows = [
+    ["Billed", grouped(found.billed + prepaid + fees)],
     ["Less prepayments", grouped(-prepaid)],
+    ["Less commitment fees", grouped(-fees)],
     ["Plus this month of commitments", grouped(found.plans.sum(plan => plan.cost))],
     ["Spread cost", grouped(found.spread_cost())],
   ]
+  rows.filter(row => has_fees or row[0] != "Less commitment fees")
 }
 
 fn report(world: World, found: Model) -> Rows {
@@ -152,19 +158,17 @@ fn cells_of(printed: Str) -> Rows {
 
 fn is_bill_short(world: World) -> Bool {
   seen = world.lines
-    .filter(
-      line => line.kind is not :prepayment(_) and line.hours().any(hour => world.is_in_month(hour))
-    )
+    .filter(line => not line.is_payment() and line.hours().any(hour => world.is_in_month(hour)))
     .flat_map(line => line.hours())
   world.plans.flat_map(plan => plan.hours()).any(hour => {
     world.is_in_month(hour) and not (seen.any(it => it <= hour) and seen.any(it => it >= hour))
   })
 }
 
-// Whether a prepayment that reaches this month has none of its plan left to pay for.
-fn is_prepaid_too_late(world: World, name: PlanName) -> Bool {
+// Whether a payment that reaches this month has none of its plan left to pay for.
+fn is_paid_too_late(world: World, name: PlanName) -> Bool {
   world.lines.any(
-    line => line.kind == :prepayment(name)
+    line => (line.kind == :prepayment(name) or line.kind == :fee(name))
       and line.hours().any(hour => world.is_in_month(hour))
       and world.plans[Int(name)].hours().all(hour => hour < line.start)
   )
@@ -200,16 +204,25 @@ fn warnings(world: World, found: Model) -> List<Text> {
       all.push("in some hours the bill draws more on {name.name} than its units_per_hour")
     }
 
-    if is_prepaid_too_late(world, name) {
+    if is_paid_too_late(world, name) {
       all.push("{name.name} is prepaid after its term, so a renewal may be missing")
     }
 
     plan = world.plans[Int(name)]
-    paid = model.nearest_cents(prepaid_mills(world, name))
+    paid = model.nearest_cents(paid_mills(world, :prepayment(name)))
     if paid != plan.upfront() and (paid != 0 or world.is_in_month(plan.start)) {
       all.push(
         "{name.name} costs {grouped(plan.upfront())}, but this month's prepayment lines for it"
           + " come to {grouped(paid)}"
+      )
+    }
+
+    due = model.fees_due(world, plan)
+    fees = model.nearest_cents(paid_mills(world, :fee(name)))
+    if not (due - 1 <= fees <= due + 1) {
+      all.push(
+        "{name.name} is due {grouped(due)} in fees, but this month's fee lines for it"
+          + " come to {grouped(fees)}"
       )
     }
   }

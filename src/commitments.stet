@@ -15,7 +15,7 @@ pub data Commitment {
   buyer: Text?,
   term: Span,
   price: Price,
-  upfront: Price,  // the part of the price that's prepaid
+  upfront: Price,  // the part of the price that's prepaid, and the rest is paid in fees
   units_per_hour: Capacity,
 } where upfront <= price
 
@@ -34,6 +34,11 @@ pub fn Commitment.cost_in(self, period: Span) -> Cents {
   )
 
   @cost_before(period.end) - @cost_before(period.start)
+}
+
+// What isn't paid up front falls due just as the price is spread.
+pub fn Commitment.fees_due_in(self, period: Span) -> Cents {
+  Commitment { ..self, price: @price - @upfront, upfront: 0 }.cost_in(period)
 }
 
 // However the calendar is cut into periods, their costs add up to the price.

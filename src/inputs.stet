@@ -156,14 +156,14 @@ fn parse_kind(row: BillRow) -> Kind {
       if not has_units { return :plain }
       :covered(row.commitment, parse_units("covered_units", row.covered_units))
     }
-    "prepayment" => {
+    "prepayment" | "fee" => {
       if has_units or not names_commitment {
-        fail Mistake { message: "a prepayment needs a commitment, and no covered_units" }
+        fail Mistake { message: "a {row.kind} needs a commitment, and no covered_units" }
       }
 
-      :prepayment(row.commitment)
+      if row.kind == "fee" { :fee(row.commitment) } else { :prepayment(row.commitment) }
     }
-    else => fail bad_cell("kind", row.kind, "usage or prepayment")
+    else => fail bad_cell("kind", row.kind, "usage, prepayment or fee")
   }
 }
 

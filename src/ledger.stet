@@ -13,6 +13,7 @@ pub type Kind =
   | plain
   | covered(commitment: Text, units: Units)  // it draws on a commitment, on top of its own cost
   | prepayment(commitment: Text)  // it pays for a commitment, which is spread in its place
+  | fee(commitment: Text)  // so does this, a month at a time
 
 pub data Line {
   number: Int,  // where it starts in the billing file
@@ -59,7 +60,8 @@ pub type Ledger {
   pub readonly tallies: Map<Holder, Tally> = Map(),
   pub readonly drawdowns: Map<Text, Drawdown> = Map(),
   pub readonly prepaid: Map<Text, Fine> = Map(),  // by commitment, and no part of `billed`
-  pub readonly prepaid_after_term: Set<Text> = Set(),
+  pub readonly fees: Map<Text, Fine> = Map(),     // likewise
+  pub readonly paid_after_term: Set<Text> = Set(),
   pub readonly lines_of_other_months: Int = 0,
   pub readonly hours_seen: Span? = none,  // from the first charge to the last
   turnover: Fine = 0,                     // every amount so far, without its sign
@@ -72,6 +74,7 @@ pub type Ledger {
 pub fn Ledger.new(month: time.YearMonth) -> Ledger {
   claim result.month == month and result.hours == Span.of_month(month)
   claim result.tallies.is_empty() and result.drawdowns.is_empty() and result.prepaid.is_empty()
+  claim result.fees.is_empty()
 
   Ledger { month, hours: Span.of_month(month) }
 }
@@ -79,6 +82,8 @@ pub fn Ledger.new(month: time.YearMonth) -> Ledger {
 pub spec fn Ledger.cost_of(self, holder: Holder) -> Int { @tallies.get(holder)?.cost else 0 }
 
 spec fn Ledger.prepaid_for(self, commitment: Text) -> Int { @prepaid.get(commitment) else 0 }
+
+spec fn Ledger.fees_for(self, commitment: Text) -> Int { @fees.get(commitment) else 0 }
 
 spec fn Ledger.charge_count(self) -> Int { @tallies.values().sum(tally => tally.line_count) }
 
@@ -148,7 +153,7 @@ pub fn Ledger.add_commitment(edit self, commitment: Commitment) {
 spec fn Ledger.has_room_for(self, line: Line) -> Bool {
   @turnover + max(line.cost, -line.cost) < money_limit and match line.kind {
     :plain => true
-    :prepayment(name) => @drawdowns.has(name)
+    :prepayment(name) | :fee(name) => @drawdowns.has(name)
     :covered(name, units) => @drawdowns.get(name) is some(drawdown)
       and line.period.hours().overlap(drawdown.commitment.term) is not none
       and drawdown.drawn + units < numbers.limit
@@ -160,7 +165,7 @@ spec fn Ledger.has_room_for(self, line: Line) -> Bool {
 pub fn Ledger.add(edit self, line: Line, rulebook: Rulebook) -> Charge? {
   spec touches_month = line.period.hours().overlap(old @hours) is not none
   spec is_of_month = (old @hours).has(line.period.hours().start)
-  spec is_charge = is_of_month and line.kind is not :prepayment(_)
+  spec is_charge = is_of_month and line.kind is :plain | :covered(_, _)
   claim @hours == old @hours
   claim if succeeds {
     @billed == old @billed + if is_charge { line.cost } else { 0 }
@@ -197,7 +202,7 @@ pub fn Ledger.add(edit self, line: Line, rulebook: Rulebook) -> Charge? {
     }
   }
 
-  // A prepayment counts for its own commitment, and only in the month in which it starts.
+  // A prepayment or a fee counts for its own commitment, and only in the month in which it starts.
   claim if succeeds {
     every name: Text {
       @prepaid_for(name)
@@ -206,7 +211,15 @@ pub fn Ledger.add(edit self, line: Line, rulebook: Rulebook) -> Charge? {
     }
   }
 
-  // A line that's neither charged nor a prepayment of this month is counted as left out.
+  claim if succeeds {
+    every name: Text {
+      @fees_for(name)
+        == (old self).fees_for(name)
+          + if is_of_month and line.kind == :fee(name) { line.cost } else { 0 }
+    }
+  }
+
+  // A line that's neither charged nor a payment of this month is counted as left out.
   claim if succeeds {
     @charge_count() == (old self).charge_count() + Int(is_charge)
       and @lines_of_other_months == old @lines_of_other_months + Int(not is_of_month)
@@ -214,7 +227,7 @@ pub fn Ledger.add(edit self, line: Line, rulebook: Rulebook) -> Charge? {
 
   // No commitment that the bill names for this month's hours is missing from the report.
   claim if succeeds and touches_month {
-    if line.kind is :prepayment(name) | :covered(name, _) { @drawdowns.has(name) }
+    if line.kind is :prepayment(name) | :fee(name) | :covered(name, _) { @drawdowns.has(name) }
   }
 
   // Its units are drawn for its holder, on the commitment that it names and on no other.
@@ -238,12 +251,12 @@ pub fn Ledger.add(edit self, line: Line, rulebook: Rulebook) -> Charge? {
   if not starts_in_month { @lines_of_other_months += 1 }
   if @hours.overlap(line_hours) is none { return none }
 
-  if line.kind is :prepayment(commitment) {
+  if line.kind is :prepayment(commitment) | :fee(commitment) {
     // Even if it was paid for earlier, this month's part of the commitment would be missing.
     term =
       @drawdowns.get(commitment)?.commitment.term else fail Refusal.unknown_commitment(commitment)
-    if line_hours.start >= term.end { @prepaid_after_term.add(commitment) }
-    if starts_in_month { @prepay(commitment, line.cost) }
+    if line_hours.start >= term.end { @paid_after_term.add(commitment) }
+    if starts_in_month { @pay(commitment, line) }
     return none
   }
 
@@ -291,9 +304,10 @@ fn Ledger.draw(edit self, commitment: Str, holder: Holder, period: Period, units
   }
 }
 
-fn Ledger.prepay(edit self, commitment: Str, amount: Fine) {
-  @count_money(amount)
-  @prepaid.get_or_insert(commitment, 0) += amount
+fn Ledger.pay(edit self, commitment: Str, line: Line) {
+  @count_money(line.cost)
+  edit paid = if line.kind is :fee(_) { @fees } else { @prepaid }
+  paid.get_or_insert(commitment, 0) += line.cost
 }
 
 fn Ledger.count_money(edit self, amount: Fine) {

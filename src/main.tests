@@ -199,8 +199,11 @@ test "a line that doesn't fit the commitments stops the report" with scenarios {
       ("usage,,1", "usage needs both commitment and covered_units, or neither"),
       ("prepayment,,", "a prepayment needs a commitment, and no covered_units"),
       ("prepayment,year,1", "a prepayment needs a commitment, and no covered_units"),
+      ("fee,other,", "the commitment other isn't among the --commitments"),
+      ("fee,,", "a fee needs a commitment, and no covered_units"),
+      ("fee,year,1", "a fee needs a commitment, and no covered_units"),
       ("usage,year,-1", `covered_units: expected 0 or more, but found "-1"`),
-      ("upfront,year,", `kind: expected usage or prepayment, but found "upfront"`),
+      ("upfront,year,", `kind: expected usage, prepayment or fee, but found "upfront"`),
     ] {
       bill = "{full_header}2026-12-01,2026-12-02,lab,vm,,,5,{cells}"
       expect_refusal("bill", bill, "bill:2: {message}", with_plans)
@@ -821,5 +824,53 @@ test "prepayments are compared with the upfront, which is the whole price if it'
         none => not run.stderr.contains("prepayment")
       }
     }
+  })
+}
+
+const monthly_plan = "plan,logging,2026-06-01,2027-06-01,8760,1,0"  // 744.00 is due in December
+
+fn fee_lines(amounts: [Text]) -> Text {
+  amounts.map(amount => "2026-12-01,2027-01-01,prod,plans,,team=web,{amount},fee,plan,\n").join("")
+}
+
+test "fees are charged to nobody, and get a warning if they're over a cent from what's due"
+    with scenarios {
+  cases: List<(List<Text>, Text?)> = [
+    (["744"], none),
+    (["720"], "720.00"),
+    (["730"], "730.00"),  // a twelfth of the price
+    ([], "0.00"),
+    (["743.985"], none),
+    (["743.984"], "743.98"),
+    (["372.007", "372.007"], none),
+    (["800", "-55.985"], "744.02"),
+  ]
+  with_tool(() => {
+    for (amounts, shown) in cases {
+      warning = shown.map(sum => warned([
+        "plan is due 744.00 in fees, but this month's fee lines for it come to {sum}",
+      ]))
+      expect run_with_payments("csv", monthly_plan, fee_lines(amounts)) == CommandResult {
+        stdout: "{totals_header}web,744.00,0.00,0.00,744.00,\n",
+        stderr: warning else "",
+      }
+    }
+  })
+}
+
+test "the report takes off fees just when a fee line starts in the month" with scenarios {
+  expected = """
+    Billed                           744.00
+    Less prepayments                   0.00
+    Less commitment fees            -744.00
+    Plus this month of commitments   744.00
+    Spread cost                      744.00
+
+    """
+  earlier = "2026-11-15,2026-12-15,,,,,720,fee,plan,"
+  with_tool(() => {
+    expect run_with_payments("report", monthly_plan, fee_lines(["744"])).stdout.ends_with(expected)
+    expect run_with_payments("report", monthly_plan, fee_lines(["0"])).stdout.contains("fees")
+    expect not run_with_payments("report", monthly_plan, earlier).stdout.contains("fees")
   })
 }

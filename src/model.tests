@@ -114,6 +114,16 @@ fn Plan.cost_before(self, hour: Int) -> Int {
   Int(@price).mul_div(hour - @start, @hours().size, :half_up) else panic("it has hours")
 }
 
+pub fn fees_due(world: World, plan: Plan) -> Int {
+  so_far = [world.edge.month_start, world.edge.month_start + 744].map(end => {
+    elapsed = plan.hours().count(hour => hour < end)
+    (plan.price - plan.upfront()).mul_div(elapsed, plan.hours().size, :half_up)
+      else panic("it has hours")
+  })
+
+  so_far[1] - so_far[0]
+}
+
 // What the line's units in the month cost, or none if it has none there.
 pub fn covered_millionths(world: World, line: Line) -> Int? {
   :covered(name, _) = line.kind else return none

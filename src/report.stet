@@ -107,12 +107,14 @@ fn reconciliation(ledger: Ledger, statement: Statement) -> Text {
   if statement.spreads.is_empty() { return "" }
 
   prepaid = numbers.nearest_cents(ledger.prepaid.values().sum())
+  fees = numbers.nearest_cents(ledger.fees.values().sum())
   spread = statement.spreads.sum(each_spread => each_spread.cost())
-  rows: List<List<Text>> = [
-    ["Billed", grouped_text(statement.billed + prepaid)],
+  var rows: List<List<Text>> = [
+    ["Billed", grouped_text(statement.billed + prepaid + fees)],
     ["Less prepayments", grouped_text(-prepaid)],
-    ["Plus this month of commitments", grouped_text(spread)],
-    ["Spread cost", grouped_text(statement.billed + spread)],
   ]
+  if not ledger.fees.is_empty() { rows.push(["Less commitment fees", grouped_text(-fees)]) }
+  rows.push(["Plus this month of commitments", grouped_text(spread)])
+  rows.push(["Spread cost", grouped_text(statement.billed + spread)])
   unicode.format_table(rows, [:left, :right])
 }

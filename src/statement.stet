@@ -155,7 +155,7 @@ spec fn Books.are_passed_along(
 
 pub type Statement {
   pub readonly books: Books,
-  pub readonly billed: Cents,  // apart from prepayments
+  pub readonly billed: Cents,  // apart from prepayments and fees
   pub readonly spreads: List<Spread>,
   pub readonly transfers: List<Transfer>,
   own: ProofOnly<Books>,  // before the platforms' costs are passed on

@@ -33,7 +33,7 @@ pub fn about_bill(ledger: Ledger) -> List<Text> {
     }
 
     // It's charged to nobody, and no hours are left to spread it over.
-    if ledger.prepaid_after_term.has(name) {
+    if ledger.paid_after_term.has(name) {
       found.push("{name} is prepaid after its term, so a renewal may be missing")
     }
 
@@ -44,6 +44,15 @@ pub fn about_bill(ledger: Ledger) -> List<Text> {
       found.push(
         "{name} costs {grouped_text(upfront)}, but this month's prepayment lines for it"
           + " come to {grouped_text(prepaid)}"
+      )
+    }
+
+    fees = numbers.nearest_cents(ledger.fees.get(name) else 0)
+    due = drawdown.commitment.fees_due_in(ledger.hours)
+    if (fees - due).abs() > 1 {
+      found.push(
+        "{name} is due {grouped_text(due)} in fees, but this month's fee lines for it"
+          + " come to {grouped_text(fees)}"
       )
     }
   }

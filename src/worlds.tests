@@ -22,7 +22,7 @@ pub data Traits {
 }
 
 pub data Rule { owner: Owner, traits: Traits }
-pub type Kind = plain | covered(PlanName, units: Small) | prepayment(PlanName)
+pub type Kind = plain | covered(PlanName, units: Small) | prepayment(PlanName) | fee(PlanName)
 
 pub data Line {
   start: Hour,
@@ -64,8 +64,10 @@ pub fn World.is_in_month(self, hour: Int) -> Bool { 0 <= hour - @edge.month_star
 
 pub fn World.day_of(self, hour: Int) -> Int { (hour - @edge.month_start) / 24 + 1 }
 
+pub fn Line.is_payment(self) -> Bool { @kind is :prepayment(_) | :fee(_) }
+
 pub fn World.is_charge(self, line: Line) -> Bool {
-  @is_in_month(line.start) and line.kind is not :prepayment(_)
+  @is_in_month(line.start) and not line.is_payment()
 }
 
 pub fn Plan.hours(self) -> List<Int> { List.filled_by(2 * @length, offset => @start + offset) }
@@ -122,6 +124,7 @@ pub fn write_files(world: World) {
       :covered(name, units) if not world.covered_hours(line, name).is_empty() =>
         "usage,{name.name},{units}\n"
       :prepayment(name) => "prepayment,{name.name},\n"
+      :fee(name) => "fee,{name.name},\n"
       else => ",,\n"
     }
   }
@@ -205,6 +208,11 @@ pub fn World.crowded(seed: u64) -> World {
 
   for edit plan in world.plans {
     if rng.chance(0.7) { plan.fifths_upfront = rng.between(0, 5) }
+  }
+
+  for _ in 0..rng.between(0, 3) {
+    kind = Kind.fee(pick(edit rng, PlanName.all))
+    world.lines.push(Line { ..some_line(edit rng), kind })
   }
 
   world
