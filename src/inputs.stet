@@ -5,7 +5,7 @@ import io
 import time
 import ./commitments { Capacity, Commitment, Price, Units }
 import ./hours { Period, Span }
-import ./ledger { Kind, Line, Tag }
+import ./ledger { Kind, Line, Place, Tag }
 import ./numbers { Fine }
 import ./ownership { Fact, Rule, Rulebook }
 import ./platforms { Usage }
@@ -112,17 +112,26 @@ data BillRow {
 
 BillRow is csv.Csv
 
-pub fn each_billing_line(take input: io.Reader, handle: fn(Line) fails ledger.Refusal) {
+// Reads a bill's files, one after another, as one bill.
+pub type BillReader { has_parts: Bool, currency: Text = "" }
+
+pub fn BillReader.new(file_count: Int) -> BillReader { BillReader { has_parts: file_count > 1 } }
+
+pub fn BillReader.each_line(
+  edit self,
+  take input: io.Reader,
+  handle: fn(Line) fails ledger.Refusal,
+) {
   layout = Layout {
     optional: ["kind", "commitment", "covered_units", "currency"],
     ignores_other_columns: true,
   }
 
-  var currency = ""
+  file: Text? = if @has_parts { input.name } else { none }
   sheet.each_record<BillRow>(input, layout, (row, number) => {
-    if currency.is_empty() { currency = row.currency }
-    if not row.currency.is_empty() and row.currency != currency {
-      fail bad_cell("currency", row.currency, "{currency}, as on earlier lines")
+    if @currency.is_empty() { @currency = row.currency }
+    if not row.currency.is_empty() and row.currency != @currency {
+      fail bad_cell("currency", row.currency, "{@currency}, as on earlier lines")
     }
 
     start = parse_time("start", row.start)
@@ -130,7 +139,7 @@ pub fn each_billing_line(take input: io.Reader, handle: fn(Line) fails ledger.Re
     if end < start { fail Mistake { message: "the line ends before it starts" } }
 
     line = Line {
-      number,
+      place: Place { file, number },
       period: Period.between(start, end),
       account: row.account,
       service: row.service,

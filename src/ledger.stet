@@ -15,8 +15,17 @@ pub type Kind =
   | prepayment(commitment: Text)  // it pays for a commitment, which is spread in its place
   | fee(commitment: Text)  // so does this, a month at a time
 
+// Where a line starts. Its file is only named if the bill has several.
+pub data Place { file: Text? = none, number: Int }
+
+pub Place is Shown {
+  fn text(self) -> Text {
+    if @file is some(file) { "{file}:{@number}" } else { "{@number}" }
+  }
+}
+
 pub data Line {
-  number: Int,  // where it starts in the billing file
+  place: Place,
   period: Period,
   account: Text,
   service: Text,
@@ -29,7 +38,7 @@ pub data Line {
 // What a line adds to the month: its cost if it starts there, and the units that fall there.
 pub data Charge { holder: Holder, cost: Fine, units: Units }
 
-pub data Tally { cost: Fine = 0, line_count: Int = 0, first_line: Int }
+pub data Tally { cost: Fine = 0, line_count: Int = 0, first_line: Place }
 
 pub type Refusal =
   | too_much_money
@@ -288,7 +297,7 @@ pub fn Ledger.covered_cost(self, line: Line, charge: Charge) -> Millionths {
 
 fn Ledger.charge(edit self, take holder: Holder, line: Line) {
   @count_money(line.cost)
-  edit tally = @tallies.get_or_insert(holder, Tally { first_line: line.number })
+  edit tally = @tallies.get_or_insert(holder, Tally { first_line: line.place })
   tally.cost += line.cost
   tally.line_count += 1
   @billed += line.cost

@@ -15,7 +15,7 @@ import ./warnings
 data Options {
   // start, end, account, service, resource, tags, cost [, kind, commitment, covered_units,
   // currency]
-  bill: cli.FileOrDash,
+  bills: Bills,
   month: time.YearMonth,   // the month to report, in UTC
   owners: cli.File,        // rule, owner [, account, service, resource, tags]
   commitments: cli.File?,  // commitment, buyer, start, end, price, units_per_hour [, upfront]
@@ -23,10 +23,12 @@ data Options {
   show: View = :report,    // the report, its totals as CSV, or each unassigned line as CSV
 }
 
+type Bills = List<cli.FileOrDash> where it.size > 0
+
 type View = report | csv | unassigned
 
 Options is cli.Cli {
-  bill as "BILL"
+  bills as "BILL"
   month as "--month YYYY-MM"
   owners as "--owners FILE"
   commitments as "--commitments FILE"
@@ -48,16 +50,19 @@ fn run(options: Options) {
     inputs.each_commitment(io.reader(file.path()), commitment => ledger.add_commitment(commitment))
   }
 
-  bill = io.reader_or_stdin(options.bill.path())
-  if options.show == :unassigned { print(spreadsheet.unassigned_header()) }
-  inputs.each_billing_line(bill, line => {
-    charge = ledger.add(line, rulebook) else return
-    if options.show == :unassigned and charge.holder is :nobody(reason) {
-      print(
-        spreadsheet.unassigned_row(line, charge.cost, ledger.covered_cost(line, charge), reason)
-      )
-    }
-  })
+  var reader = inputs.BillReader.new(options.bills.size)
+  for at, bill in options.bills {
+    input = io.reader_or_stdin(bill.path())
+    if at == 0 and options.show == :unassigned { print(spreadsheet.unassigned_header()) }
+    reader.each_line(input, line => {
+      charge = ledger.add(line, rulebook) else return
+      if options.show == :unassigned and charge.holder is :nobody(reason) {
+        print(
+          spreadsheet.unassigned_row(line, charge.cost, ledger.covered_cost(line, charge), reason)
+        )
+      }
+    })
+  }
 
   payers = platforms.final_payers(usages)
   match options.show {
@@ -73,6 +78,13 @@ fn run(options: Options) {
 
 fn main() -> u8 {
   options = cli.read<Options>("cloud-costs", reject_repeats: true) catch e { return cli.report(e) }
+  var names = Set<Text>()
+  for bill in options.bills {
+    if not names.add(bill.text()) {
+      return cli.report(cli.invalid("cloud-costs", "{bill} was given twice"))
+    }
+  }
+
   run(options) catch e {
     return io.report(1, "cloud-costs: {system.unquoted_line("{e}")}")
   }

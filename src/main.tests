@@ -874,3 +874,53 @@ test "the report takes off fees just when a fee line starts in the month" with s
     expect not run_with_payments("report", monthly_plan, earlier).stdout.contains("fees")
   })
 }
+
+const options = "--month 2026-12 --owners owners"
+
+test "parts are read in order, each by its own header, and their lines are named as in an error"
+    with scenarios {
+  second = "cost,tags,resource,service,account,end,start\n2,,,db,prod,2026-12-02,2026-12-01"
+  with_tool(() => {
+    write_file("b.csv", "{bill_header}{good_row}\n2026-12-01,2026-12-02,prod,db,,,1")
+    write_file("a.csv", second)
+    list = run_command("b.csv bill a.csv {options} --show unassigned").stdout
+    expect csv.rows(list, ',').map(row => (row[0], row[5]))
+      == [("line", "cost"), ("b.csv:3", "1"), ("a.csv:2", "2")]
+    expect run_command("b.csv a.csv {options}").stdout
+      .ends_with("3.00      2     b.csv:3  {no_rule}\n")
+
+    piped = run_command("bill - {options} --show unassigned", input: "{second}\nx")
+    expect csv.rows(piped.stdout, ',').map(row => row[0]) == ["line", "standard input:2"]
+    expect piped.exit_code == 1 and piped.stderr.starts_with("cloud-costs: standard input:3: ")
+  })
+}
+
+test "a part that's missing, has no header or is in another currency stops the report"
+    with scenarios {
+  header = "{bill_header.trim()},currency\n"
+  arguments = "first bill last {options}"
+  with_tool(() => {
+    write_file("first", "{header}{good_row},USD")
+    expect run_command(arguments)
+      == CommandResult { exit_code: 1, stderr: "cloud-costs: \"last\": no such file or folder\n" }
+    expect_refusal("last", good_row, `last:1: the column "start" is missing`, arguments)
+    expect_refusal("last", "", "last:1: expected a header row", arguments)
+    message = `last:2: currency: expected USD, as on earlier lines, but found "EUR"`
+    expect_refusal("last", "{header}{good_row},EUR", message, arguments)
+  })
+}
+
+test "no bill, or the same name twice, is a wrong command line" with scenarios {
+  name = each("part1.csv", "-")
+  with_tool(() => {
+    expect run_command(options) == CommandResult {
+      exit_code: 2,
+      stderr: "cloud-costs: too few arguments for BILL...: expected at least 1 (see --help)\n",
+    }
+
+    expect run_command("{name} bill {name} {options}") == CommandResult {
+      exit_code: 2,
+      stderr: "cloud-costs: {name} was given twice (see --help)\n",
+    }
+  })
+}

@@ -3,7 +3,7 @@
 import time
 import ./commitments { Commitment }
 import ./hours { Period, Span }
-import ./ledger { Line }
+import ./ledger { Line, Place }
 import ./numbers { Fine }
 import ./ownership { Rule, Rulebook }
 
@@ -29,7 +29,7 @@ pub fn whole_hours(start: Int, end: Int) -> Period {
 
 pub fn line(account: Str, cost: Str, start: Int = 0, end: Int = 1) -> Line {
   Line {
-    number: 2,
+    place: Place { number: 2 },
     period: whole_hours(start, end),
     account,
     service: "vm",

@@ -28,7 +28,7 @@ pub fn unassigned_header() -> Text {
 
 pub fn unassigned_row(line: Line, cost: Fine, covered_cost: Millionths, reason: Reason) -> Text {
   row([
-    "{line.number}",
+    "{line.place}",
     line.account,
     line.service,
     line.resource,
