@@ -2,11 +2,10 @@
 import csv
 import decimal
 import io
-import time
-import ./commitments { Capacity, Commitment, Price, Units }
-import ./hours { Period, Span }
+import ./cells { bad_cell, parse_number, parse_time, parse_units }
+import ./commitments { Capacity, Commitment, Price }
+import ./hours { Span }
 import ./ledger { Kind, Line, Place, Tag }
-import ./numbers { Fine }
 import ./ownership { Fact, Rule, Rulebook }
 import ./platforms { Usage }
 import ./sheet { Layout, Mistake }
@@ -129,28 +128,31 @@ pub fn BillReader.each_line(
 
   file: Text? = if @has_parts { input.name } else { none }
   sheet.each_record<BillRow>(input, layout, (row, number) => {
-    if @currency.is_empty() { @currency = row.currency }
-    if not row.currency.is_empty() and row.currency != @currency {
-      fail bad_cell("currency", row.currency, "{@currency}, as on earlier lines")
+    @check_currency("currency", row.currency)
+    handle(row.line(Place { file, number })) catch ledger.Refusal(refusal) {
+      fail Mistake { message: "{refusal}" }
     }
-
-    start = parse_time("start", row.start)
-    end = parse_time("end", row.end)
-    if end < start { fail Mistake { message: "the line ends before it starts" } }
-
-    line = Line {
-      place: Place { file, number },
-      period: Period.between(start, end),
-      account: row.account,
-      service: row.service,
-      resource: row.resource,
-      tags: parse_tags(row.tags),
-      cost: parse_number("cost", row.cost),
-      kind: parse_kind(row),
-    }
-
-    handle(line) catch refusal { fail Mistake { message: "{refusal}" } }
   })
+}
+
+fn BillReader.check_currency(edit self, column: Str, currency: Str) {
+  if @currency.is_empty() { @currency = currency }
+  if not currency.is_empty() and currency != @currency {
+    fail bad_cell(column, currency, "{@currency}, as on earlier lines")
+  }
+}
+
+fn BillRow.line(self, take place: Place) -> Line {
+  Line {
+    place,
+    period: cells.line_period(parse_time("start", @start), parse_time("end", @end)),
+    account: @account,
+    service: @service,
+    resource: @resource,
+    tags: parse_tags(@tags),
+    cost: parse_number("cost", @cost),
+    kind: parse_kind(self),
+  }
 }
 
 fn parse_kind(row: BillRow) -> Kind {
@@ -176,18 +178,6 @@ fn parse_kind(row: BillRow) -> Kind {
   }
 }
 
-fn bad_cell(column: Str, text: Str, expected: Str) -> Mistake {
-  Mistake { message: "{column}: expected {expected}, but found \"{text}\"" }
-}
-
-fn parse_number(column: Str, text: Str) -> Fine {
-  numbers.read(text) else fail bad_cell(column, text, "a number below 10^19, such as 12.50")
-}
-
-fn parse_units(column: Str, text: Str) -> Units {
-  Units.of(parse_number(column, text)) else fail bad_cell(column, text, "0 or more")
-}
-
 fn parse_price(text: Str) -> Price {
   if decimal.read(text, 2) is some(cents) and cents >= 0 { return cents }
   fail bad_cell("price", text, "0 or more in whole cents, below 10^15")
@@ -203,11 +193,6 @@ fn parse_hour(column: Str, text: Str) -> Moment {
   moment = parse_time(column, text)
   if not hours.is_on_the_hour(moment) { fail bad_cell(column, text, "a whole hour in UTC") }
   moment
-}
-
-fn parse_time(column: Str, text: Str) -> Moment {
-  if time.Date.parse(text) is some(date) { return date.start_of_day() }
-  time.parse(text) else fail bad_cell(column, text, "2026-12-01 or 2026-12-01T09:00:00Z")
 }
 
 fn parse_tags(text: Str) -> List<Tag> {

@@ -23,24 +23,27 @@ pub fn each_record<T: csv.Csv + Owned>(
   layout: Layout,
   handle: fn(T, Int) fails Mistake,
 ) {
+  each_row(input, (kind, rows) => match kind {
+    :header => check_header(rows.names, csv.column_names<T>(), layout)
+    :record => handle(decode<T>(rows, layout), rows.line)
+  })
+}
+
+pub type RowKind = header | record
+
+// Calls `handle` at the header and then at each record, so that the header can choose their type.
+pub fn each_row(take input: io.Reader, handle: fn(RowKind, csv.LineReader) fails Mistake) {
   name = input.name
-  options = csv.RecordOptions { allow_missing: layout.optional, trim_cells: true }
   var rows = csv.named_line_reader(','), has_header = false
   rows.max_row_bytes = system.no_limit
 
   {
     input.each_line(text => {
       match rows.add_line(text) {
-        :row => {
-          record = rows.decode<T>(options) catch e {
-            fail Mistake { message: "{e.column}: {e.message}" }
-          }
-
-          handle(record, rows.line)
-        }
+        :row => handle(:record, rows)
         :invalid(kind) => fail Mistake { message: "{kind.message()}" }
         :need_input => if not has_header and not rows.names.is_empty() {
-          check_header(rows.names, csv.column_names<T>(), layout)
+          handle(:header, rows)
           has_header = true
         }
       }
@@ -53,9 +56,15 @@ pub fn each_record<T: csv.Csv + Owned>(
   }
 }
 
+pub fn decode<T: csv.Csv + Owned>(rows: csv.LineReader, layout: Layout) -> T {
+  rows.decode<T>(csv.RecordOptions { allow_missing: layout.optional, trim_cells: true }) catch e {
+    fail Mistake { message: "{e.column}: {e.message}" }
+  }
+}
+
 // A misspelled optional column would otherwise be read as empty, which would widen every rule, or
 // make a prepayment an ordinary charge.
-fn check_header(names: [Text], known: [Text], layout: Layout) {
+pub fn check_header(names: [Text], known: [Text], layout: Layout) {
   found = names.map(name => Text(name.trim()))
   for name in found {
     if not (layout.ignores_other_columns or name == "note" or known.has(name)) {
