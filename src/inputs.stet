@@ -4,6 +4,7 @@ import decimal
 import io
 import ./cells { bad_cell, parse_number, parse_time, parse_units }
 import ./commitments { Capacity, Commitment, Price }
+import ./focus
 import ./hours { Span }
 import ./ledger { Kind, Line, Place, Tag }
 import ./ownership { Fact, Rule, Rulebook }
@@ -127,10 +128,29 @@ pub fn BillReader.each_line(
   }
 
   file: Text? = if @has_parts { input.name } else { none }
-  sheet.each_record<BillRow>(input, layout, (row, number) => {
-    @check_currency("currency", row.currency)
-    handle(row.line(Place { file, number })) catch ledger.Refusal(refusal) {
-      fail Mistake { message: "{refusal}" }
+  var is_focus = false
+  sheet.each_row(input, (kind, rows) => match kind {
+    :header => {
+      is_focus = focus.is_header(rows.names)
+      if is_focus {
+        sheet.check_header(rows.names, csv.column_names<focus.Row>(), focus.layout)
+      } else {
+        sheet.check_header(rows.names, csv.column_names<BillRow>(), layout)
+      }
+    }
+    :record => {
+      place = Place { file, number: rows.line }
+      line = if is_focus {
+        row = sheet.decode<focus.Row>(rows, focus.layout)
+        @check_currency("BillingCurrency", focus.blank_if_null(row.currency))
+        row.line(place)
+      } else {
+        row = sheet.decode<BillRow>(rows, layout)
+        @check_currency("currency", row.currency)
+        row.line(place)
+      }
+
+      handle(line) catch refusal { fail Mistake { message: "{refusal}" } }
     }
   })
 }

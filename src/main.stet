@@ -14,7 +14,7 @@ import ./warnings
 // Turns a cloud billing export into each team's monthly cost. Every file is CSV with a header row.
 data Options {
   // start, end, account, service, resource, tags, cost [, kind, commitment, covered_units,
-  // currency]
+  // currency], or a FOCUS export. Several are read in order, as one bill
   bills: Bills,
   month: time.YearMonth,   // the month to report, in UTC
   owners: cli.File,        // rule, owner [, account, service, resource, tags]

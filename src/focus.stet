@@ -1,0 +1,105 @@
+// A bill in FOCUS, the format that clouds export.
+import csv
+import json
+import time
+import ./cells { bad_cell, parse_number }
+import ./ledger { Kind, Line, Place, Tag }
+import ./sheet { Layout }
+
+pub data Row {
+  start: Text,
+  end: Text,
+  account: Text,
+  service: Text,
+  resource: Text,
+  tags: Text,
+  cost: Text,
+  currency: Text,
+  category: Text,
+  commitment: Text = "",
+}
+
+pub Row is csv.Csv {
+  start as "ChargePeriodStart"
+  end as "ChargePeriodEnd"
+  account as "SubAccountId"
+  service as "ServiceName"
+  resource as "ResourceId"
+  tags as "Tags"
+  cost as "BilledCost"
+  currency as "BillingCurrency"
+  category as "ChargeCategory"
+  commitment as "CommitmentDiscountId"
+}
+
+pub const layout = Layout { optional: ["CommitmentDiscountId"], ignores_other_columns: true }
+
+pub fn is_header(names: [Text]) -> Bool {
+  names.any(name => name.trim() == "BilledCost") and not names.any(name => name.trim() == "cost")
+}
+
+pub fn blank_if_null(cell: Str) -> Str {
+  if cell is "NULL" | "null" { "" } else { cell }
+}
+
+pub fn Row.line(self, take place: Place) -> Line {
+  start = parse_time("ChargePeriodStart", blank_if_null(@start))
+  end = parse_time("ChargePeriodEnd", blank_if_null(@end))
+  Line {
+    place,
+    period: cells.line_period(start, end),
+    account: blank_if_null(@account),
+    service: blank_if_null(@service),
+    resource: blank_if_null(@resource),
+    tags: parse_tags(blank_if_null(@tags)),
+    cost: parse_number("BilledCost", blank_if_null(@cost)),
+    kind: @kind(),
+  }
+}
+
+fn Row.kind(self) -> Kind {
+  category = blank_if_null(@category)
+  commitment = blank_if_null(@commitment)
+  match category {
+    "Usage" | "Purchase" if not commitment.is_empty() =>
+      fail bad_cell("CommitmentDiscountId", commitment, "a blank")
+    "Usage" | "Purchase" | "Tax" | "Credit" | "Adjustment" => :plain
+    else => fail bad_cell("ChargeCategory", category, "Usage, Purchase, Tax, Credit or Adjustment")
+  }
+}
+
+// FOCUS's own two forms are ours without the zone, and without the seconds.
+fn parse_time(column: Str, text: Str) -> Moment {
+  completed: Moment? = match (text.size, text.get(10)) {
+    (19, some(' ')) => time.parse("{text}Z")
+    (17, some('T')) if text.ends_with("Z") => time.parse("{text.trim_suffix("Z")}:00Z")
+    else => none
+  }
+
+  completed else cells.parse_time(column, text)
+}
+
+fn parse_tags(text: Str) -> List<Tag> {
+  if text.is_empty() { return [] }
+  read_tags(text) else fail bad_cell("Tags", text, "a JSON object with nothing nested")
+}
+
+// As in our own format, a key may be repeated, and the spaces around a key or a value don't count.
+fn read_tags(text: Str) -> List<Tag>? {
+  document = json.parse_with(text, json.Options { allow_duplicates: true }) catch _ { return none }
+  :object(members) = document.root().value() else return none
+
+  var tags = List<Tag>()
+  for member in members {
+    value: Str = match member.value.value() {
+      :text(written) | :number(written) => written
+      :bool(is_true) => if is_true { "true" } else { "false" }
+      :null => ""
+      else => return none
+    }
+
+    tags.push(Tag { key: member.name.trim(), value: value.trim() })
+  }
+
+  tags
+}
