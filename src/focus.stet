@@ -2,8 +2,9 @@
 import csv
 import json
 import time
-import ./cells { bad_cell, parse_number }
+import ./cells { bad_cell, parse_number, parse_units }
 import ./ledger { Kind, Line, Place, Tag }
+import ./numbers { Fine }
 import ./sheet { Layout }
 
 pub data Row {
@@ -16,7 +17,10 @@ pub data Row {
   cost: Text,
   currency: Text,
   category: Text,
+  frequency: Text = "",
   commitment: Text = "",
+  status: Text = "",
+  quantity: Text = "",
 }
 
 pub Row is csv.Csv {
@@ -29,10 +33,19 @@ pub Row is csv.Csv {
   cost as "BilledCost"
   currency as "BillingCurrency"
   category as "ChargeCategory"
+  frequency as "ChargeFrequency"
   commitment as "CommitmentDiscountId"
+  status as "CommitmentDiscountStatus"
+  quantity as "CommitmentDiscountQuantity"
 }
 
-pub const layout = Layout { optional: ["CommitmentDiscountId"], ignores_other_columns: true }
+pub const layout = Layout {
+  optional: [
+    "ChargeFrequency", "CommitmentDiscountId", "CommitmentDiscountStatus",
+    "CommitmentDiscountQuantity",
+  ],
+  ignores_other_columns: true,
+}
 
 pub fn is_header(names: [Text]) -> Bool {
   names.any(name => name.trim() == "BilledCost") and not names.any(name => name.trim() == "cost")
@@ -45,6 +58,7 @@ pub fn blank_if_null(cell: Str) -> Str {
 pub fn Row.line(self, take place: Place) -> Line {
   start = parse_time("ChargePeriodStart", blank_if_null(@start))
   end = parse_time("ChargePeriodEnd", blank_if_null(@end))
+  cost = parse_number("BilledCost", blank_if_null(@cost))
   Line {
     place,
     period: cells.line_period(start, end),
@@ -52,19 +66,39 @@ pub fn Row.line(self, take place: Place) -> Line {
     service: blank_if_null(@service),
     resource: blank_if_null(@resource),
     tags: parse_tags(blank_if_null(@tags)),
-    cost: parse_number("BilledCost", blank_if_null(@cost)),
-    kind: @kind(),
+    cost,
+    kind: @kind(cost),
   }
 }
 
-fn Row.kind(self) -> Kind {
+fn Row.kind(self, cost: Fine) -> Kind {
   category = blank_if_null(@category)
   commitment = blank_if_null(@commitment)
   match category {
-    "Usage" | "Purchase" if not commitment.is_empty() =>
-      fail bad_cell("CommitmentDiscountId", commitment, "a blank")
+    "Usage" if not commitment.is_empty() => @usage_of(commitment, cost)
+    "Purchase" if not commitment.is_empty() => @purchase_of(commitment)
     "Usage" | "Purchase" | "Tax" | "Credit" | "Adjustment" => :plain
     else => fail bad_cell("ChargeCategory", category, "Usage, Purchase, Tax, Credit or Adjustment")
+  }
+}
+
+fn Row.usage_of(self, commitment: Str, cost: Fine) -> Kind {
+  status = blank_if_null(@status)
+  match status {
+    "Used" =>
+      :covered(commitment, parse_units("CommitmentDiscountQuantity", blank_if_null(@quantity)))
+    "Unused" if cost == 0 => :unused(commitment)
+    "Unused" => fail bad_cell("BilledCost", @cost, "0 for unused commitment")
+    else => fail bad_cell("CommitmentDiscountStatus", status, "Used or Unused")
+  }
+}
+
+fn Row.purchase_of(self, commitment: Str) -> Kind {
+  frequency = blank_if_null(@frequency)
+  match frequency {
+    "One-Time" => :prepayment(commitment)
+    "Recurring" => :fee(commitment)
+    else => fail bad_cell("ChargeFrequency", frequency, "One-Time or Recurring")
   }
 }
 

@@ -140,3 +140,170 @@ test "a FOCUS column that's missing, or only looks right, is refused" with scena
     }
   })
 }
+
+const optional =
+  "ChargeFrequency,CommitmentDiscountId,CommitmentDiscountStatus,CommitmentDiscountQuantity"
+
+const plans_header = "commitment,buyer,start,end,price,units_per_hour,upfront"
+const monthly_plan = "plan,logging,2026-06-01,2027-06-01,8760,1,0"
+
+test "a lookalike of an optional FOCUS column is refused" with scenarios {
+  with_tool(() => {
+    for column in optional.split(',') {
+      lookalike = column.lower_ascii()
+      expect run_command("- {options}", input: "{header},{lookalike}")
+        == refusal("standard input:1: the column \"{lookalike}\" has to be written \"{column}\"")
+    }
+  })
+}
+
+test "an export in parts has a commitment that's paid for both up front and monthly"
+    with scenarios {
+  first = """
+    {header},{optional}
+    2026-12-01T00:00:00Z,2027-12-01T00:00:00Z,prod,plans,plan,{web},8760,USD,Purchase,One-Time,plan,NULL,8760
+    {december},prod,plans,plan,{web},744,USD,Purchase,Recurring,plan,NULL,744
+    {december},prod,compute,vm-1,{web},0,USD,Usage,Usage-Based,plan,Used,558
+    """
+  second = """
+    {header},{optional}
+    {december},prod,plans,plan,{web},0,USD,Usage,Usage-Based,plan,Unused,186
+    {december},prod,tax,NULL,\{},50,USD,Tax,One-Time,plan,NULL,NULL
+    {december},prod,storage,logs,"\{""app"":""logging""}",400,USD,Usage,Usage-Based,NULL,NULL,NULL
+    """
+  expected = """
+    Cloud costs for 2026-12
+
+    Team           Direct  Shared  Unused prepaid     Total
+    web          1,116.00  100.00           93.00  1,309.00
+    search           0.00  300.00          279.00    579.00
+
+    All teams    1,116.00  400.00          372.00  1,888.00
+    Unassigned      50.00    0.00            0.00     50.00
+    Spread cost  1,166.00  400.00          372.00  1,938.00
+
+    Unassigned  Lines  First line  Why
+         50.00      1    p2.csv:3  no rule: account "prod", service "tax"
+
+    Platform  Paid for by  Shared  Unused prepaid
+    logging   search       300.00          279.00
+    logging   web          100.00           93.00
+
+    Commitment  Buyer        Used  Unused  This month
+    plan        logging  1,116.00  372.00    1,488.00
+
+    Billed                           9,954.00
+    Less prepayments                -8,760.00
+    Less commitment fees              -744.00
+    Plus this month of commitments   1,488.00
+    Spread cost                      1,938.00
+
+    """
+  with_tool(() => {
+    write_file("p1.csv", first)
+    write_file("p2.csv", second)
+    write_file("plans", "{plans_header}\nplan,logging,2026-12-01,2027-12-01,17520,1,8760")
+    write_file("usage", "platform,user,amount\nlogging,web,1\nlogging,search,3")
+    expect run_command("p1.csv p2.csv {options} --commitments plans --usage usage")
+      == CommandResult { stdout: expected }
+  })
+}
+
+test "the list has lines of both formats, and no fee or unused commitment" with scenarios {
+  backward = """
+    {"{header},{optional}".split(',').list().reversed().join(",")}
+    144,Unused,plan,Usage-Based,Usage,USD,0,,plan,plans,lab,2027-01-01T00:00:00Z,2026-12-01T00:00:00Z
+    600,Used,plan,Usage-Based,Usage,USD,0,\{},vm-2,compute,lab,2027-01-01T00:00:00Z,2026-12-01T00:00:00Z
+    ,,plan,Recurring,Purchase,USD,744,,plan,plans,lab,2027-01-01T00:00:00Z,2026-12-01T00:00:00Z
+    """
+  with_tool(() => {
+    write_file("part1.csv", "{own_header}\n{december},prod,storage,b-1,,1.50")
+    write_file("part2.csv", backward)
+    write_file("plans", "{plans_header}\n{monthly_plan}")
+    run = run_command("part1.csv part2.csv {options} --commitments plans --show unassigned")
+    expect run.exit_code == 0 and run.stderr == ""
+    expect run.stdout.lines() == [
+      "line,account,service,resource,tags,cost,covered_cost,why_unassigned",
+      `part1.csv:2,prod,storage,b-1,,1.5,0,"no rule: account ""prod"", service ""storage"""`,
+      `part2.csv:3,lab,compute,vm-2,,0,600,"no rule: account ""lab"", service ""compute"""`,
+    ]
+  })
+}
+
+// The bill has web's use of the plan for half of the month, and then `row`.
+fn run_with_row(row: Str, view: Str = "csv") -> CommandResult {
+  used = "2026-12-01,2026-12-16,prod,compute,vm-1,{web},0,USD,Usage,Usage-Based,plan,Used,300"
+  write_file("bill.csv", "{header},{optional}\n{used}\n{row}")
+  write_file("plans", "{plans_header}\n{monthly_plan}\nended,web,2025-01-01,2026-01-01,1,1,")
+  run_command("bill.csv {options} --commitments plans --show {view}")
+}
+
+test "a row that names a commitment, and fits none of its kinds, stops the report" with scenarios {
+  unknown = "the commitment other isn't among the --commitments"
+  cases: List<(Text, Text)> = [
+    (
+      "144,USD,Usage,Usage-Based,plan,Unused,144",
+      `BilledCost: expected 0 for unused commitment, but found "144"`,
+    ),
+    (
+      "-1e-9,USD,Usage,,plan,Unused,",
+      `BilledCost: expected 0 for unused commitment, but found "-1e-9"`,
+    ),
+    (
+      "0,USD,Usage,,plan,Used,NULL",
+      `CommitmentDiscountQuantity: expected a number below 10^19, such as 12.50, but found ""`,
+    ),
+    ("0,USD,Usage,,plan,Used,-1", `CommitmentDiscountQuantity: expected 0 or more, but found "-1"`),
+    (
+      "0,USD,Usage,Recurring,plan,NULL,1",
+      `CommitmentDiscountStatus: expected Used or Unused, but found ""`,
+    ),
+    (
+      "1,USD,Purchase,Usage-Based,plan,Used,1",
+      `ChargeFrequency: expected One-Time or Recurring, but found "Usage-Based"`,
+    ),
+    ("1,USD,Purchase,NULL,plan,,", `ChargeFrequency: expected One-Time or Recurring, but found ""`),
+    ("0,USD,Usage,,other,Used,1", unknown),
+    ("0,USD,Usage,,other,Unused,1", unknown),
+    ("1,USD,Purchase,One-Time,other,,", unknown),
+    ("1,USD,Purchase,Recurring,other,,", unknown),
+  ]
+  with_tool(() => {
+    for (rest, message) in cases {
+      expect run_with_row("{december},prod,plans,plan,{web},{rest}")
+        == refusal("bill.csv:3: {message}")
+    }
+  })
+}
+
+test "any other row is an ordinary line, whatever it says of commitments" with scenarios {
+  rest = each(
+    "Tax,One-Time,other,,",
+    "Credit,Recurring,plan,Used,9",
+    "Adjustment,,plan,Unused,x",
+    "Usage,,NULL,Used,9",
+    "Usage,,,Unused,9",
+    "Purchase,Recurring,null,,",
+  )
+  with_tool(() => {
+    run = run_with_row("{december},prod,plans,plan,{web},5,USD,{rest}")
+    expect run.stdout.lines()[1..]
+      == ["logging,0.00,0.00,444.00,444.00,", "web,305.00,0.00,0.00,305.00,"]
+  })
+}
+
+test "a row for unused commitment changes no figure, list or warning" with scenarios {
+  view = each("report", "csv", "unassigned")
+  with_tool(() => {
+    without = run_with_row("", view)
+    expect without.exit_code == 0 and without.stderr.contains("doesn't span the month")
+    for row in [
+      "2026-12-16,2027-01-01,prod,plans,plan,{web},0,USD,Usage,,plan,Unused,384",
+      "{december},prod,plans,plan,,-0.00,USD,Usage,,plan,Unused,NULL",
+      "{december},prod,plans,plan,,0,USD,Usage,,ended,Unused,1",
+      "2026-11-01,2026-12-01,prod,plans,plan,{web},0,USD,Usage,,other,Unused,1",
+    ] {
+      expect run_with_row(row, view) == without
+    }
+  })
+}

@@ -14,6 +14,7 @@ pub type Kind =
   | covered(commitment: Text, units: Units)  // it draws on a commitment, on top of its own cost
   | prepayment(commitment: Text)  // it pays for a commitment, which is spread in its place
   | fee(commitment: Text)  // so does this, a month at a time
+  | unused(commitment: Text)  // the cloud's own count of idle time, which we work out ourselves
 
 // Where a line starts. Its file is only named if the bill has several.
 pub data Place { file: Text? = none, number: Int }
@@ -162,7 +163,7 @@ pub fn Ledger.add_commitment(edit self, commitment: Commitment) {
 spec fn Ledger.has_room_for(self, line: Line) -> Bool {
   @turnover + max(line.cost, -line.cost) < money_limit and match line.kind {
     :plain => true
-    :prepayment(name) | :fee(name) => @drawdowns.has(name)
+    :prepayment(name) | :fee(name) | :unused(name) => @drawdowns.has(name)
     :covered(name, units) => @drawdowns.get(name) is some(drawdown)
       and line.period.hours().overlap(drawdown.commitment.term) is not none
       and drawdown.drawn + units < numbers.limit
@@ -228,15 +229,23 @@ pub fn Ledger.add(edit self, line: Line, rulebook: Rulebook) -> Charge? {
     }
   }
 
-  // A line that's neither charged nor a payment of this month is counted as left out.
+  // The cloud's own line for unused commitment changes nothing, and isn't listed.
+  claim if line.kind is :unused(_) {
+    identical(self, old self) and if succeeds { result is none }
+  }
+
+  // Any other line that's neither charged nor a payment of this month is counted as left out.
   claim if succeeds {
     @charge_count() == (old self).charge_count() + Int(is_charge)
-      and @lines_of_other_months == old @lines_of_other_months + Int(not is_of_month)
+      and @lines_of_other_months
+        == old @lines_of_other_months + Int(not is_of_month and line.kind is not :unused(_))
   }
 
   // No commitment that the bill names for this month's hours is missing from the report.
   claim if succeeds and touches_month {
-    if line.kind is :prepayment(name) | :fee(name) | :covered(name, _) { @drawdowns.has(name) }
+    if line.kind is :prepayment(name) | :fee(name) | :unused(name) | :covered(name, _) {
+      @drawdowns.has(name)
+    }
   }
 
   // Its units are drawn for its holder, on the commitment that it names and on no other.
@@ -256,6 +265,11 @@ pub fn Ledger.add(edit self, line: Line, rulebook: Rulebook) -> Charge? {
   claim old @turnover <= @turnover <= old @turnover + max(line.cost, -line.cost)
 
   line_hours = line.period.hours()
+  if line.kind is :unused(commitment) {
+    if @hours.overlap(line_hours) is none or @drawdowns.has(commitment) { return none }
+    fail Refusal.unknown_commitment(commitment)
+  }
+
   starts_in_month = @hours.has(line_hours.start)
   if not starts_in_month { @lines_of_other_months += 1 }
   if @hours.overlap(line_hours) is none { return none }
