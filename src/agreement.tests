@@ -4,7 +4,7 @@ import server/scenarios { run_command }
 import ./main
 import ./model { Figures, Model, Party }
 import ./worlds {
-  Kind, Line, Owner, Plan, PlanName, Platform, Rule, Small, Traits, Use, Word, World,
+  Bill, Kind, Line, Owner, Plan, PlanName, Platform, Rule, Small, Traits, Use, Word, World,
 }
 
 type Rows = List<List<Text>>
@@ -34,19 +34,17 @@ fn totals_csv(found: Model) -> Rows {
   rows
 }
 
-// The month's charges, each with its line number in the bill, and whose it is.
+// The month's charges, each with its position among the world's lines, and whose it is.
 fn charges(world: World) -> List<(Int, Line, Party)> {
   var found = List<(Int, Line, Party)>()
   for at, line in world.lines {
-    if world.is_charge(line) {
-      found.push((at + 2, line, model.party_of(line, world.rules)))
-    }
+    if world.is_charge(line) { found.push((at, line, model.party_of(line, world.rules))) }
   }
 
   found
 }
 
-fn unassigned_csv(world: World) -> Rows {
+fn unassigned_csv(world: World, bill: Bill) -> Rows {
   var rows: Rows = [
     ["line", "account", "service", "resource", "tags", "cost", "covered_cost", "why_unassigned"],
   ]
@@ -56,7 +54,7 @@ fn unassigned_csv(world: World) -> Rows {
     if not party.is_unassigned or not (world.is_charge(line) or covered is not none) { continue }
     cost = "{if world.is_charge(line) { F64(line.mills) / 1000.0 } else { 0.0 }}"
     covered_cost = (F64(covered else 0) / 1e6).to_fixed(6).without_trailing_zeros()
-    rows.push([Text("{at + 2}")] + line.traits.cells() + [cost, covered_cost, party.label])
+    rows.push([bill.places[at]] + line.traits.cells() + [cost, covered_cost, party.label])
   }
 
   rows
@@ -83,11 +81,11 @@ fn titled(header: List<Text>, rows: Rows) -> Rows {
   if rows.is_empty() { [] } else { [header] + rows }
 }
 
-fn unassigned_table(world: World, found: Model) -> Rows {
+fn unassigned_table(world: World, bill: Bill, found: Model) -> Rows {
   rows = found.parties().filter(party => party.is_unassigned).map(party => {
     lines = charges(world).filter(charge => charge.2 == party)
     var row: List<Text> = [grouped(found.books[party].total())]
-    if lines.first() is some(first) { row += [lines.size.with_commas(), "{first.0}"] }
+    if lines.first() is some(first) { row += [lines.size.with_commas(), bill.places[first.0]] }
     row + [party.label]
   })
 
@@ -139,11 +137,11 @@ fn reconciliation(world: World, found: Model) -> Rows {
   rows.filter(row => has_fees or row[0] != "Less commitment fees")
 }
 
-fn report(world: World, found: Model) -> Rows {
+fn report(world: World, bill: Bill, found: Model) -> Rows {
   title: Rows = [["Cloud costs for 2026-12"]]
   title
     + teams_table(found)
-    + unassigned_table(world, found)
+    + unassigned_table(world, bill, found)
     + platforms_table(found)
     + commitments_table(world, found)
     + reconciliation(world, found)
@@ -267,25 +265,27 @@ fn check_teams_are_known(totals: Rows, rules: [Rule], stderr: Str) {
   }
 }
 
-const command = "bill --month 2026-12 --owners owners --commitments plans --usage usage"
+const options = "--month 2026-12 --owners owners --commitments plans --usage usage"
 
-fn check(world: World) {
+fn check(world: World) { check_bill(world, world.whole_bill()) }
+
+fn check_bill(world: World, bill: Bill) {
   found = Model.of(world)
   expect found.books.values().sum(figures => figures.total()) == found.spread_cost()
   stderr = warnings(world, found).map(warning => "cloud-costs: warning: {warning}\n").join("")
 
   scenarios.run(main.main, autostart: false, () => {
-    worlds.write_files(world)
+    worlds.write_files(world, bill)
     views = ["csv", "unassigned", "report"]
-    runs = views.map(view => run_command("{command} --show {view}"))
+    runs = views.map(view => run_command("{bill.files.keys().join(" ")} {options} --show {view}"))
     totals = csv.rows(runs[0].stdout, ',')
     list = csv.rows(runs[1].stdout, ',')
     check_teams_are_known(totals, world.rules, runs[0].stderr)
     for run in runs { expect run.exit_code == 0 and run.stderr == stderr }
     check_list_adds_up(list, totals, found.plans.any(plan => plan.is_overdrawn))
     expect totals == totals_csv(found)
-    expect list == unassigned_csv(world)
-    expect cells_of(runs[2].stdout) == report(world, found)
+    expect list == unassigned_csv(world, bill)
+    expect cells_of(runs[2].stdout) == report(world, bill, found)
   })
 }
 
@@ -302,6 +302,34 @@ test "the command agrees with the model in a hundred fixed worlds" with scenario
 
 test "the command agrees with the model when those worlds have two days" with scenarios {
   check(World { ..World.crowded(u64(each(0..100))), edge: :midnight })
+}
+
+test "the command agrees with the model in either format, however the bill is divided" (
+  world: World,
+  seed: u64,
+) with scenarios {
+  check_bill(world, world.bill_in_parts(seed))
+}
+
+test "the command agrees with the model when the fixed worlds' bills are in parts" with scenarios {
+  seed = u64(each(0..100))
+  world = World.crowded(seed)
+  check_bill(world, world.bill_in_parts(seed))
+}
+
+test "how commitments are paid for changes nobody's costs" (seed: u64) with scenarios {
+  world = World.crowded(seed)
+  var unpaid = World { ..world, lines: world.lines.filter(line => not line.is_payment()) }
+  for edit plan in unpaid.plans { plan.fifths_upfront = none }
+
+  scenarios.run(main.main, autostart: false, () => {
+    runs = [world, unpaid].map(each_world => {
+      worlds.write_files(each_world, each_world.whole_bill())
+      run_command("bill {options} --show csv")
+    })
+
+    expect runs[0].exit_code == 0 and runs[0].stdout == runs[1].stdout
+  })
 }
 
 // Generated worlds seldom have platforms that all cost something and use each other. These do.

@@ -102,7 +102,89 @@ fn World.period(self, hours: [Int], starts_late: Bool = false, ends_early: Bool 
   "{time.format(start)},{time.format(end)}"
 }
 
-pub fn write_files(world: World) {
+const own_header = "start,end,account,service,resource,tags,cost,kind,commitment,covered_units\n"
+
+const focus_header = "ChargePeriodStart,ChargePeriodEnd,SubAccountId,ServiceName,ResourceId,Tags,"
+  + "BilledCost,BillingCurrency,ChargeCategory,ChargeFrequency,CommitmentDiscountId,"
+  + "CommitmentDiscountStatus,CommitmentDiscountQuantity\n"
+
+fn World.own_row(self, line: Line) -> Text {
+  kind: Text = match line.kind {
+    :covered(name, units) if not @covered_hours(line, name).is_empty() =>
+      "usage,{name.name},{units}"
+    :prepayment(name) => "prepayment,{name.name},"
+    :fee(name) => "fee,{name.name},"
+    else => ",,"
+  }
+
+  "{@period(line.hours(), line.starts_late, line.ends_early)},"
+    + "{line.traits.cells().join(",")},{line.mills}e-3,{kind}\n"
+}
+
+fn World.focus_kind(self, line: Line, edit rng: Rng) -> Text {
+  match line.kind {
+    :covered(name, units) if not @covered_hours(line, name).is_empty() =>
+      "Usage,Usage-Based,{name.name},Used,{units}"
+    :prepayment(name) => "Purchase,One-Time,{name.name},NULL,3"
+    :fee(name) => "Purchase,Recurring,{name.name},,3"
+    else => pick<Text>(edit rng, [
+      "Usage,Usage-Based,NULL,NULL,NULL",
+      "Purchase,Recurring,,,",
+      "Tax,One-Time,first,,",
+      "Credit,,second,Used,2",
+      "Adjustment,null,null,null,null",
+    ])
+  }
+}
+
+fn World.focus_row(self, line: Line, kind: Str, edit rng: Rng) -> Text {
+  full = @period(line.hours(), line.starts_late, line.ends_early).replace(".000", "")
+  period =
+    pick(edit rng, [full, full.replace(":00Z", "Z"), full.replace("T", " ").replace("Z", "")])
+  blank = pick<Text>(edit rng, ["", "NULL", "null"])
+  names = line.traits.cells()[..3].map(name => if name.is_empty() { blank } else { name })
+  Traits { app, env, .. } = line.traits
+  tags = [app.map(word => "'app':'{word.name}'"), env.map(word => "'env':'{word.name}'")]
+  object = tags.filter_map(tag => tag).join(",").replace("'", `""`)
+  "{period},{names.join(",")},\"\{{object}}\",{line.mills}e-3,USD,{kind}\n"
+}
+
+// A world's bill: its files by name, and where each of its lines is.
+pub data Bill { files: Map<Text, Text> = Map(), places: List<Text> = [] }
+
+pub fn World.whole_bill(self) -> Bill {
+  var bill = Bill { places: List.filled_by(@lines.size, at => "{at + 2}") }
+  bill.files["bill"] = own_header + @lines.map(line => @own_row(line)).join("")
+  bill
+}
+
+// The same lines in several files of either format, with the cloud's rows for unused commitment
+// among them.
+pub fn World.bill_in_parts(self, seed: u64) -> Bill {
+  var rng = random.new(seed), bill = Bill {}
+  ends =
+    List.filled_by(rng.between(1, 3), _ => rng.between(0, @lines.size)).sorted() + [@lines.size]
+  for at, end in ends {
+    is_focus = rng.chance(0.7)
+    var rows: List<Text> = [if is_focus { focus_header } else { own_header }]
+    for line in @lines[bill.places.size..end] {
+      if is_focus and rng.chance(0.3) {
+        unused = "Usage,Usage-Based,{pick(edit rng, PlanName.all).name},Unused,4"
+        rows.push(@focus_row(Line { ..some_line(edit rng), mills: 0 }, unused, edit rng))
+      }
+
+      kind = @focus_kind(line, edit rng)
+      rows.push(if is_focus { @focus_row(line, kind, edit rng) } else { @own_row(line) })
+      bill.places.push("part{at}:{rows.size}")
+    }
+
+    bill.files["part{at}"] = rows.join("")
+  }
+
+  bill
+}
+
+pub fn write_files(world: World, bill: Bill) {
   var owners = "rule,owner,account,service,resource,tags\n"
   for number, rule in world.rules {
     owners += "{number},{rule.owner.name},{rule.traits.cells().join(",")}\n"
@@ -116,27 +198,16 @@ pub fn write_files(world: World) {
     plans += if plan.fifths_upfront is none { "\n" } else { "{plan.upfront()}e-2\n" }
   }
 
-  var bill = "start,end,account,service,resource,tags,cost,kind,commitment,covered_units\n"
-  for line in world.lines {
-    bill += "{world.period(line.hours(), line.starts_late, line.ends_early)},"
-    bill += "{line.traits.cells().join(",")},{line.mills}e-3,"
-    bill += match line.kind {
-      :covered(name, units) if not world.covered_hours(line, name).is_empty() =>
-        "usage,{name.name},{units}\n"
-      :prepayment(name) => "prepayment,{name.name},\n"
-      :fee(name) => "fee,{name.name},\n"
-      else => ",,\n"
-    }
-  }
-
   var usage = "platform,user,amount\n"
   for use in world.usage {
     usage += "{use.platform.name},{use.user.name},{use.amount}\n"
   }
 
-  for (name, text) in [("owners", owners), ("plans", plans), ("bill", bill), ("usage", usage)] {
+  for (name, text) in [("owners", owners), ("plans", plans), ("usage", usage)] {
     write_file(name, text)
   }
+
+  for name, text in bill.files { write_file(name, text) }
 }
 
 fn pick<T: Copy>(edit rng: Rng, choices: [T]) -> T { choices[rng.below(choices.size)] }
