@@ -56,3 +56,30 @@ listed=$(tr -d '"' < list.csv | awk -F, 'NR > 1 { sum += $6 + $7 } END { printf 
 direct=$(tr -d '".' < totals.csv | awk -F, '$1 == "" { cents += $2 } END { printf "%.0f", cents }')
 gap=$((listed - direct))
 [ "${gap#-}" -le 150 ] || { echo "the list comes to $listed cents, not $direct"; exit 1; }
+
+# The same lines as a FOCUS export in eight parts, with the commitments paid for monthly.
+awk -F, 'NR == 1 {
+  for (i = 0; i < 8; i++) {
+    print "ChargePeriodStart,ChargePeriodEnd,SubAccountId,ServiceName,ResourceId,Tags," \
+      "BilledCost,BillingCurrency,ChargeCategory,ChargeFrequency,CommitmentDiscountId," \
+      "CommitmentDiscountStatus,CommitmentDiscountQuantity" > ("part" i ".csv")
+  }
+  for (i = 0; i < 50; i++) {
+    plan = "2026-12-01 00:00:00,2027-01-01T00:00Z,prod,plans,NULL,NULL"
+    print plan ",74400,USD,Purchase,Recurring,plan" i ",NULL,NULL" > "part0.csv"
+    print plan ",0,USD,Usage,Usage-Based,plan" i ",Unused,1000" > "part7.csv"
+  }
+  next
+} {
+  gsub(/=/, "\"\":\"\"", $6)
+  gsub(/;/, "\"\",\"\"", $6)
+  covered = $8 == "" ? "NULL,NULL,NULL" : $8 ",Used," $9
+  printf "%s,%s,%s,%s,%s,\"{\"\"%s\"\"}\",%s,USD,Usage,Usage-Based,%s\n",
+    $1, $2, $3, $4, $5, $6, $7, covered > ("part" NR % 8 ".csv")
+}' bill.csv
+awk '{ print $0 (NR == 1 ? ",upfront" : ",0") }' commitments.csv > monthly.csv
+
+"$PROGRAM" part?.csv --month 2026-12 --owners owners.csv --commitments monthly.csv \
+  --usage usage.csv --show csv > from-parts.csv 2> warnings
+[ ! -s warnings ]
+cmp totals.csv from-parts.csv
