@@ -38,6 +38,12 @@ pub fn Commitment.cost_in(self, period: Span) -> Cents {
 
 // What isn't paid up front falls due just as the price is spread.
 pub fn Commitment.fees_due_in(self, period: Span) -> Cents {
+  claim rounding.is_within_a_cent(
+    result,
+    (@price - @upfront) * @term.count_within(period.start, period.end),
+    @term.end - @term.start,
+  )
+
   Commitment { ..self, price: @price - @upfront, upfront: 0 }.cost_in(period)
 }
 
@@ -51,6 +57,23 @@ pub proof fn is_counted_once(commitment: Commitment, first: Span, second: Span) 
   claim if first.start <= commitment.term.start and commitment.term.end <= first.end {
     commitment.cost_in(first) == commitment.price
   }
+}
+
+// The upfront and each period's fees add up to the price too.
+pub proof fn is_due_once(commitment: Commitment, first: Span, second: Span) {
+  claim if first.end == second.start {
+    commitment.fees_due_in(first) + commitment.fees_due_in(second)
+      == commitment.fees_due_in(Span { start: first.start, end: second.end })
+  }
+
+  claim if first.start <= commitment.term.start and commitment.term.end <= first.end {
+    commitment.upfront + commitment.fees_due_in(first) == commitment.price
+  }
+}
+
+pub proof fn upfront_changes_no_cost(commitment: Commitment, upfront: Price, period: Span) {
+  require upfront <= commitment.price
+  claim Commitment { ..commitment, upfront }.cost_in(period) == commitment.cost_in(period)
 }
 
 // What a month's billing lines drew on a commitment.

@@ -229,6 +229,11 @@ pub fn Ledger.add(edit self, line: Line, rulebook: Rulebook) -> Charge? {
     }
   }
 
+  // Paying for a commitment, in either way, adds to nobody's costs or units, and isn't listed.
+  claim if succeeds and line.kind is :prepayment(_) | :fee(_) {
+    result is none and identical(@tallies, old @tallies) and identical(@drawdowns, old @drawdowns)
+  }
+
   // The cloud's own line for unused commitment changes nothing, and isn't listed.
   claim if line.kind is :unused(_) {
     identical(self, old self) and if succeeds { result is none }
