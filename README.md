@@ -48,6 +48,10 @@ is read a line at a time: ten million lines (1.1 GB) took about 20 seconds and 1
 platforms that all use each other add little to that. A hundred add from 14 seconds to a minute,
 by how many digits their usage has, and two hundred that form loops can take many minutes.
 
+A bill may be in several files, each with its own header, in our own format or in [FOCUS](#focus).
+They're read in order as one bill, with one currency, and the same name can't be given twice. With
+several, the list's `line` and the report's `First line` are written `part2.csv:3`.
+
 Warnings go to standard error. The exit code is 1 for a file that can't be read or understood, and
 2 for a wrong command line.
 
@@ -74,11 +78,13 @@ Each is CSV with a header row. A time is `2026-12-01` or `2026-12-01T09:00:00Z`,
 and an `end` isn't part of its period. Tags are written `key=value;key=value`.
 
 **The bill** has `start`, `end`, `account`, `service`, `resource`, `tags` and `cost`, which is what
-was billed, and is negative for a credit. Rename your cloud's columns to these. It may also have:
+was billed, and is negative for a credit. Unless it's FOCUS, rename your cloud's columns to these.
+It may also have:
 - `commitment` and `covered_units`, on a line that drew on a commitment. Its `cost` is then only what
   was billed on top.
-- `kind`, which is `prepayment` on a line that paid for its `commitment`, and otherwise `usage` or
-  blank. A prepayment isn't charged to anyone, since the commitment is spread in its place.
+- `kind`, which is `prepayment` on a line that paid for its `commitment` up front, `fee` on one that
+  pays for it monthly, and otherwise `usage` or blank. Prepayments and fees aren't charged to anyone,
+  since the commitment is spread in their place.
 - `currency`, which has to be the same throughout.
 
 Other columns are ignored, so mixed currencies aren't noticed in one such as `BillingCurrency`.
@@ -93,6 +99,16 @@ for the whole term, and is spread evenly over its hours. Units are whatever `cov
 such as instance-hours or dollars. Covered units are part of their owner's direct cost. What an hour
 doesn't use is the buyer's unused prepaid cost, or is unassigned if `buyer` is blank.
 
+The price includes any fees. The optional column `upfront` is the part of it that's prepaid, in whole
+cents from 0 to `price`, and blank means all of it. The rest is due in fees, which are divided among
+the months by their hours, as the price is. There's a warning if the month's fee lines differ from
+that by more than 0.01. Equal monthly instalments get it too, since months differ in length:
+
+    plan is due 744.00 in fees, but this month's fee lines for it come to 720.00
+
+That changes nobody's costs. The report's `Billed` includes fees, and if the month has a fee line,
+`Less commitment fees` takes them off again.
+
 **Usage** has `platform`, `user` and `amount`, for the month. An owner that's listed as a `platform`
 is one, and every other owner or user is a team. A platform's costs, including what other platforms
 pass to it, are divided among its users by amount. The report traces each platform's own costs to
@@ -102,6 +118,42 @@ A `user` or `buyer` that's neither a platform nor the owner in any rule may be m
 a warning. It's still a team, and keeps its row and its costs. Giving a real team a rule ends the
 warning, even if the rule claims no line. Give that rule a condition, or it claims them all.
 
+## FOCUS
+A bill whose header has `BilledCost` and no `cost` is read as FOCUS. This is example/focus-1.csv:
+
+```
+ChargePeriodStart,ChargePeriodEnd,SubAccountId,ServiceName,ResourceId,Tags,BilledCost,BillingCurrency,ChargeCategory,ChargeFrequency,CommitmentDiscountId,CommitmentDiscountStatus,CommitmentDiscountQuantity
+2026-12-01 00:00:00,2027-12-01 00:00:00,prod,savings-plans,NULL,NULL,87600,USD,Purchase,One-Time,compute-1y,NULL,NULL
+2026-12-01 00:00:00,2027-01-01 00:00:00,prod,compute,cluster-1,"{""app"":""kubernetes""}",1500.25,USD,Usage,Usage-Based,compute-1y,Used,4464
+2026-12-01 00:00:00,2027-01-01 00:00:00,prod,compute,indexer,"{""team"":""search""}",0,USD,Usage,Usage-Based,compute-1y,Used,1488
+2026-12-01 00:00:00,2027-01-01 00:00:00,prod,savings-plans,NULL,NULL,0,USD,Usage,Usage-Based,compute-1y,Unused,1488
+```
+
+With its second part, it gives the figures at the top of this page:
+
+    tmp/main example/focus-1.csv example/focus-2.csv --month 2026-12 --owners example/owners.csv \
+      --commitments example/commitments.csv --usage example/usage.csv
+
+The first eight columns there stand for our `start`, `end`, `account`, `service`, `resource`, `tags`,
+`cost` and `currency`. They and `ChargeCategory` are needed, the last four are optional, and others
+are ignored. In FOCUS only:
+- A cell of `NULL` or `null` is blank.
+- A time may also be `2026-12-01 09:00:00` or `2026-12-01T09:00Z`, in UTC.
+- `Tags` is blank or a JSON object, with nothing nested. A number or a boolean counts as written, and
+  null as an empty value. A `;` or `=` inside a tag is just a character. Rules' tags are still
+  `key=value;key=value`, so no rule can ask for a tag that has a `;`, or an `=` in its key.
+
+`ChargeCategory` is `Usage`, `Purchase`, `Tax`, `Credit` or `Adjustment`. Every row is an ordinary
+line, except `Usage` or `Purchase` with a `CommitmentDiscountId`. That has to be among the
+`--commitments`, and the row has to be one of these:
+
+|Category|With|What it is|
+|-|-|-|
+|`Usage`|status `Used`|It draws `CommitmentDiscountQuantity` units, which can't be blank.|
+|`Usage`|status `Unused`|It adds nothing, since we work out unused time ourselves. It has to cost 0.|
+|`Purchase`|frequency `One-Time`|A prepayment.|
+|`Purchase`|frequency `Recurring`|A fee.|
+
 ## What's proved, and what's tested
 The proofs start from the rules, commitments, usage and billing lines as they were parsed, and stop
 at the figures and warnings, before they're printed. They cover any run that reaches its end, and
@@ -109,9 +161,11 @@ don't show that a run can't crash.
 
 **The totals**
 - Team totals plus the unassigned amount equal the spread cost, to the cent. That cost is the
-  month's lines apart from prepayments, rounded once, plus the month's part of each commitment.
-- Each line is charged, is a prepayment of this month, is counted as another month's, or is refused.
-  It's only refused for its commitment, or for a sum that's too large.
+  month's lines apart from prepayments and fees, rounded once, plus the month's part of each
+  commitment.
+- Each line is charged, is a prepayment or a fee of this month, is a row for unused commitment, is
+  counted as another month's, or is refused. It's only refused for its commitment, or for a sum
+  that's too large.
 
 **Whose a line is**
 - A line has an owner exactly when one rule is more specific than all the others that claim it. In a
@@ -121,8 +175,12 @@ don't show that a run can't crash.
   each commitment.
 
 **Commitments**
-- A commitment's months add up to its price, and each is within a cent of its hours' share. A
-  prepayment line is charged to nobody, and counts as paid only in the month in which it starts.
+- A commitment's months add up to its price, and each is within a cent of its hours' share. Its
+  `upfront` doesn't change what a month costs.
+- A prepayment or a fee is charged to nobody, and draws no units. Each is summed apart, and counts as
+  paid only in the month in which it starts.
+- The months' fees due add up to `price` less `upfront`, and each is within a cent of its hours' share.
+- A row that's been read as the cloud's own unused commitment changes nothing, and isn't listed.
 - A line's units are drawn for its own owner, on the commitment that it names, evenly over its own
   time in the term, even if that's part of an hour. They're rounded up at the 18th decimal place.
 - A commitment's users together never pay more than the units they drew are worth, nor for what an
@@ -149,7 +207,10 @@ don't show that a run can't crash.
 which isn't proved. Each division by it is checked, and a remainder would stop the program.
 
 **Only tested**
-- Reading the files, refusing what can't be understood, and turning dates and months into times.
+- Reading the files, telling which kind a FOCUS row is, refusing what can't be understood, and
+  turning dates and months into times.
+- That every team's costs are the same to the cent in either format, however the bill is divided
+  among files, and however its commitments are paid for.
 - That the command hands each line to the proved code once, with the files that it was given.
 - Laying out and totaling what's printed, including the reconciliation with the bill.
 - The warnings' words, and when they're given, apart from the rule about idle days above.
@@ -157,6 +218,7 @@ which isn't proved. Each division by it is checked, and a remainder would stop t
 - Who gets a spare cent, and that the order of the lines doesn't matter.
 
 Besides examples, the whole command is compared with an independent model, on thousands of small
-made-up months. The report, both kinds of CSV and the warnings have to match it, to the cent. A
-million lines are run through the built program, where only the total, one tie and the sum of the
-unassigned lines are checked. It hasn't been tried on a real cloud's export.
+made-up months, whole and in parts of both formats. The report, both kinds of CSV and the warnings
+have to match it, to the cent. A million lines are run through the built program, where only the
+total, one tie and the sum of the unassigned lines are checked, and that they give the same totals
+as FOCUS in eight parts. It hasn't been tried on a real cloud's export.
