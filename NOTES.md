@@ -1,19 +1,22 @@
 # Notes
 
 ## Open questions about the spec
-- **Should a FOCUS row with status `Unused` and no `CommitmentDiscountId` be refused?** Here it's an
-  ordinary line, like any row that names no commitment, so its owner pays whatever it was billed.
-  Rule 11 is read as being about the `Usage` rows that name one.
+- **Should the overhead's unused commitment become the teams' shared cost?** The owner that
+  `--overhead` names has some if it bought a commitment, or uses a platform that did. The ticket adds
+  all of its total to shared costs, but SPEC.md never lets unused commitment pass as a team's usage
+  (rule 3). So here that part is divided in the same proportions, and stays in the unused column, as
+  a platform's does.
 
 ## Rules that must always hold
 1. Team totals plus the unassigned amount equal the month's spread cost, to the cent.
 2. A line claimed by two equally specific rules stays unassigned, with both rules named. No team
    pays for a line unless its rule is the one most specific match.
-3. Unused commitment is never passed off as a team's usage, even by way of a platform.
+3. Unused commitment is never passed off as a team's usage, even by way of a platform or the overhead.
 4. A commitment is counted once: its months add up to its price, and its prepayments and fees aren't
    charged too.
 5. A platform's cost is passed on in full, by usage, even when platforms use each other. A team that
-   uses a platform neither itself nor through another pays nothing for it.
+   uses a platform neither itself nor through another pays nothing for it, apart from its part of an
+   overhead that does.
 6. Input that can't be understood stops the report. No line is dropped without a word.
 7. If no hour is overdrawn, the listed lines' `cost` and `covered_cost` add up, apart from rounding,
    to the report's unassigned direct cost.
@@ -22,6 +25,9 @@
    files.
 10. How a commitment is paid for, up front, monthly or both, changes nobody's costs.
 11. The cloud's own rows for unused commitment never become anyone's usage.
+12. The overhead is passed on in full, to the cent, so the spread cost is the same with `--overhead`
+    as without.
+13. `--overhead` changes no other team's direct cost.
 
 ## Other rules
 - A rule that names a resource beats any that doesn't, and after that more conditions win.
@@ -64,6 +70,8 @@
 - A FOCUS `Unused` row changes no warning either: it isn't counted among other months' lines, and
   doesn't make the bill span its hours. It may be outside its commitment's term. One that costs
   something is refused in any month.
+- A FOCUS `Usage` row with status `Unused` and no `CommitmentDiscountId` is refused in any month,
+  whatever it costs, even if the bill has no such column.
 - FOCUS's categories, statuses and frequencies are compared with their case. A status, frequency or
   quantity that a row's kind doesn't need isn't read.
 - A JSON tag loses the spaces around its key and value, and a repeated key keeps each of its values,
@@ -73,6 +81,8 @@
 - There's a warning if no rule has a platform as its owner, since its name may be misspelled.
 - There's no list of teams. A `user` or `buyer` that's neither a platform nor any rule's owner gets
   one warning, however often it's named, and even if it pays nothing in the month.
+- The overhead's name is checked once the owners and usage are read, before the commitments and the
+  bill. If its rules claim no line and it has no other cost, nothing changes, and there's no warning.
 - Spare cents go to the largest fractions, and then by name. The order of the lines doesn't matter.
 - Names and tags are compared exactly, with their case, but without the spaces around them.
 - A rule with no conditions claims every line, and loses to any other that does.
