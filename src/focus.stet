@@ -76,6 +76,8 @@ fn Row.kind(self, cost: Fine) -> Kind {
   commitment = blank_if_null(@commitment)
   match category {
     "Usage" if not commitment.is_empty() => @usage_of(commitment, cost)
+    "Usage" if @status == "Unused" =>
+      fail bad_cell("CommitmentDiscountId", commitment, "the commitment that went unused")
     "Purchase" if not commitment.is_empty() => @purchase_of(commitment)
     "Usage" | "Purchase" | "Tax" | "Credit" | "Adjustment" => :plain
     else => fail bad_cell("ChargeCategory", category, "Usage, Purchase, Tax, Credit or Adjustment")

@@ -276,13 +276,29 @@ test "a row that names a commitment, and fits none of its kinds, stops the repor
   })
 }
 
+test "unused commitment that names none is refused, in any month and at any cost" with scenarios {
+  period = each<Str>(december, "2026-11-01,2026-12-01", "2027-01-01,2027-02-01")
+  row = "{period},web,plans,NULL,{web},{each(300, 0, -1)},USD,Usage"
+  message = `CommitmentDiscountId: expected the commitment that went unused, but found ""`
+  with_tool(() => {
+    for blank in ["NULL", "null", ""] {
+      expect run_with_row("{row},Usage-Based,{blank},Unused,300")
+        == refusal("bill.csv:3: {message}")
+    }
+
+    expect run_command("- {options}", input: "{header},CommitmentDiscountStatus\n{row}, Unused ")
+      == refusal("standard input:2: {message}")
+  })
+}
+
 test "any other row is an ordinary line, whatever it says of commitments" with scenarios {
   rest = each(
     "Tax,One-Time,other,,",
     "Credit,Recurring,plan,Used,9",
     "Adjustment,,plan,Unused,x",
     "Usage,,NULL,Used,9",
-    "Usage,,,Unused,9",
+    "Purchase,,,Unused,9",
+    "Credit,,NULL,Unused,9",
     "Purchase,Recurring,null,,",
   )
   with_tool(() => {
