@@ -1,5 +1,5 @@
 // Works out who pays what for the month, in whole cents.
-part statement_proofs
+part overhead, statement_proofs
 
 import big { Integer }
 import ./commitments { Commitment, Drawdown }

@@ -65,3 +65,51 @@ test "a platform's unused commitment reaches its users as unused" {
     ("b", Costs { shared: 33, unused: 300 }),
   ])
 }
+
+test "the overhead's spare cent goes by name, whatever the order of the books" {
+  // The team a has only what it's passed by a platform, so it enters the books after b.
+  var statement = statement_of(
+    [line("b", "10"), line("c", "0.01")],
+    [commitment(1000, 0, 10, "platform")],
+    [Usage { platform: "platform", user: "a", amount: 1 }],
+  )
+  expect statement.books.owners.keys() == ["b", "c", "a"]
+
+  statement.spread_overhead("c")
+  expect statement.books.owners
+    == Map.of_pairs([("a", Costs { shared: 1, unused: 1000 }), ("b", Costs { direct: 1000 })])
+}
+
+test "the overhead's unused commitment stays unused, whether it or its platform bought it" {
+  var statement = statement_of(
+    [line("a", "20"), line("b", "10"), covered("c", "0", "1")],
+    [commitment(1000, 0, 10, each<Text>("c", "platform"))],
+    [Usage { platform: "platform", user: "c", amount: 1 }],
+  )
+  statement.spread_overhead("c")
+  expect statement.books.owners == Map.of_pairs([
+    ("a", Costs { direct: 2000, shared: 67, unused: 600 }),
+    ("b", Costs { direct: 1000, shared: 33, unused: 300 }),
+  ])
+}
+
+test "a credit that cancels the overhead's unused commitment doesn't hide it" {
+  var statement = statement_of([line("a", "1"), line("c", "-10")], [commitment(1000, 0, 10)])
+  statement.spread_overhead("c")
+  expect statement.books.owners
+    == Map.of_pairs([("a", Costs { direct: 100, shared: -1000, unused: 1000 })])
+}
+
+test "an overhead of nothing leaves no row and no parts" {
+  others = each<List<Line>>([], [line("a", "1")])
+  var statement = statement_of(others + each<List<Line>>([], [line("c", "0")]))
+  statement.spread_overhead("c")
+  expect statement.books == statement_of(others).books and statement.transfers.is_empty()
+}
+
+test "the largest overhead is divided exactly" {
+  var statement =
+    statement_of([line("a", "4e14"), line("b", "0.01"), line("c", "599999999999999.98")])
+  statement.spread_overhead("c")
+  expect statement.transfers.map(part => part.costs.shared) == [59_999_999_999_999_997, 1]
+}
