@@ -5,6 +5,7 @@ import system
 import time
 import ./inputs
 import ./ledger { Ledger }
+import ./ownership { Rulebook }
 import ./platforms { Usage }
 import ./report
 import ./spreadsheet
@@ -20,6 +21,7 @@ data Options {
   owners: cli.File,        // rule, owner [, account, service, resource, tags]
   commitments: cli.File?,  // commitment, buyer, start, end, price, units_per_hour [, upfront]
   usage: cli.File?,        // platform, user, amount
+  overhead: Text?,         // an owner whose costs are divided among the teams by what they spend
   show: View = :report,    // the report, its totals as CSV, or each unassigned line as CSV
 }
 
@@ -33,10 +35,27 @@ Options is cli.Cli {
   owners as "--owners FILE"
   commitments as "--commitments FILE"
   usage as "--usage FILE"
+  overhead as "--overhead NAME"
   show as "--show"
 }
 
 fn print(lines: Str) { Console.print(lines.trim_suffix("\n")) }
+
+fn check_overhead(name: Str, rulebook: Rulebook, usages: [Usage]) {
+  if usages.any(usage => usage.platform == name) {
+    fail cli.invalid("cloud-costs", "--overhead {name} can't be a platform")
+  }
+
+  if not rulebook.rules.any(rule => rule.owner == name) {
+    fail cli.invalid("cloud-costs", "--overhead {name} isn't any rule's owner")
+  }
+}
+
+fn final_statement(ledger: Ledger, usages: [Usage], overhead: Text?) -> Statement {
+  var statement = Statement.of(ledger, platforms.final_payers(usages))
+  if overhead is some(name) { statement.spread_overhead(name) }
+  statement
+}
 
 fn run(options: Options) {
   rulebook = inputs.read_rules(io.reader(options.owners.path()))
@@ -44,6 +63,9 @@ fn run(options: Options) {
     some(file) => inputs.read_usages(io.reader(file.path()))
     none => List<Usage>()
   }
+
+  overhead = options.overhead.map(name => Text(name.trim()))
+  if overhead is some(name) { check_overhead(name, rulebook, usages) }
 
   var ledger = Ledger.new(options.month)
   if options.commitments is some(file) {
@@ -64,10 +86,9 @@ fn run(options: Options) {
     })
   }
 
-  payers = platforms.final_payers(usages)
   match options.show {
-    :report => print(report.text(ledger, Statement.of(ledger, payers)))
-    :csv => print(spreadsheet.totals(Statement.of(ledger, payers).books))
+    :report => print(report.text(ledger, final_statement(ledger, usages, overhead)))
+    :csv => print(spreadsheet.totals(final_statement(ledger, usages, overhead).books))
     :unassigned => {}  // Those were printed as they were read, since there may be millions.
   }
 
@@ -86,6 +107,7 @@ fn main() -> u8 {
   }
 
   run(options) catch e {
+    if e is cli.Error(mistake) { return cli.report(mistake) }
     return io.report(1, "cloud-costs: {system.unquoted_line("{e}")}")
   }
 
