@@ -94,14 +94,9 @@ fn unassigned_table(world: World, bill: Bill, found: Model) -> Rows {
 
 fn platforms_table(found: Model) -> Rows {
   var rows: Rows = []
-  for part in found.transfers.sorted_by(part => (Int(part.platform), -part.figures.total())) {
+  for part in found.transfers.sorted_by(part => (part.platform[..], -part.figures.total())) {
     payer = if part.payer.is_unassigned { Text("(unassigned)") } else { part.payer.label }
-    rows.push([
-      part.platform.name,
-      payer,
-      grouped(part.figures.shared),
-      grouped(part.figures.unused),
-    ])
+    rows.push([part.platform, payer, grouped(part.figures.shared), grouped(part.figures.unused)])
   }
 
   titled(["Platform", "Paid for by", "Shared", "Unused prepaid"], rows)
@@ -269,15 +264,17 @@ const options = "--month 2026-12 --owners owners --commitments plans --usage usa
 
 fn check(world: World) { check_bill(world, world.whole_bill()) }
 
-fn check_bill(world: World, bill: Bill) {
-  found = Model.of(world)
+fn check_bill(world: World, bill: Bill, overhead: Owner? = none) {
+  found = Model.of(world, overhead)
   expect found.books.values().sum(figures => figures.total()) == found.spread_cost()
   stderr = warnings(world, found).map(warning => "cloud-costs: warning: {warning}\n").join("")
 
   scenarios.run(main.main, autostart: false, () => {
     worlds.write_files(world, bill)
     views = ["csv", "unassigned", "report"]
-    runs = views.map(view => run_command("{bill.files.keys().join(" ")} {options} --show {view}"))
+    var command = "{bill.files.keys().join(" ")} {options}"
+    if overhead is some(owner) { command += " --overhead {owner.name}" }
+    runs = views.map(view => run_command("{command} --show {view}"))
     totals = csv.rows(runs[0].stdout, ',')
     list = csv.rows(runs[1].stdout, ',')
     check_teams_are_known(totals, world.rules, runs[0].stderr)
@@ -315,6 +312,27 @@ test "the command agrees with the model when the fixed worlds' bills are in part
   seed = u64(each(0..100))
   world = World.crowded(seed)
   check_bill(world, world.bill_in_parts(seed))
+}
+
+fn check_each_overhead(world: World) {
+  for owner in Owner.all {
+    if model.can_be_overhead(world, owner) { check_bill(world, world.whole_bill(), owner) }
+  }
+}
+
+test "the command agrees with the model, whichever owner is the overhead" (world: World)
+    with scenarios {
+  check_each_overhead(world)
+}
+
+test "the command agrees with the model when the fixed worlds have an overhead" with scenarios {
+  check_each_overhead(World.crowded(u64(each(0..100))))
+}
+
+// With three platforms, only one team is left to pay. With one, three are.
+test "the command agrees with the model when several teams share the overhead" with scenarios {
+  world = World.crowded(u64(each(0..50)))
+  check_each_overhead(World { ..world, usage: world.usage.filter(use => use.platform == :p) })
 }
 
 test "how commitments are paid for changes nobody's costs" (seed: u64) with scenarios {

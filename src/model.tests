@@ -69,7 +69,7 @@ fn by_weight(total: Int, weights: Map<Party, i128>) -> Map<Party, Int> {
 pub fn nearest_cents(mills: Int) -> Int { mills.sign() * ((mills.abs() + 5) / 10) }
 
 pub data PlanCost { name: PlanName, used: Int, cost: Int, is_idle: Bool, is_overdrawn: Bool }
-pub data Transfer { platform: Platform, payer: Party, figures: Figures }
+pub data Transfer { platform: Text, payer: Party, figures: Figures }
 
 // What the command should find.
 pub data Model {
@@ -79,11 +79,12 @@ pub data Model {
   transfers: List<Transfer> = [],
 }
 
-pub fn Model.of(world: World) -> Model {
+pub fn Model.of(world: World, overhead: Owner?) -> Model {
   var model = Model {}
   model.charge_lines(world)
   for name in PlanName.all { model.spread_plan(world, name) }
   for platform in Platform.all { model.pass_on(platform, world.usage) }
+  if overhead is some(owner) { model.spread_overhead(owner) }
   model
 }
 
@@ -234,10 +235,31 @@ fn payers_of(platform: Platform, usage: [Use]) -> Map<Party, i128> {
 fn Model.pass_on(edit self, platform: Platform, usage: [Use]) {
   if not is_platform(platform.name, usage) { return }
   own = @books.swap_remove(Party { label: platform.name }) else return
+  @divide(platform.name, own, payers_of(platform, usage))
+}
 
-  payers = payers_of(platform, usage)
+pub fn can_be_overhead(world: World, owner: Owner) -> Bool {
+  world.rules.any(rule => rule.owner == owner) and not is_platform(owner.name, world.usage)
+}
+
+fn Model.spread_overhead(edit self, owner: Owner) {
+  own = @books.swap_remove(Party { label: owner.name }) else return
+
+  var payers = Map<Party, i128>()
+  for party, figures in @books {
+    if not party.is_unassigned and figures.total() > 0 { payers[party] = figures.total() }
+  }
+
+  if payers.is_empty() {
+    payers[unassigned("part of platform \"{owner.name}\" that no team uses")] = 1
+  }
+
+  @divide(owner.name, own, payers)
+}
+
+fn Model.divide(edit self, platform: Str, own: Figures, payers: Map<Party, i128>) {
   unused_shares = by_weight(own.unused, payers)
-  for party, shared in by_weight(own.direct, payers) {
+  for party, shared in by_weight(own.total() - own.unused, payers) {
     unused = unused_shares[party]
     if shared == 0 and unused == 0 { continue }
     edit figures = @books.get_or_insert(party, Figures {})
