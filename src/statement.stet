@@ -207,7 +207,7 @@ pub fn Statement.of(ledger: Ledger, platforms: Map<Text, List<Payer>>) -> Statem
       platforms.has(team) or final_books.row(:owner(team)) == books.row(:owner(team))
     }
   } by {
-    only_payers_receive(transfers, team)
+    others_receive_nothing(transfers, :owner(team))
   }
 
   Statement { books: final_books, billed, spreads, transfers, own: proof_only(books) }

@@ -12,12 +12,6 @@ proof fn has_weight(payers: [Payer]) {
   claim payers.sum(payer => payer.weight.value()) > 0
 }
 
-proof fn only_payers_receive(transfers: [Transfer], team: Text) {
-  require every part in transfers { part.team != team }
-  claim transfers.sum(part => if part.goes_to(:owner(team)) { part.costs.shared } else { 0 }) == 0
-  claim transfers.sum(part => if part.goes_to(:owner(team)) { part.costs.unused } else { 0 }) == 0
-}
-
 proof fn others_receive_nothing(parts: [Transfer], holder: Holder) {
   require every part in parts { not part.goes_to(holder) }
   claim parts.sum(part => if part.goes_to(holder) { part.costs.shared } else { 0 }) == 0
@@ -53,6 +47,4 @@ proof fn sole_payer_receives_all(parts: [Transfer], own: Costs, payers: [Payer])
           == own.unused
     }
   }
-
-  unfold divides(parts, own, payers) 1
 }
