@@ -57,6 +57,14 @@ direct=$(tr -d '".' < totals.csv | awk -F, '$1 == "" { cents += $2 } END { print
 gap=$((listed - direct))
 [ "${gap#-}" -le 150 ] || { echo "the list comes to $listed cents, not $direct"; exit 1; }
 
+# With one team as the overhead, it has no row, and the total and the others' direct costs stay.
+"$PROGRAM" bill.csv --month 2026-12 --owners owners.csv --commitments commitments.csv \
+  --usage usage.csv --overhead team7 --show csv > spread.csv
+found=$(tr -d '".' < spread.csv | awk -F, 'NR > 1 { cents += $5 } END { printf "%.0f", cents }')
+[ "$found" = "$expected" ] || { echo "with an overhead it's $found cents, not $expected"; exit 1; }
+grep -v '^team7,' totals.csv | cut -d, -f1,2 | sort > others.csv
+cut -d, -f1,2 spread.csv | sort | cmp others.csv -
+
 # The same lines as a FOCUS export in eight parts, with the commitments paid for monthly.
 awk -F, 'NR == 1 {
   for (i = 0; i < 8; i++) {
