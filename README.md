@@ -2,7 +2,8 @@
 
 Turns a cloud billing export into each team's monthly cost. It finds each line's owner, spreads
 prepaid commitments over the hours they cover, and passes the costs of shared platforms on to their
-users, even when the platforms use each other.
+users, even when the platforms use each other. It can also divide [overhead](#overhead), such as
+support and tax, by what the teams spend.
 
 Build it with `stet build`, and then try the example:
 
@@ -72,6 +73,47 @@ unnoticed.
 Apart from rounding, the two columns add up to the report's unassigned direct cost. But an overdrawn
 hour, in which the bill draws more on a commitment than it holds, doesn't lower `covered_cost`. The
 report charges no more than the hour's price, so the list can then come to more than the report.
+
+## Overhead
+Support and tax belong to no one team. Give those lines an owner in your rules, and name it with
+`--overhead`. example/owners-central.csv has one more rule, `support,central,,support,,`, for the
+300.00 of support that's unassigned above:
+
+    tmp/main example/bill.csv --month 2026-12 --owners example/owners-central.csv \
+      --commitments example/commitments.csv --usage example/usage.csv --overhead central
+
+```
+Cloud costs for 2026-12
+
+Team            Direct    Shared  Unused prepaid      Total
+checkout      5,210.80  5,608.80          946.91  11,766.51
+search        1,488.00  2,593.20          507.27   4,588.47
+research      3,100.00    462.36           33.82   3,596.18
+
+All teams     9,798.80  8,664.36        1,488.00  19,951.16
+Unassigned      820.40      0.00            0.00     820.40
+Spread cost  10,619.20  8,664.36        1,488.00  20,771.56
+
+Unassigned  Lines  First line  Why
+    820.40      1           8  claimed equally by rules "search-tag" and "lab-account"
+
+Platform    Paid for by    Shared  Unused prepaid
+central     checkout       176.93            0.00
+central     search          69.00            0.00
+central     research        54.07            0.00
+...
+```
+
+The month is first worked out as usual, platforms included. Then the overhead's total is divided
+among the other teams in proportion to their totals, and added to their shared costs. It's left with
+no row among the teams, and the platform table lists its parts, along with any platform that it uses.
+- The parts are rounded as a platform's are. A negative total, from credits, is divided too.
+- If it has unused commitment, that's divided in the same proportions, but reaches the teams as
+  unused, and not as shared cost.
+- A team whose total is 0 or less takes no part, and nor does an unassigned amount. If that leaves no
+  team, the overhead is unassigned, as `part of platform "central" that no team uses`.
+- The name has to be some rule's owner, and can't be a platform. Otherwise the exit code is 2.
+- `--show unassigned` lists the same lines as without the option.
 
 ## The files
 Each is CSV with a header row. A time is `2026-12-01` or `2026-12-01T09:00:00Z`, months are in UTC,
@@ -154,6 +196,9 @@ line, except `Usage` or `Purchase` with a `CommitmentDiscountId`. That has to be
 |`Purchase`|frequency `One-Time`|A prepayment.|
 |`Purchase`|frequency `Recurring`|A fee.|
 
+A `Usage` row with status `Unused` and no `CommitmentDiscountId` isn't ordinary either. It's refused,
+in any month, whatever it costs.
+
 ## What's proved, and what's tested
 The proofs start from the rules, commitments, usage and billing lines as they were parsed, and stop
 at the figures and warnings, before they're printed. They cover any run that reaches its end, and
@@ -194,7 +239,7 @@ don't show that a run can't crash.
   nearest millionth. Each line that adds a cost or units to the month is handed on for listing, with
   just what it added and whose it is.
 
-**Platforms**
+**Platforms,** before any overhead is divided
 - A platform's costs are passed on in full, and none stays on a platform. A team that uses a platform
   neither itself nor through another pays nothing for it.
 - The proportions are exactly those of the reciprocal method, in which a team's part of a platform is
@@ -203,8 +248,16 @@ don't show that a run can't crash.
 - For each platform, a team's shared and unused amounts are each within a cent of its proportion,
   and they're added to that team's row and no other.
 
-**Checked as it runs:** the proportions are kept short by the library's greatest common divisor,
-which isn't proved. Each division by it is checked, and a remainder would stop the program.
+**Overhead**
+- It's passed on in full, to the cent, so the spread cost is the same, and none stays with its owner.
+  The total of the unused column is the same too, so no unused commitment becomes usage.
+- No other team's direct cost changes, and nor does an unassigned one.
+- Each other team whose total is above 0 gets its proportion by those totals, within a cent in the
+  shared column and a cent in the unused one. The remaining teams' figures don't change.
+- No unassigned amount changes, unless there's no such team. Then all of the overhead is unassigned.
+
+**Checked as it runs:** the platforms' proportions are kept short by the library's greatest common
+divisor, which isn't proved. Each division by it is checked, and a remainder would stop the program.
 
 **Only tested**
 - Reading the files, telling which kind a FOCUS row is, refusing what can't be understood, and
@@ -213,12 +266,15 @@ which isn't proved. Each division by it is checked, and a remainder would stop t
   among files, and however its commitments are paid for.
 - That the command hands each line to the proved code once, with the files that it was given.
 - Laying out and totaling what's printed, including the reconciliation with the bill.
+- That `--overhead` checks its name and hands it to the proved code, that its row is left out, and
+  that the platform table lists its parts.
 - The warnings' words, and when they're given, apart from the rule about idle days above.
 - That the list of unassigned lines prints just those lines, and adds up to the report's figure.
 - Who gets a spare cent, and that the order of the lines doesn't matter.
 
 Besides examples, the whole command is compared with an independent model, on thousands of small
-made-up months, whole and in parts of both formats. The report, both kinds of CSV and the warnings
-have to match it, to the cent. A million lines are run through the built program, where only the
-total, one tie and the sum of the unassigned lines are checked, and that they give the same totals
-as FOCUS in eight parts. It hasn't been tried on a real cloud's export.
+made-up months, whole and in parts of both formats, and with an overhead. The report, both kinds of
+CSV and the warnings have to match it, to the cent. A million lines are run through the built
+program, where only the total, one tie and the sum of the unassigned lines are checked, that they
+give the same totals as FOCUS in eight parts, and that an overhead changes neither the total nor
+another's direct cost. It hasn't been tried on a real cloud's export.
