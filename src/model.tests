@@ -246,8 +246,9 @@ fn Model.spread_overhead(edit self, owner: Owner) {
   own = @books.swap_remove(Party { label: owner.name }) else return
 
   var payers = Map<Party, i128>()
-  for party, figures in @books {
-    if not party.is_unassigned and figures.total() > 0 { payers[party] = figures.total() }
+  for party in @books.keys().sorted() {
+    total = @books[party].total()
+    if not party.is_unassigned and total > 0 { payers[party] = total }
   }
 
   if payers.is_empty() {

@@ -166,6 +166,18 @@ test "what the overhead pays for a platform is divided, and keeps its row" with 
   )
 }
 
+test "equal parts are listed by name, as a platform's are" with scenarios {
+  with_bill([("web", "vm", "50"), ("logs", "storage", "50"), ("payer", "support", "10")], () => {
+    write_file("usage", "platform,user,amount\nlogs,data,1")
+    run = run_command("{command} --usage usage --overhead central")
+    expect run.stdout.lines().last_items(3) == [
+      "central   data           5.00            0.00",
+      "central   web            5.00            0.00",
+      "logs      data          50.00            0.00",
+    ]
+  })
+}
+
 test "with no team to pay, the overhead is unassigned, but its lines aren't listed" with scenarios {
   with_bill([("stray", "vm", "500"), ("payer", "support", "80")], () => {
     expect totals()
