@@ -209,15 +209,15 @@ don't show that a run can't crash.
   month's lines apart from prepayments and fees, rounded once, plus the month's part of each
   commitment.
 - Each line is charged, is a prepayment or a fee of this month, is a row for unused commitment, is
-  counted as another month's, or is refused. It's only refused for its commitment, or for a sum
-  that's too large.
+  counted as another month's, or is refused. A line that could be read is only refused if its
+  commitment wasn't given, it's outside that commitment's term, or a sum gets too large.
 
 **Whose a line is**
 - A line has an owner exactly when one rule is more specific than all the others that claim it. In a
   tie it's unassigned, and exactly the tied rules are named.
 - Its cost goes to that owner, or to that reason for being unassigned, and to nobody else. Before
-  platforms are passed on, each one's direct cost is its own lines, within a cent, plus its share of
-  each commitment.
+  platforms are passed on, an owner's direct cost is its own lines, within a cent, plus its share of
+  each commitment that it drew on. The same goes for an unassigned amount.
 
 **Commitments**
 - A commitment's months add up to its price, and each is within a cent of its hours' share. Its
@@ -230,18 +230,21 @@ don't show that a run can't crash.
   time in the term, even if that's part of an hour. They're rounded up at the 18th decimal place.
 - A commitment's users together never pay more than the units they drew are worth, nor for what an
   hour left idle, however busy the other hours were. If no hour is overdrawn, they pay that worth to
-  within a cent. Each one's share is by its units, within a cent.
-- The rest is unused. It's the buyer's, or is unassigned if there's none, and it stays in the unused
-  column, even after platforms have passed it on.
-- If a commitment costs something in the month, and has a day in its term with no units drawn, it
-  gets a warning of its own. Just those days are found. What the warning says is only tested.
+  within a cent.
+- They share that cost by their units in the whole month, each within a cent. Units that overdrew an
+  hour count in full, so one user can pay more than the hours that it used cost.
+- The rest of the commitment's cost is unused. It's the buyer's, or is unassigned if there's none,
+  and it stays in the unused column, even after platforms have passed it on.
+- A commitment that costs something in the month gets a warning if no units are drawn on one of the
+  month's days in its term.
 - A line's `covered_cost` is its units in the month at its commitment's rate for the month, to the
-  nearest millionth. Each line that adds a cost or units to the month is handed on for listing, with
-  just what it added and whose it is.
+  nearest millionth. The list of unassigned lines is worked out from the same owner, cost and units
+  for each line as the report is.
 
 **Platforms,** before any overhead is divided
-- A platform's costs are passed on in full, and none stays on a platform. A team that uses a platform
-  neither itself nor through another pays nothing for it.
+- A platform's costs are passed on in full, and none stays on a platform. What reaches no team, as in
+  a closed loop, is unassigned. A team that uses a platform neither itself nor through another pays
+  nothing for it.
 - The proportions are exactly those of the reciprocal method, in which a team's part of a platform is
   the average, by usage, of its parts of that platform's users. That's proved of any solution to
   those equations. That there always is one is standard mathematics, and isn't proved here.
@@ -256,8 +259,12 @@ don't show that a run can't crash.
   shared column and a cent in the unused one. The remaining teams' figures don't change.
 - No unassigned amount changes, unless there's no such team. Then all of the overhead is unassigned.
 
-**Checked as it runs:** the platforms' proportions are kept short by the library's greatest common
-divisor, which isn't proved. Each division by it is checked, and a remainder would stop the program.
+**Checked as it runs.** The proofs rely on two checks. If one failed, the program would stop, and
+wouldn't print a wrong figure.
+- Whenever shares are rounded, it checks that giving each at most one spare cent makes them add up to
+  their total. The rules that the totals add up, and that costs are passed on in full, rest on this.
+- Whenever the platforms' proportions are reduced to lowest terms, it checks that nothing is lost in
+  the division.
 
 **Only tested**
 - Reading the files, telling which kind a FOCUS row is, refusing what can't be understood, and
