@@ -28,6 +28,7 @@
 12. The overhead is passed on in full, to the cent, so the spread cost is the same with `--overhead`
     as without.
 13. `--overhead` changes no other team's direct cost.
+14. A line break around a heading or a value does just what a space there does.
 
 ## Other rules
 - A rule that names a resource beats any that doesn't, and after that more conditions win.
@@ -74,8 +75,8 @@
   whatever it costs, even if the bill has no such column.
 - FOCUS's categories, statuses and frequencies are compared with their case. A status, frequency or
   quantity that a row's kind doesn't need isn't read.
-- A JSON tag loses the spaces around its key and value, and a repeated key keeps each of its values,
-  as in our own format. The unassigned list writes it as `key=value`, with nothing escaped.
+- A JSON tag loses the whitespace around its key and value, and a repeated key keeps each of its
+  values, as in our own format. The unassigned list writes it as `key=value`, with nothing escaped.
 - A platform's use of itself is ignored, and usage rows for the same platform and user are added up.
 - Platform cost that can reach no team, as in a closed loop or with no usage, is unassigned.
 - There's a warning if no rule has a platform as its owner, since its name may be misspelled.
@@ -84,7 +85,9 @@
 - The overhead's name is checked once the owners and usage are read, before the commitments and the
   bill. If its rules claim no line and it has no other cost, nothing changes, and there's no warning.
 - Spare cents go to the largest fractions, and then by name. The order of the lines doesn't matter.
-- Names and tags are compared exactly, with their case, but without the spaces around them.
+- Names and tags are compared exactly, with their case, but without the whitespace around them.
+- A line break has to be written as its format says: inside quotes in CSV, and as `\n` or `\r` in a
+  JSON string. A CR on its own outside quotes is refused, as is JSON that isn't valid.
 - A rule with no conditions claims every line, and loses to any other that does.
 - Two rules, or two commitments, can't have the same name.
 - An option can't be given twice. Several files of owners, commitments or usage have to be joined.

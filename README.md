@@ -117,7 +117,8 @@ no row among the teams, and the platform table lists its parts, along with any p
 
 ## The files
 Each is CSV with a header row. A time is `2026-12-01` or `2026-12-01T09:00:00Z`, months are in UTC,
-and an `end` isn't part of its period. Tags are written `key=value;key=value`.
+and an `end` isn't part of its period. Tags are written `key=value;key=value`. Spaces, tabs, line
+breaks and form feeds around a heading, a name, a tag or any other value are dropped.
 
 **The bill** has `start`, `end`, `account`, `service`, `resource`, `tags` and `cost`, which is what
 was billed, and is negative for a credit. Unless it's FOCUS, rename your cloud's columns to these.

@@ -138,8 +138,8 @@ pub fn BillReader.each_line(
         sheet.check_header(rows.names, csv.column_names<BillRow>(), layout)
       }
     }
-    :record => {
-      place = Place { file, number: rows.line }
+    :record(number) => {
+      place = Place { file, number }
       line = if is_focus {
         row = sheet.decode<focus.Row>(rows, focus.layout)
         @check_currency("BillingCurrency", focus.blank_if_null(row.currency))

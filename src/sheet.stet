@@ -25,26 +25,37 @@ pub fn each_record<T: csv.Csv + Owned>(
 ) {
   each_row(input, (kind, rows) => match kind {
     :header => check_header(rows.names, csv.column_names<T>(), layout)
-    :record => handle(decode<T>(rows, layout), rows.line)
+    :record(line) => handle(decode<T>(rows, layout), line)
   })
 }
 
-pub type RowKind = header | record
+pub type RowKind = header | record(line: Int)
 
 // Calls `handle` at the header and then at each record, so that the header can choose their type.
+// It's given a space in place of each line break or form feed around a heading or a cell.
 pub fn each_row(take input: io.Reader, handle: fn(RowKind, csv.LineReader) fails Mistake) {
   name = input.name
-  var rows = csv.named_line_reader(','), has_header = false
-  rows.max_row_bytes = system.no_limit
+
+  // The library trims only spaces and tabs, and a reader's row can't be edited. So a row that has
+  // such a break, or whose header has, is read again by `spaced`.
+  var rows = new_reader(), spaced = new_reader()
+  var has_header = false, header_has_break = false
 
   {
     input.each_line(text => {
       match rows.add_line(text) {
-        :row => handle(:record, rows)
+        :row => if header_has_break or rows.row.any(has_outer_break) {
+          add_with_spaces(edit spaced, rows.row)
+          handle(:record(rows.line), spaced)
+        } else {
+          handle(:record(rows.line), rows)
+        }
         :invalid(kind) => fail Mistake { message: "{kind.message()}" }
         :need_input => if not has_header and not rows.names.is_empty() {
-          handle(:header, rows)
+          add_with_spaces(edit spaced, rows.names)
+          handle(:header, spaced)
           has_header = true
+          header_has_break = rows.names.any(has_outer_break)
         }
       }
     })
@@ -56,9 +67,39 @@ pub fn each_row(take input: io.Reader, handle: fn(RowKind, csv.LineReader) fails
   }
 }
 
+fn new_reader() -> csv.LineReader {
+  var rows = csv.named_line_reader(',')
+  rows.max_row_bytes = system.no_limit
+  rows
+}
+
+const spaces_and_tabs = ascii_set(" \t")
+
+fn has_outer_break(cell: Text) -> Bool { cell.trim().size < cell.trim_chars(spaces_and_tabs).size }
+
+// The whitespace isn't dropped here, since two ignored columns may differ only in that.
+fn with_outer_spaces(cell: Text) -> Text {
+  if not has_outer_break(cell) { return cell }
+  value = cell.trim()
+  start = cell.size - cell.trim_start().size
+  "{as_spaces(cell[..start])}{value}{as_spaces(cell[start + value.size..])}"
+}
+
+fn as_spaces(whitespace: Str) -> Text {
+  whitespace.replace("\n", " ").replace("\r", " ").replace("\u{c}", " ")
+}
+
+fn add_with_spaces(edit rows: csv.LineReader, cells: [Text]) {
+  var text = ""
+  csv.add_exact_row(edit text, cells.map(with_outer_spaces), ',', :lf)
+  for line in text.trim_suffix("\n").split('\n') {
+    if rows.add_line(line) is :invalid(kind) { fail Mistake { message: "{kind.message()}" } }
+  }
+}
+
 pub fn decode<T: csv.Csv + Owned>(rows: csv.LineReader, layout: Layout) -> T {
   rows.decode<T>(csv.RecordOptions { allow_missing: layout.optional, trim_cells: true }) catch e {
-    fail Mistake { message: "{e.column}: {e.message}" }
+    fail Mistake { message: "{e.column.trim()}: {e.message}" }
   }
 }
 

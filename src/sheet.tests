@@ -39,6 +39,26 @@ test "a prepayment isn't charged too when its column starts with a line break" w
   })
 }
 
+test "a line break inside a value is kept, and lines are numbered as in the file" with scenarios {
+  bill = """
+    start,end,account,service,resource,tags,"cost\n"
+    {december},"\na\n\nb\n","c\r\r\nd","e\rf\u{c}""g",,1
+    {december},h,i,,,"2\n"
+    {december},h,i,,,"x\n"
+    """
+  scenarios.run(
+    main.main,
+    autostart: false,
+    files: [("owners", "rule,owner"), ("bill", bill)],
+    () => {
+      run = run_command("bill --month 2026-12 --owners owners --show unassigned")
+      expect csv.rows(run.stdout, ',')[1..].map(row => row[..4].join("|"))
+        == ["3|a\n\nb|c\r\nd|e\rf\u{c}\"g", "9|h|i|"]
+      expect run.exit_code == 1 and run.stderr.starts_with("cloud-costs: bill:11: cost:")
+    },
+  )
+}
+
 // Every kind of file, with every column, and each column changes the output. A | separates cells,
 // and a ~ is a place inside one where spaces are dropped.
 const owners = """
