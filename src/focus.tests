@@ -291,12 +291,23 @@ test "unused commitment that names none is refused, in any month and at any cost
   })
 }
 
+test "a row that used a commitment and names none is refused, as is one that's unused in lower case"
+    with scenarios {
+  (row, expected) = each(
+    ("{december},b,vm,NULL,NULL,0,USD,Usage,Usage-Based,NULL,Used,372", "was used"),
+    ("2026-11-01,2026-12-01,b,plans,NULL,NULL,50,USD,Usage,,NULL,unused,50", "went unused"),
+  )
+  message = "CommitmentDiscountId: expected the commitment that {expected}, but found \"\""
+  with_tool(() => { expect run_with_row(row) == refusal("bill.csv:3: {message}") })
+}
+
 test "any other row is an ordinary line, whatever it says of commitments" with scenarios {
   rest = each(
     "Tax,One-Time,other,,",
     "Credit,Recurring,plan,Used,9",
     "Adjustment,,plan,Unused,x",
-    "Usage,,NULL,Used,9",
+    "Usage,,NULL,NULL,9",
+    "Tax,,NULL,Used,9",
     "Purchase,,,Unused,9",
     "Credit,,NULL,Unused,9",
     "Purchase,Recurring,null,,",
