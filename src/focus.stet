@@ -55,7 +55,23 @@ pub fn blank_if_null(cell: Str) -> Str {
   if cell is "NULL" | "null" { "" } else { cell }
 }
 
+spec fn Row.is_usage_marked(self, status: Str) -> Bool {
+  @category == "Usage" and @status.bytes.equals_no_case_ascii(status)
+}
+
 pub fn Row.line(self, take place: Place) -> Line {
+  // Usage that says it drew on a commitment does so, with all of its units, unless it's refused.
+  claim if succeeds and @is_usage_marked("Used") {
+    result.kind is :covered(name, units)
+      and name == @commitment
+      and numbers.read(@quantity) == units
+  }
+
+  // Nor is a row for unused commitment ever taken for usage, and it hides no cost.
+  claim if succeeds and @is_usage_marked("Unused") {
+    result.kind == :unused(@commitment) and result.cost == 0
+  }
+
   start = parse_time("ChargePeriodStart", blank_if_null(@start))
   end = parse_time("ChargePeriodEnd", blank_if_null(@end))
   cost = parse_number("BilledCost", blank_if_null(@cost))
