@@ -29,6 +29,7 @@
     as without.
 13. `--overhead` changes no other team's direct cost.
 14. A line break around a heading or a value does just what a space there does.
+15. A FOCUS row that says it used a commitment is never taken for ordinary usage.
 
 ## Other rules
 - A rule that names a resource beats any that doesn't, and after that more conditions win.
@@ -71,10 +72,11 @@
 - A FOCUS `Unused` row changes no warning either: it isn't counted among other months' lines, and
   doesn't make the bill span its hours. It may be outside its commitment's term. One that costs
   something is refused in any month.
-- A FOCUS `Usage` row with status `Unused` and no `CommitmentDiscountId` is refused in any month,
-  whatever it costs, even if the bill has no such column.
-- FOCUS's categories, statuses and frequencies are compared with their case. A status, frequency or
-  quantity that a row's kind doesn't need isn't read.
+- A FOCUS `Usage` row with status `Used` or `Unused` is refused if the bill has no column for
+  `CommitmentDiscountId`, just as if that were blank. Only a `Usage` row can draw on a commitment, so
+  a `Credit` or a `Tax` that's marked `Used` is an ordinary line.
+- FOCUS's categories and frequencies are compared with their case, and so is the status of a row that
+  names a commitment. A status, frequency or quantity that a row's kind doesn't need isn't read.
 - A JSON tag loses the whitespace around its key and value, and a repeated key keeps each of its
   values, as in our own format. The unassigned list writes it as `key=value`, with nothing escaped.
 - A platform's use of itself is ignored, and usage rows for the same platform and user are added up.

@@ -197,8 +197,8 @@ line, except `Usage` or `Purchase` with a `CommitmentDiscountId`. That has to be
 |`Purchase`|frequency `One-Time`|A prepayment.|
 |`Purchase`|frequency `Recurring`|A fee.|
 
-A `Usage` row with status `Unused` and no `CommitmentDiscountId` isn't ordinary either. It's refused,
-in any month, whatever it costs.
+A `Usage` row with no `CommitmentDiscountId` isn't ordinary either if its status is `Used` or
+`Unused`, in any capitals. It's refused, in any month, whatever it costs.
 
 ## What's proved, and what's tested
 The proofs start from the rules, commitments, usage and billing lines as they were parsed, and stop
@@ -226,6 +226,9 @@ don't show that a run can't crash.
 - A prepayment or a fee is charged to nobody, and draws no units. Each is summed apart, and counts as
   paid only in the month in which it starts.
 - The months' fees due add up to `price` less `upfront`, and each is within a cent of its hours' share.
+- Once its cells are read, a FOCUS `Usage` row that's marked `Used` or `Unused`, in any capitals, is
+  never taken for ordinary usage. Unless it's refused, the first is read as drawing its quantity on
+  the commitment that it names, and the second as unused commitment that costs 0.
 - A row that's been read as the cloud's own unused commitment changes nothing, and isn't listed.
 - A line's units are drawn for its own owner, on the commitment that it names, evenly over its own
   time in the term, even if that's part of an hour. They're rounded up at the 18th decimal place.
@@ -268,8 +271,8 @@ wouldn't print a wrong figure.
   the division.
 
 **Only tested**
-- Reading the files, telling which kind a FOCUS row is, refusing what can't be understood, and
-  turning dates and months into times.
+- Reading the files, including the whitespace that's dropped, and turning dates and months into
+  times. So is which rows are refused, and which kind a FOCUS row is, apart from the rule above.
 - That every team's costs are the same to the cent in either format, however the bill is divided
   among files, and however its commitments are paid for.
 - That the command hands each line to the proved code once, with the files that it was given.

@@ -92,7 +92,9 @@ fn Row.kind(self, cost: Fine) -> Kind {
   commitment = blank_if_null(@commitment)
   match category {
     "Usage" if not commitment.is_empty() => @usage_of(commitment, cost)
-    "Usage" if @status == "Unused" =>
+    "Usage" if @status.bytes.equals_no_case_ascii("Used") =>
+      fail bad_cell("CommitmentDiscountId", commitment, "the commitment that was used")
+    "Usage" if @status.bytes.equals_no_case_ascii("Unused") =>
       fail bad_cell("CommitmentDiscountId", commitment, "the commitment that went unused")
     "Purchase" if not commitment.is_empty() => @purchase_of(commitment)
     "Usage" | "Purchase" | "Tax" | "Credit" | "Adjustment" => :plain

@@ -276,18 +276,22 @@ test "a row that names a commitment, and fits none of its kinds, stops the repor
   })
 }
 
-test "unused commitment that names none is refused, in any month and at any cost" with scenarios {
+test "used or unused commitment that names none is refused, in any month and at any cost"
+    with scenarios {
   period = each<Str>(december, "2026-11-01,2026-12-01", "2027-01-01,2027-02-01")
   row = "{period},web,plans,NULL,{web},{each(300, 0, -1)},USD,Usage"
-  message = `CommitmentDiscountId: expected the commitment that went unused, but found ""`
+  (status, expected) = each(("Used", "was used"), ("Unused", "went unused"))
+  message = "CommitmentDiscountId: expected the commitment that {expected}, but found \"\""
   with_tool(() => {
     for blank in ["NULL", "null", ""] {
-      expect run_with_row("{row},Usage-Based,{blank},Unused,300")
+      expect run_with_row("{row},Usage-Based,{blank},{status},300")
         == refusal("bill.csv:3: {message}")
     }
 
-    expect run_command("- {options}", input: "{header},CommitmentDiscountStatus\n{row}, Unused ")
-      == refusal("standard input:2: {message}")
+    for written in [" {status} ", status.lower_ascii(), status.upper_ascii()] {
+      expect run_command("- {options}", input: "{header},CommitmentDiscountStatus\n{row},{written}")
+        == refusal("standard input:2: {message}")
+    }
   })
 }
 
