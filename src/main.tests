@@ -177,7 +177,7 @@ test "a short bill, a missing purchase and an overdrawn hour each get a warning"
     cloud-costs: warning: the bill doesn't span the month, and commitments count as unused where it's silent
     cloud-costs: warning: no line draws on year on 30 days, starting with 2026-12-02, so check that the bill is whole
     cloud-costs: warning: in some hours the bill draws more on year than its units_per_hour
-    cloud-costs: warning: year costs 8,760.00, but this month's prepayment lines for it come to 0.00
+    cloud-costs: warning: year is due 8,760.00 up front, but this month's prepayment lines for it come to 0.00
     cloud-costs: warning: no line has covered_units of ending, so it all counts as unused
 
     """
@@ -819,10 +819,23 @@ test "prepayments are compared with the upfront, which is the whole price if it'
       expect run.stdout == "{totals_header}web,744.00,0.00,0.00,744.00,\n"
       expect match shown {
         some(due) => run.stderr.contains(
-          "plan costs {due}, but this month's prepayment lines for it come to {paid}\n"
+          "plan is due {due} up front, but this month's prepayment lines for it come to {paid}\n"
         )
         none => not run.stderr.contains("prepayment")
       }
+    }
+  })
+}
+
+test "a missing prepayment's warning doesn't call the upfront the commitment's cost"
+    with scenarios {
+  plan = "plan,web,2026-12-01,2027-01-01,744,1,500"
+  with_tool(() => {
+    expect run_with_payments("csv", plan, fee_lines(["244"])) == CommandResult {
+      stdout: "{totals_header}web,744.00,0.00,0.00,744.00,\n",
+      stderr: warned([
+        "plan is due 500.00 up front, but this month's prepayment lines for it come to 0.00",
+      ]),
     }
   })
 }
