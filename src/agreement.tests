@@ -205,8 +205,8 @@ fn warnings(world: World, found: Model) -> List<Text> {
     paid = model.nearest_cents(paid_mills(world, :prepayment(name)))
     if paid != plan.upfront() and (paid != 0 or world.is_in_month(plan.start)) {
       all.push(
-        "{name.name} costs {grouped(plan.upfront())}, but this month's prepayment lines for it"
-          + " come to {grouped(paid)}"
+        "{name.name} is due {grouped(plan.upfront())} up front,"
+          + " but this month's prepayment lines for it come to {grouped(paid)}"
       )
     }
 
