@@ -42,7 +42,7 @@ pub fn about_bill(ledger: Ledger) -> List<Text> {
     upfront = drawdown.commitment.upfront
     if prepaid != upfront and (prepaid != 0 or ledger.hours.has(drawdown.commitment.term.start)) {
       found.push(
-        "{name} costs {grouped_text(upfront)}, but this month's prepayment lines for it"
+        "{name} is due {grouped_text(upfront)} up front, but this month's prepayment lines for it"
           + " come to {grouped_text(prepaid)}"
       )
     }
