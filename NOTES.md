@@ -1,11 +1,7 @@
 # Notes
 
 ## Open questions about the spec
-- **Should the overhead's unused commitment become the teams' shared cost?** The owner that
-  `--overhead` names has some if it bought a commitment, or uses a platform that did. The ticket adds
-  all of its total to shared costs, but SPEC.md never lets unused commitment pass as a team's usage
-  (rule 3). So here that part is divided in the same proportions, and stays in the unused column, as
-  a platform's does.
+None.
 
 ## Rules that must always hold
 1. Team totals plus the unassigned amount equal the month's spread cost, to the cent.
@@ -30,6 +26,7 @@
 13. `--overhead` changes no other team's direct cost.
 14. A line break around a heading or a value does just what a space there does.
 15. A FOCUS row that says it used a commitment is never taken for ordinary usage.
+16. The warnings about a copied part, a new purchase and other months' costs change no figure.
 
 ## Other rules
 - A rule that names a resource beats any that doesn't, and after that more conditions win.
@@ -40,7 +37,9 @@
   price, the commitment's users share the saving, and there's a warning.
 - The platforms' proportions are exact, even where that's slow.
 - A line's cost belongs to the month in which it starts. Other months' lines are left out, with a
-  warning that counts them.
+  warning that counts them and gives the sum of their costs, prepayments and fees included. Half a
+  cent rounds away from zero. A sum of 10^15 or more, in either direction, is omitted. That goes by
+  the final sum, so huge lines that cancel don't hide it.
 - A line's covered units are taken to be even over the part of its time that's in the commitment's
   term, so half an hour gets half as many as a whole one. They count in the month of that time. If
   none of it is in the term, the line is refused, unless it's wholly in other months too.
@@ -64,6 +63,8 @@
 - There's a warning if a prepayment or a fee touches the month and starts after its commitment has
   ended. It's still charged to nobody, since it may be a late invoice. A renewal needs a name of its
   own.
+- A prepayment that starts in the month, for a commitment that started in an earlier one, gets a
+  warning even if it's 0 or is refunded, and even if the commitment has ended. A fee doesn't.
 - A commitment's fees due are its `price` less its `upfront`, divided among months and rounded as the
   price is. There's a warning if its fee lines that start in the month, summed and rounded to cents,
   differ from that by more than 0.01, even if there are none.
@@ -94,6 +95,9 @@
 - Two rules, or two commitments, can't have the same name.
 - An option can't be given twice. Several files of owners, commitments or usage have to be joined.
 - Bills' names are compared as they're written, so `a.csv` and `./a.csv` are both read and counted.
+- Two parts' first lines are compared as they were read, so their formats, how a time or a cost is
+  written, and the order or repeats of tags don't matter. Nor do their kinds, commitments or units.
+  A part with no lines matches none. These warnings come before the others.
 - The bill's other columns are ignored, but one that differs from a missing column only in capitals
   or punctuation, such as `Kind` or `Covered Units`, is refused. The other files may add only `note`,
   so that a misspelled column is refused.
