@@ -152,6 +152,15 @@ that by more than 0.01. Equal monthly instalments get it too, since months diffe
 That changes nobody's costs. The report's `Billed` includes fees, and if the month has a fee line,
 `Less commitment fees` takes them off again.
 
+If a commitment starts or is prepaid in the month, its prepayment lines should come to its `upfront`:
+
+    plan is due 500.00 up front, but this month's prepayment lines for it come to 0.00
+
+A prepayment that starts in the month, for a commitment that started in an earlier one, could be a
+late invoice, so it's still charged to nobody. But it could be a renewal, so there's a warning:
+
+    plan started in 2026-01, so this month's prepayment for it may be a new purchase, which needs a name of its own
+
 **Usage** has `platform`, `user` and `amount`, for the month. An owner that's listed as a `platform`
 is one, and every other owner or user is a team. A platform's costs, including what other platforms
 pass to it, are divided among its users by amount. The report traces each platform's own costs to

@@ -201,7 +201,18 @@ fn warnings(world: World, found: Model) -> List<Text> {
       all.push("{name.name} is prepaid after its term, so a renewal may be missing")
     }
 
+    // No plan starts more than a few hours before December.
     plan = world.plans[Int(name)]
+    if plan.start < world.edge.month_start
+        and world.lines.any(
+          line => line.kind == :prepayment(name) and world.is_in_month(line.start)
+        ) {
+      all.push(
+        "{name.name} started in 2026-11, so this month's prepayment for it may be a new purchase,"
+          + " which needs a name of its own"
+      )
+    }
+
     paid = model.nearest_cents(paid_mills(world, :prepayment(name)))
     if paid != plan.upfront() and (paid != 0 or world.is_in_month(plan.start)) {
       all.push(

@@ -17,6 +17,10 @@ pub fn Span.of_month(month: time.YearMonth) -> Span {
   Span.touched_by(month.first_day().start_of_day(), month.last_day().start_of_day() + 24h)
 }
 
+pub fn Span.first_month(self) -> time.YearMonth {
+  time.date(Moment.from_seconds(@start * 3600)).year_month()
+}
+
 pub fn Span.size(self) -> Int { @end - @start }
 
 pub fn Span.has(self, hour: Int) -> Bool { @start <= hour < @end }

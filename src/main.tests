@@ -515,13 +515,18 @@ test "a bill that keeps the cloud's names for the commitment columns gets a warn
   })
 }
 
+const may_be_new =
+  "so this month's prepayment for it may be a new purchase, which needs a name of its own"
+
 test "a renewal that's missing from the commitments gets a warning" with scenarios {
   renewal = "2026-12-01,2027-12-01,prod,plans,,,8760,prepayment,old,"
   with_tool(() => {
     write_file("plans", "{plans_header}old,shop,2025-12-01,2026-12-01,8760,2")
     write_file("bill", "{full_header}{renewal}\n{good_row},,,")
-    expect run_command(with_plans).stderr
-      == "cloud-costs: warning: old is prepaid after its term, so a renewal may be missing\n"
+    expect run_command(with_plans).stderr == warned([
+      "old is prepaid after its term, so a renewal may be missing",
+      "old started in 2025-12, {may_be_new}",
+    ])
   })
 }
 
@@ -836,6 +841,61 @@ test "a missing prepayment's warning doesn't call the upfront the commitment's c
       stderr: warned([
         "plan is due 500.00 up front, but this month's prepayment lines for it come to 0.00",
       ]),
+    }
+  })
+}
+
+test "prepayments for an earlier month's commitment get one warning, and change no figure"
+    with scenarios {
+  renewal = "2026-12-31,2028-01-01,a,plans,,"
+  warning = "plan started in 2026-01, {may_be_new}"
+  cases: List<(List<Text>, List<Text>)> = [
+    (["8760"], [warning]),
+    (["4380", "4380"], [warning]),
+    (["8760", "-8760"], [warning]),
+    (["0"], [warning]),
+    (
+      ["5"],
+      [
+        warning,
+        "plan is due 8,760.00 up front, but this month's prepayment lines for it come to 5.00",
+      ],
+    ),
+  ]
+  with_tool(() => {
+    for (amounts, messages) in cases {
+      payments = amounts.map(amount => "{renewal},{amount},prepayment,plan,\n").join("")
+      expect run_with_payments("csv", "plan,web,2026-01-01,2027-01-01,8760,1,", payments)
+        == CommandResult {
+          stdout: "{totals_header}web,744.00,0.00,0.00,744.00,\n",
+          stderr: warned(messages),
+        }
+    }
+  })
+}
+
+test "a payment may be a new purchase by the months, in UTC, in which it and its commitment start"
+    with scenarios {
+  // The commitment's start, the payment's start and kind, and the month that's warned of.
+  cases: List<(Text, Text, Text, Text?)> = [
+    ("2026-11-30T23:00:00Z", "2026-12-01", "prepayment", "2026-11"),
+    ("2026-12-01T00:00:00+01:00", "2026-12-31T23:59:59Z", "prepayment", "2026-11"),
+    ("1969-12-31T23:00:00Z", "2026-12-01", "prepayment", "1969-12"),
+    ("0000-01-01", "2026-12-01", "prepayment", "0000-01"),
+    ("2026-12-01", "2026-12-31", "prepayment", none),
+    ("2026-11-01", "2026-11-30T23:59:59Z", "prepayment", none),
+    ("2026-11-01", "2027-01-01", "prepayment", none),
+    ("2026-11-01", "2026-12-01", "fee", none),
+  ]
+  with_tool(() => {
+    for (start, paid, kind, month) in cases {
+      plan = "plan,web,{start},2027-06-01,1,1,"
+      run = run_with_payments("csv", plan, "{paid},2027-06-01,,,,,1,{kind},plan,")
+      expect run.exit_code == 0
+      expect match month {
+        some(started) => run.stderr == warned(["plan started in {started}, {may_be_new}"])
+        none => not run.stderr.contains("started in")
+      }
     }
   })
 }

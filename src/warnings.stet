@@ -37,10 +37,19 @@ pub fn about_bill(ledger: Ledger) -> List<Text> {
       found.push("{name} is prepaid after its term, so a renewal may be missing")
     }
 
+    // A renewal under the old name is charged to nobody too, but looks just like a late invoice.
+    term = drawdown.commitment.term
+    if ledger.prepaid.has(name) and term.start < ledger.hours.start {
+      found.push(
+        "{name} started in {term.first_month()}, so this month's prepayment for it may be a new"
+          + " purchase, which needs a name of its own"
+      )
+    }
+
     // A purchase that isn't marked as a prepayment would be charged on top of being spread.
     prepaid = numbers.nearest_cents(ledger.prepaid.get(name) else 0)
     upfront = drawdown.commitment.upfront
-    if prepaid != upfront and (prepaid != 0 or ledger.hours.has(drawdown.commitment.term.start)) {
+    if prepaid != upfront and (prepaid != 0 or ledger.hours.has(term.start)) {
       found.push(
         "{name} is due {grouped_text(upfront)} up front, but this month's prepayment lines for it"
           + " come to {grouped_text(prepaid)}"
