@@ -53,6 +53,14 @@ A bill may be in several files, each with its own header, in our own format or i
 They're read in order as one bill, with one currency, and the same name can't be given twice. With
 several, the list's `line` and the report's `First line` are written `part2.csv:3`.
 
+Identical lines can be real, so a part that's given twice under two names is counted twice. There's
+a warning if a part's first line, in any month, has the same times, account, service, resource, tags
+and cost as an earlier part's. FOCUS's `Unused` rows are passed over. It names the earliest such part:
+
+    copy.csv begins with the same line as bill.csv, so check that it isn't a copy
+
+Other overlaps go unnoticed, such as a copy in another order, or parts that share only later lines.
+
 Warnings go to standard error. The exit code is 1 for a file that can't be read or understood, and
 2 for a wrong command line.
 

@@ -167,8 +167,20 @@ fn is_paid_too_late(world: World, name: PlanName) -> Bool {
   )
 }
 
-fn warnings(world: World, found: Model) -> List<Text> {
+fn copy_warnings(bill: Bill) -> List<Text> {
   var all = List<Text>()
+  for at, (part, line) in bill.first_lines {
+    earlier = bill.first_lines[..at].filter(first => Line { ..first.1, kind: line.kind } == line)
+    if earlier.first() is some((original, _)) {
+      all.push("{part} begins with the same line as {original}, so check that it isn't a copy")
+    }
+  }
+
+  all
+}
+
+fn warnings(world: World, bill: Bill, found: Model) -> List<Text> {
+  var all = copy_warnings(bill)
   if charges(world).is_empty() { all.push("the bill has no charges for 2026-12") }
   left_out = world.lines.count(line => not world.is_in_month(line.start))
   if left_out > 0 {
@@ -278,7 +290,7 @@ fn check(world: World) { check_bill(world, world.whole_bill()) }
 fn check_bill(world: World, bill: Bill, overhead: Owner? = none) {
   found = Model.of(world, overhead)
   expect found.books.values().sum(figures => figures.total()) == found.spread_cost()
-  stderr = warnings(world, found).map(warning => "cloud-costs: warning: {warning}\n").join("")
+  stderr = warnings(world, bill, found).map(warning => "cloud-costs: warning: {warning}\n").join("")
 
   scenarios.run(main.main, autostart: false, () => {
     worlds.write_files(world, bill)
@@ -322,6 +334,14 @@ test "the command agrees with the model in either format, however the bill is di
 test "the command agrees with the model when the fixed worlds' bills are in parts" with scenarios {
   seed = u64(each(0..100))
   world = World.crowded(seed)
+  check_bill(world, world.bill_in_parts(seed))
+}
+
+test "the command agrees with the model when parts often begin alike" with scenarios {
+  seed = u64(each(0..50))
+  var world = World.crowded(seed)
+  two = copy world.lines[..2]
+  for at, edit line in world.lines { line = Line { ..two[at % 2], kind: line.kind } }
   check_bill(world, world.bill_in_parts(seed))
 }
 

@@ -338,3 +338,18 @@ test "a row for unused commitment changes no figure, list or warning" with scena
     }
   })
 }
+
+test "rows for unused commitment are passed over in looking for a part's first line"
+    with scenarios {
+  unused = "{header},{optional}\n{december},prod,plans,plan,,0,USD,Usage,,plan,Unused,1\n"
+  with_tool(() => {
+    write_file("plans", "{plans_header}\n{monthly_plan}")
+    write_file("a", "{unused}{december},prod,vm,NULL,{web},5,USD,Usage,,,,")
+    write_file("b", "{unused}{december},prod,vm,NULL,{web},6,USD,Usage,,,,")
+    write_file("c", unused)
+    write_file("d", "{own_header}\n{december},prod,vm,,team=web,6")
+    warnings = run_command("a b c d {options} --commitments plans").stderr.lines()
+    expect warnings.filter(warning => warning.contains("copy"))
+      == ["cloud-costs: warning: d begins with the same line as b, so check that it isn't a copy"]
+  })
+}

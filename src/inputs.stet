@@ -5,8 +5,9 @@ import io
 import ./cells { bad_cell, parse_number, parse_time, parse_units }
 import ./commitments { Capacity, Commitment, Price }
 import ./focus
-import ./hours { Span }
+import ./hours { Period, Span }
 import ./ledger { Kind, Line, Place, Tag }
+import ./numbers { Fine }
 import ./ownership { Fact, Rule, Rulebook }
 import ./platforms { Usage }
 import ./sheet { Layout, Mistake }
@@ -112,8 +113,33 @@ data BillRow {
 
 BillRow is csv.Csv
 
+// What's compared of a part's first line, to notice a copy.
+data Opening {
+  period: Period,
+  account: Text,
+  service: Text,
+  resource: Text,
+  tags: List<(Text, Text)>,  // in order, and each once
+  cost: Fine,
+}
+
+fn Opening.of(line: Line) -> Opening {
+  Line { period, account, service, resource, cost, .. } = line
+  var tags = line.tags.map(tag => (tag.key, tag.value)).sorted()
+  tags.dedup()
+  Opening { period, account, service, resource, tags, cost }
+}
+
+// A part that begins with the same line as an earlier one, and the earliest of those.
+pub data PossibleCopy { part: Text, original: Text }
+
 // Reads a bill's files, one after another, as one bill.
-pub type BillReader { has_parts: Bool, currency: Text = "" }
+pub type BillReader {
+  pub readonly possible_copies: List<PossibleCopy> = [],
+  has_parts: Bool,
+  currency: Text = "",
+  parts_by_opening: Map<Opening, Text> = Map(),
+}
 
 pub fn BillReader.new(file_count: Int) -> BillReader { BillReader { has_parts: file_count > 1 } }
 
@@ -128,7 +154,7 @@ pub fn BillReader.each_line(
   }
 
   file: Text? = if @has_parts { input.name } else { none }
-  var is_focus = false
+  var is_focus = false, has_opening = false
   sheet.each_row(input, (kind, rows) => match kind {
     :header => {
       is_focus = focus.is_header(rows.names)
@@ -150,9 +176,21 @@ pub fn BillReader.each_line(
         row.line(place)
       }
 
+      if not has_opening and line.kind is not :unused(_) and file is some(part) {
+        @note_opening(part, Opening.of(line))
+        has_opening = true
+      }
+
       handle(line) catch refusal { fail Mistake { message: "{refusal}" } }
     }
   })
+}
+
+fn BillReader.note_opening(edit self, part: Str, take opening: Opening) {
+  match @parts_by_opening.get(opening) {
+    some(original) => @possible_copies.push(PossibleCopy { part, original })
+    none => @parts_by_opening[opening] = part
+  }
 }
 
 fn BillReader.check_currency(edit self, column: Str, currency: Str) {

@@ -92,7 +92,10 @@ fn run(options: Options) {
     :unassigned => {}  // Those were printed as they were read, since there may be millions.
   }
 
-  for warning in warnings.about_bill(ledger) + warnings.about_names(usages, ledger, rulebook) {
+  found = reader.possible_copies.map(warnings.about_copy)
+    + warnings.about_bill(ledger)
+    + warnings.about_names(usages, ledger, rulebook)
+  for warning in found {
     Log.line("cloud-costs: warning: {system.unquoted_line(warning)}")
   }
 }

@@ -997,3 +997,56 @@ test "no bill, or the same name twice, is a wrong command line" with scenarios {
     }
   })
 }
+
+fn copy_warning(part: Str, original: Str) -> Text {
+  "{part} begins with the same line as {original}, so check that it isn't a copy"
+}
+
+test "a part that begins as an earlier one does gets a warning, and is still counted"
+    with scenarios {
+  first = "{bill_header}2026-12-01,2027-01-01,a,vm,,,10\n"
+  with_tool(() => {
+    write_file("owners", "rule,owner,account\nra,a,a\nrb,b,b")
+    write_file("bill.csv", first)
+    write_file("other.csv", "{bill_header}2026-12-01,2027-01-01,b,vm,,,10")
+    write_file("copy.csv", "{first}2026-12-01,2027-01-01,b,db,,,3")
+    expect run_command("bill.csv other.csv copy.csv {options} --show csv") == CommandResult {
+      stdout: "{totals_header}a,20.00,0.00,0.00,20.00,\nb,13.00,0.00,0.00,13.00,\n",
+      stderr: warned([copy_warning("copy.csv", "bill.csv")]),
+    }
+
+    // The file `bill` has no lines.
+    parts = "bill ./bill copy.csv other.csv bill.csv ./other.csv -"
+    expect run_command("{parts} {options}", input: first).stderr == warned([
+      copy_warning("bill.csv", "copy.csv"),
+      copy_warning("./other.csv", "other.csv"),
+      copy_warning("standard input", "copy.csv"),
+    ])
+  })
+}
+
+test "first lines are the same just when their times, names, tags and cost are" with scenarios {
+  first = "2026-11-01,2026-11-02,a,vm,r,x=1;y=2,10"
+  cases: List<(Text, Bool)> = [
+    (first, true),
+    ("2026-11-01T01:00:00+01:00,2026-11-01T23:59:59Z, a,vm,r,y=2;x=1;y=2,1.00E1", true),
+    ("2026-11-01T00:00:01Z,2026-11-02,a,vm,r,x=1;y=2,10", false),
+    ("2026-11-01,2026-11-02T00:00:01Z,a,vm,r,x=1;y=2,10", false),
+    ("2026-11-01,2026-11-02,A,vm,r,x=1;y=2,10", false),
+    ("2026-11-01,2026-11-02,a,db,r,x=1;y=2,10", false),
+    ("2026-11-01,2026-11-02,a,vm,,x=1;y=2,10", false),
+    ("2026-11-01,2026-11-02,a,vm,r,x=2;y=1,10", false),
+    ("2026-11-01,2026-11-02,a,vm,r,x=1,10", false),
+    ("2026-11-01,2026-11-02,a,vm,r,x=1;y=2,10.000001", false),
+    (good_row, false),
+    ("{good_row}\n{first}", false),
+  ]
+  with_tool(() => {
+    write_file("one", "{bill_header}{first}\n{good_row}")
+    for (lines, is_same) in cases {
+      write_file("two", "{bill_header}{lines}")
+      run = run_command("one two {options}")
+      expect run.exit_code == 0 and run.stderr.count(copy_warning("two", "one")) == Int(is_same)
+    }
+  })
+}

@@ -1,10 +1,16 @@
 // Signs that the files don't belong together. The report still balances, but may mislead.
 import time
 import ./commitments { Drawdown }
+import ./inputs { PossibleCopy }
 import ./ledger { Ledger }
 import ./numbers { grouped_text }
 import ./ownership { Rulebook }
 import ./platforms { Usage }
+
+// Identical lines can be real, so a part that's given twice is counted twice.
+pub fn about_copy(found: PossibleCopy) -> Text {
+  "{found.part} begins with the same line as {found.original}, so check that it isn't a copy"
+}
 
 pub fn about_bill(ledger: Ledger) -> List<Text> {
   // A whole day of a commitment is never charged as unused without a warning.

@@ -149,8 +149,12 @@ fn World.focus_row(self, line: Line, kind: Str, edit rng: Rng) -> Text {
   "{period},{names.join(",")},\"\{{object}}\",{line.mills}e-3,USD,{kind}\n"
 }
 
-// A world's bill: its files by name, and where each of its lines is.
-pub data Bill { files: Map<Text, Text> = Map(), places: List<Text> = [] }
+// A world's bill: its files by name, where each of its lines is, and each part's first line.
+pub data Bill {
+  files: Map<Text, Text> = Map(),
+  places: List<Text> = [],
+  first_lines: List<(Text, Line)> = [],
+}
 
 pub fn World.whole_bill(self) -> Bill {
   var bill = Bill { places: List.filled_by(@lines.size, at => "{at + 2}") }
@@ -167,7 +171,9 @@ pub fn World.bill_in_parts(self, seed: u64) -> Bill {
   for at, end in ends {
     is_focus = rng.chance(0.7)
     var rows: List<Text> = [if is_focus { focus_header } else { own_header }]
-    for line in @lines[bill.places.size..end] {
+    lines = @lines[bill.places.size..end]
+    if lines.first() is some(first) { bill.first_lines.push(("part{at}", first)) }
+    for line in lines {
       if is_focus and rng.chance(0.3) {
         unused = "Usage,Usage-Based,{pick(edit rng, PlanName.all).name},Unused,4"
         rows.push(@focus_row(Line { ..some_line(edit rng), mills: 0 }, unused, edit rng))
