@@ -64,6 +64,15 @@ Other overlaps go unnoticed, such as a copy in another order, or parts that shar
 Warnings go to standard error. The exit code is 1 for a file that can't be read or understood, and
 2 for a wrong command line.
 
+A line's cost belongs to the month in which it starts, so a late correction for November is left out
+of December's report. A warning gives the sum of such lines, unless it's too large:
+
+    left out 1 line of other months, costing 5,000.00
+
+To charge a correction, run its month again with both bills:
+
+    tmp/main november.csv december.csv --month 2026-11 --owners owners.csv
+
 Days that are missing from a bill count as unused commitment, so there's a warning for each
 commitment that has days with no units drawn on it. Truly idle days get it too. A covered line's
 units are spread over all of its time, so a month-long one leaves no day without any. There's no
@@ -229,6 +238,9 @@ don't show that a run can't crash.
 - Each line is charged, is a prepayment or a fee of this month, is a row for unused commitment, is
   counted as another month's, or is refused. A line that could be read is only refused if its
   commitment wasn't given, it's outside that commitment's term, or a sum gets too large.
+- The costs of the lines that are counted as other months' are summed exactly, apart from the
+  month's own. That sum is rounded to the nearest cent, unless it's 10^15 or more in either
+  direction. Putting it in the warning is only tested.
 
 **Whose a line is**
 - A line has an owner exactly when one rule is more specific than all the others that claim it. In a
@@ -296,7 +308,8 @@ wouldn't print a wrong figure.
 - Laying out and totaling what's printed, including the reconciliation with the bill.
 - That `--overhead` checks its name and hands it to the proved code, that its row is left out, and
   that the platform table lists its parts.
-- The warnings' words, and when they're given, apart from the rule about idle days above.
+- The warnings' words, and when they're given, apart from the rule about idle days above. That includes
+  noticing a copied part or a new purchase, and that noticing a copy changes no figure.
 - That the list of unassigned lines prints just those lines, and adds up to the report's figure.
 - Who gets a spare cent, and that the order of the lines doesn't matter.
 

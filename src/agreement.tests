@@ -182,9 +182,10 @@ fn copy_warnings(bill: Bill) -> List<Text> {
 fn warnings(world: World, bill: Bill, found: Model) -> List<Text> {
   var all = copy_warnings(bill)
   if charges(world).is_empty() { all.push("the bill has no charges for 2026-12") }
-  left_out = world.lines.count(line => not world.is_in_month(line.start))
-  if left_out > 0 {
-    all.push("left out {left_out.with_noun("line", "lines")} of other months")
+  left_out = world.lines.filter(line => not world.is_in_month(line.start))
+  if not left_out.is_empty() {
+    cost = grouped(model.nearest_cents(left_out.sum(line => Int(line.mills))))
+    all.push("left out {left_out.size.with_noun("line", "lines")} of other months, costing {cost}")
   }
 
   if is_bill_short(world) {

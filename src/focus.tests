@@ -353,3 +353,25 @@ test "rows for unused commitment are passed over in looking for a part's first l
       == ["cloud-costs: warning: d begins with the same line as b, so check that it isn't a copy"]
   })
 }
+
+test "a late correction's cost is warned of, and charged when its month is run with both bills"
+    with scenarios {
+  november = "2026-11-01,2026-12-01,a,vm,NULL,{web}"
+  bill = """
+    {header}
+    {december},a,vm,NULL,{web},100,USD,Usage
+    {november},5000.004,USD,Usage
+    2026-10-01,2026-11-01,b,vm,NULL,NULL,-199.996,USD,Credit
+    """
+  with_tool(() => {
+    write_file("dec", bill)
+    run = run_command("dec {options} --show csv")
+    expect run.exit_code == 0 and run.stdout.lines()[1..] == ["web,100.00,0.00,0.00,100.00,"]
+    expect run.stderr
+      == "cloud-costs: warning: left out 2 lines of other months, costing 4,800.01\n"
+
+    write_file("nov", "{header}\n{november},70,USD,Usage")
+    again = run_command("nov dec --month 2026-11 --owners owners.csv --show csv")
+    expect again.exit_code == 0 and again.stdout.lines()[1..] == ["web,5070.00,0.00,0.00,5070.00,"]
+  })
+}

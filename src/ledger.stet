@@ -4,7 +4,7 @@ import time
 import ./commitments { Commitment, Drawdown, Units }
 import ./holders { Holder }
 import ./hours { Period, Span }
-import ./numbers { Fine, Millionths }
+import ./numbers { Cents, Fine, Millionths }
 import ./ownership { Fact, Rulebook }
 
 pub data Tag { key: Text, value: Text }
@@ -73,8 +73,9 @@ pub type Ledger {
   pub readonly fees: Map<Text, Fine> = Map(),     // likewise
   pub readonly paid_after_term: Set<Text> = Set(),
   pub readonly lines_of_other_months: Int = 0,
-  pub readonly hours_seen: Span? = none,  // from the first charge to the last
-  turnover: Fine = 0,                     // every amount so far, without its sign
+  cost_of_other_months: Integer = Integer.from_int(0),  // in Fines, but with no limit
+  pub readonly hours_seen: Span? = none,                // from the first charge to the last
+  turnover: Fine = 0,                                   // every amount so far, without its sign
 }
   claim @billed == @tallies.values().sum(tally => tally.cost)
   claim every name, drawdown in @drawdowns {
@@ -85,6 +86,7 @@ pub fn Ledger.new(month: time.YearMonth) -> Ledger {
   claim result.month == month and result.hours == Span.of_month(month)
   claim result.tallies.is_empty() and result.drawdowns.is_empty() and result.prepaid.is_empty()
   claim result.fees.is_empty()
+  claim result.lines_of_other_months == 0 and result.cost_of_other_months.value() == 0
 
   Ledger { month, hours: Span.of_month(month) }
 }
@@ -246,6 +248,13 @@ pub fn Ledger.add(edit self, line: Line, rulebook: Rulebook) -> Charge? {
         == old @lines_of_other_months + Int(not is_of_month and line.kind is not :unused(_))
   }
 
+  // The costs of just those lines are summed, exactly.
+  claim if succeeds {
+    @cost_of_other_months.value()
+      == (old @cost_of_other_months).value()
+        + if not is_of_month and line.kind is not :unused(_) { line.cost } else { 0 }
+  }
+
   // No commitment that the bill names for this month's hours is missing from the report.
   claim if succeeds and touches_month {
     if line.kind is :prepayment(name) | :fee(name) | :unused(name) | :covered(name, _) {
@@ -276,7 +285,11 @@ pub fn Ledger.add(edit self, line: Line, rulebook: Rulebook) -> Charge? {
   }
 
   starts_in_month = @hours.has(line_hours.start)
-  if not starts_in_month { @lines_of_other_months += 1 }
+  if not starts_in_month {
+    @lines_of_other_months += 1
+    @cost_of_other_months = @cost_of_other_months.add(Integer.from_i128(line.cost))
+  }
+
   if @hours.overlap(line_hours) is none { return none }
 
   if line.kind is :prepayment(commitment) | :fee(commitment) {
@@ -301,6 +314,18 @@ pub fn Ledger.add(edit self, line: Line, rulebook: Rulebook) -> Charge? {
 
   @charge(holder, line)
   Charge { holder, cost: line.cost, units }
+}
+
+// What the lines that were left out cost, or none if that's too much to give.
+pub fn Ledger.cents_of_other_months(self) -> Cents? {
+  spec exact = @cost_of_other_months.value()
+  claim (result is not none) == (-money_limit < exact < money_limit)
+  claim if result is some(cents) {
+    -numbers.fine_per_cent <= 2 * (cents * numbers.fine_per_cent - exact) <= numbers.fine_per_cent
+  }
+
+  cost = try @cost_of_other_months.to_i128()
+  if -money_limit < cost < money_limit { numbers.nearest_cents(cost) } else { none }
 }
 
 // What the units of a line's charge cost, on the commitment that the line names.

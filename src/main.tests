@@ -55,7 +55,7 @@ test "each line goes to its owner, or is explained" with scenarios {
   with_tool(() => {
     expect run_command("- --month 2026-12 --owners owners", input: bill) == CommandResult {
       stdout: expected,
-      stderr: "cloud-costs: warning: left out 1 line of other months\n",
+      stderr: "cloud-costs: warning: left out 1 line of other months, costing 99.00\n",
     }
   })
 }
@@ -1047,6 +1047,33 @@ test "first lines are the same just when their times, names, tags and cost are" 
       write_file("two", "{bill_header}{lines}")
       run = run_command("one two {options}")
       expect run.exit_code == 0 and run.stderr.count(copy_warning("two", "one")) == Int(is_same)
+    }
+  })
+}
+
+test "other months' costs are summed and rounded once, unless the sum is too large" with scenarios {
+  huge = List.filled(40, Text("9e18"))
+  huge_credits = List.filled(40, Text("-9e18"))
+  cases: List<(List<Text>, Text)> = [
+    (["5000"], "1 line of other months, costing 5,000.00"),
+    (["0.004", "0.001"], "2 lines of other months, costing 0.01"),
+    (["-1234.565"], "1 line of other months, costing -1,234.57"),
+    (["-0.004"], "1 line of other months, costing 0.00"),
+    (["999999999999999.99"], "1 line of other months, costing 999,999,999,999,999.99"),
+    (["1e15"], "1 line of other months"),
+    (["-5e14", "-5e14"], "2 lines of other months"),
+    (huge, "40 lines of other months"),
+    (huge_credits, "40 lines of other months"),
+    (huge + ["7"] + huge_credits, "81 lines of other months, costing 7.00"),
+  ]
+  with_tool(() => {
+    for (costs, message) in cases {
+      lines = costs.map(cost => "2026-11-01,2026-12-01,lab,vm,,,{cost}\n").join("")
+      write_file("bill", "{bill_header}{lines}{good_row}")
+      expect run_command("{command} --show csv") == CommandResult {
+        stdout: "{totals_header}research,1.00,0.00,0.00,1.00,\n",
+        stderr: warned(["left out {message}"]),
+      }
     }
   })
 }

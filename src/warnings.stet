@@ -24,10 +24,7 @@ pub fn about_bill(ledger: Ledger) -> List<Text> {
 
   var found = List<Text>()
   if ledger.tallies.is_empty() { found.push("the bill has no charges for {ledger.month}") }
-  if ledger.lines_of_other_months > 0 {
-    found.push("left out {ledger.lines_of_other_months.with_noun("line", "lines")} of other months")
-  }
-
+  if ledger.lines_of_other_months > 0 { found.push(about_other_months(ledger)) }
   if ledger.drawdowns.any((_, drawdown) => outlasts_bill(drawdown, ledger)) {
     found.push("the bill doesn't span the month, and commitments count as unused where it's silent")
   }
@@ -73,6 +70,13 @@ pub fn about_bill(ledger: Ledger) -> List<Text> {
   }
 
   found
+}
+
+// A late correction is among these lines, and is in no report until its own month is run again.
+fn about_other_months(ledger: Ledger) -> Text {
+  warning = "left out {ledger.lines_of_other_months.with_noun("line", "lines")} of other months"
+  cents = ledger.cents_of_other_months() else return warning
+  "{warning}, costing {grouped_text(cents)}"
 }
 
 // What's missing from a bill looks just like time in which a commitment was idle.
