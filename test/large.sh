@@ -91,3 +91,9 @@ awk '{ print $0 (NR == 1 ? ",upfront" : ",0") }' commitments.csv > monthly.csv
   --usage usage.csv --show csv > from-parts.csv 2> warnings
 [ ! -s warnings ]
 cmp totals.csv from-parts.csv
+
+# In another month, and given twice, every line is left out, and the warnings say so.
+"$PROGRAM" bill.csv ./bill.csv --month 2026-11 --owners owners.csv --show csv > none.csv 2> warnings
+grep -q '\./bill.csv begins with the same line as bill.csv' warnings
+cents=$(((2 * lines * 12345 + 5000) / 10000))
+tr -d ',.' < warnings | grep -q "left out $((2 * lines)) lines of other months costing $cents\$"
