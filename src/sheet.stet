@@ -37,14 +37,15 @@ pub fn each_row(take input: io.Reader, handle: fn(RowKind, csv.LineReader) fails
   name = input.name
 
   // The library trims only spaces and tabs, and a reader's row can't be edited. So a row that has
-  // such a break, or whose header has, is read again by `spaced`.
+  // a break anywhere, or whose header has, is read again by `spaced`.
   var rows = new_reader(), spaced = new_reader()
   var has_header = false, header_has_break = false
 
   {
     input.each_line(text => {
+      has_break = rows.is_mid_row() or text.has('\r') or text.has('\u{c}')
       match rows.add_line(text) {
-        :row => if header_has_break or rows.row.any(has_outer_break) {
+        :row => if has_break or header_has_break {
           add_with_spaces(edit spaced, rows.row)
           handle(:record(rows.line), spaced)
         } else {
@@ -55,7 +56,7 @@ pub fn each_row(take input: io.Reader, handle: fn(RowKind, csv.LineReader) fails
           add_with_spaces(edit spaced, rows.names)
           handle(:header, spaced)
           has_header = true
-          header_has_break = rows.names.any(has_outer_break)
+          header_has_break = has_break
         }
       }
     })
@@ -73,14 +74,10 @@ fn new_reader() -> csv.LineReader {
   rows
 }
 
-const spaces_and_tabs = ascii_set(" \t")
-
-fn has_outer_break(cell: Text) -> Bool { cell.trim().size < cell.trim_chars(spaces_and_tabs).size }
-
 // The whitespace isn't dropped here, since two ignored columns may differ only in that.
 fn with_outer_spaces(cell: Text) -> Text {
-  if not has_outer_break(cell) { return cell }
   value = cell.trim()
+  if value.size == cell.size { return cell }
   start = cell.size - cell.trim_start().size
   "{as_spaces(cell[..start])}{value}{as_spaces(cell[start + value.size..])}"
 }
