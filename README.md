@@ -300,16 +300,17 @@ wouldn't print a wrong figure.
   the division.
 
 **Only tested**
-- Reading the files, including the whitespace that's dropped, and turning dates and months into
-  times. So is which rows are refused, and which kind a FOCUS row is, apart from the rule above.
+- Reading the files, dropping whitespace, refusing what can't be understood, and turning dates and
+  months into times.
+- Telling which kind a FOCUS row is, apart from the rule about `Used` and `Unused` above.
 - That every team's costs are the same to the cent in either format, however the bill is divided
   among files, and however its commitments are paid for.
 - That the command hands each line to the proved code once, with the files that it was given.
 - Laying out and totaling what's printed, including the reconciliation with the bill.
 - That `--overhead` checks its name and hands it to the proved code, that its row is left out, and
   that the platform table lists its parts.
-- The warnings' words, and when they're given, apart from the rule about idle days above. That includes
-  noticing a copied part or a new purchase, and that noticing a copy changes no figure.
+- The warnings' words, and when they're given, apart from the rule about idle days above.
+- That noticing a copied part changes no figure.
 - That the list of unassigned lines prints just those lines, and adds up to the report's figure.
 - Who gets a spare cent, and that the order of the lines doesn't matter.
 

@@ -196,6 +196,8 @@ pub fn Statement.of(ledger: Ledger, platforms: Map<Text, List<Payer>>) -> Statem
   for drawdown in ledger.drawdowns.values() {
     invariant books.usage() == billed + spreads.sum(spread => spread.used)
     invariant books.unused() == spreads.sum(spread => spread.unused)
+
+    // Each holder has just its own lines, and its part of each commitment that's posted so far.
     invariant books.are_own_costs(ledger, spreads)
 
     spreads.push(books.post_commitment(drawdown))
