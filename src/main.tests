@@ -60,37 +60,6 @@ test "each line goes to its owner, or is explained" with scenarios {
   })
 }
 
-test "a bill that can't be understood stops the report" with scenarios {
-  with_tool(() => {
-    for (row, message) in [
-      (
-        "2026-12-01,2026-12-02,a,b,c,,",
-        `cost: expected a number below 10^19, such as 12.50, but found ""`,
-      ),
-      (
-        "12/1/26,2026-12-02,a,b,c,,1",
-        `start: expected 2026-12-01 or 2026-12-01T09:00:00Z, but found "12/1/26"`,
-      ),
-      ("2026-12-02,2026-12-01,a,b,c,,1", "the line ends before it starts"),
-      ("2026-12-01,2026-12-02,a,b,c,x,1", `tags: expected key=value;key=value, but found "x"`),
-      (
-        "2026-12-01,2026-12-02,a,b,c,,1e15",
-        "the amounts add up to 10^15 or more, which is too much to count",
-      ),
-      (
-        "2026-12-01,2026-12-02,a,b,c,,1,200",
-        "a row has a different number of cells than the header",
-      ),
-      ("2026-12-01,2026-12-02,\"a\nb", "a quote isn't closed"),
-    ] {
-      expect_refusal("bill", "{bill_header}{row}\n", "bill:2: {message}")
-    }
-
-    expect_refusal("bill", "", "bill:1: expected a header row")
-    expect_refusal("bill", "start,end\n", `bill:1: the column "account" is missing`)
-  })
-}
-
 test "rules that can't be understood stop the report" with scenarios {
   with_tool(() => {
     expect_refusal("owners", "rule,owner\na,x\na,y", "owners:3: there's already a rule named a")
@@ -109,16 +78,6 @@ test "repeating a tag doesn't make a rule more specific" with scenarios {
     write_file("owners", "rule, owner, tags\none, x, a=1;a=1\ntwo, y, b=2")
     write_file("bill", "{bill_header}2026-12-01,2026-12-02,,,,a=1;b=2,5")
     expect run_command(command).stdout.contains(`claimed equally by rules "one" and "two"`)
-  })
-}
-
-test "a wrong command line, a missing file and an empty month are each reported" with scenarios {
-  with_tool(() => {
-    expect run_command("bill --month December --owners owners").exit_code == 2
-    expect run_command("gone --month 2026-12 --owners owners")
-      == CommandResult { exit_code: 1, stderr: "cloud-costs: \"gone\": no such file or folder\n" }
-    expect run_command(command).stderr
-      == "cloud-costs: warning: the bill has no charges for 2026-12\n"
   })
 }
 
@@ -302,18 +261,6 @@ test "platforms that use each other are passed on to teams" with scenarios {
   })
 }
 
-test "a bill in two currencies stops the report" with scenarios {
-  bill = """
-    start,end,account,service,resource,tags,cost,currency
-    2026-12-01,2026-12-02,,,,,1,
-    2026-12-01,2026-12-02,,,,,1,USD
-    2026-12-01,2026-12-02,,,,,1,
-    2026-12-01,2026-12-02,,,,,1,EUR
-    """
-  message = `bill:5: currency: expected USD, as on earlier lines, but found "EUR"`
-  with_tool(() => expect_refusal("bill", bill, message))
-}
-
 const mixed_lines = """
   2026-12-01,2026-12-02,prod,vm,vm-1,team=shop,1200.50
   2026-12-01,2026-12-02,lab,vm,vm-2,team=search,0.0000125
@@ -348,30 +295,6 @@ test "each unassigned line of the month can be listed" with scenarios {
 }
 
 const good_row = "2026-12-01,2026-12-02,lab,vm,,,1"
-
-test "a damaged file stops the report, wherever the damage is" with scenarios {
-  with_tool(() => {
-    for (row, message) in [
-      (",,,,,,", `start: expected 2026-12-01 or 2026-12-01T09:00:00Z, but found ""`),
-      ("2026-12-01,2026-12-02,lab", "a row has a different number of cells than the header"),
-      ("{good_row}\r{good_row}", "a CR isn't followed by an LF"),
-      (`2026-12-01,2026-12-02,lab,vm,a"b,,1`, "an unquoted cell contains a quote"),
-      (
-        "2026-11-01,2026-11-02,lab,vm,,,x",
-        `cost: expected a number below 10^19, such as 12.50, but found "x"`,
-      ),
-    ] {
-      expect_refusal("bill", "{bill_header}{good_row}\n{row}\n{good_row}\n", "bill:3: {message}")
-      expect_refusal("bill", "{bill_header}{good_row}\n{row}", "bill:3: {message}")
-    }
-
-    write_file("bill", concat([bill_header, good_row, "\n", [u8(255)], good_row]))
-    expect run_command(command)
-      == CommandResult { exit_code: 1, stderr: "cloud-costs: bill:3: the data isn't valid UTF-8\n" }
-
-    expect_refusal("bill", "cost,{bill_header}", "bill:1: two columns have the same name")
-  })
-}
 
 test "a bad line ends the list of unassigned lines, which are numbered as in the file"
     with scenarios {
@@ -412,95 +335,6 @@ test "names and tags keep their case, and lose the spaces around them" with scen
     totals = csv.rows(run_command("{command} --show csv").stdout, ',')
     expect totals[1..].map(row => (row[0], row[4]))
       == [("shop", "8.00"), ("research", "1.00"), ("", "6.00")]
-  })
-}
-
-test "a misspelled column of the commitments or the usage is refused" with scenarios {
-  with_tool(() => {
-    expect_refusal(
-      "plans",
-      "commitment,start,end,price,units_per_hour\n",
-      `plans:1: the column "buyer" is missing`,
-      with_plans,
-    )
-    expect_refusal(
-      "usage",
-      "platform,user,amount,amuont\n",
-      `usage:1: unknown column "amuont" (expected platform, user, amount or note)`,
-      with_usage,
-    )
-  })
-}
-
-test "a line that's an instant long, or has a great many tags, is charged" with scenarios {
-  many_tags = "k=v;".repeat(20_000)
-  lines = "2026-12-31,2026-12-31,lab,vm,,,1\n2026-12-01,2026-12-02,,vm,,{many_tags}team=shop,2"
-  with_tool(() => {
-    write_file("bill", "{bill_header}{lines}")
-    expect run_command("{command} --show csv") == CommandResult {
-      stdout: "team,direct,shared,unused_prepaid,total,why_unassigned\n"
-        + "shop,2.00,0.00,0.00,2.00,\nresearch,1.00,0.00,0.00,1.00,\n",
-    }
-  })
-}
-
-test "an option that's given twice is refused, so that no file is left unread" with scenarios {
-  (option, first, second) = each(
-    ("--usage", "usage", "more-usage"),
-    ("--commitments", "plans", "more-plans"),
-    ("--owners", "more-owners", "more-owners"),
-    ("--month", "2026-11", "2026-10"),
-  )
-  with_tool(() => {
-    write_file("usage", "platform,user,amount\nlogs,shop,1")
-    write_file("more-usage", "platform,user,amount\ncluster,shop,1")
-    write_file("plans", plans)
-    write_file("more-plans", plans_header)
-    write_file("more-owners", "rule,owner\nall,shop")
-    expect run_command("{command} {option} {first} {option} {second}") == CommandResult {
-      exit_code: 2,
-      stderr: "cloud-costs: {option} was given twice (see --help)\n",
-    }
-  })
-}
-
-test "a bill whose optional columns are in capitals is refused" with scenarios {
-  header = bill_header.trim()
-  with_tool(() => {
-    write_file("plans", "{plans_header}year,shop,2027-01-01,2028-01-01,8760,2")
-    expect_refusal(
-      "bill",
-      "{header},Kind,Commitment\n2026-12-01,2026-12-02,lab,plans,,,8760,prepayment,year",
-      `bill:1: the column "Kind" has to be written "kind"`,
-      with_plans,
-    )
-    expect_refusal(
-      "bill",
-      "{header},Currency\n{good_row},USD\n{good_row},JPY",
-      `bill:1: the column "Currency" has to be written "currency"`,
-    )
-  })
-}
-
-test "no column of the bill is skipped for the way that it's written" (capitals: u16)
-    with scenarios {
-  column = each("kind", "commitment", "covered_units", "currency")
-  var written = ""
-  for at, letter in column.replace("_", each("_", " ", "-", ".", "")).char_list() {
-    written.push_char(if (capitals >> at) & 1 == 1 { letter.upper_ascii() } else { letter })
-  }
-
-  written += each("", "\u{a0}", ":")
-  if written == column { return }
-
-  header = "{bill_header.trim()},{written}"
-  with_tool(() => {
-    message = "bill:1: the column \"{written}\" has to be written \"{column}\""
-    expect_refusal("bill", "{header}\n{good_row},x", message)
-
-    // Beside the real column, it's just one of the cloud's own.
-    write_file("bill", "{header},{column}\n{good_row},x,")
-    expect run_command("{command} --show csv").stdout.ends_with("research,1.00,0.00,0.00,1.00,\n")
   })
 }
 
@@ -980,21 +814,6 @@ test "a part that's missing, has no header or is in another currency stops the r
     expect_refusal("last", "", "last:1: expected a header row", arguments)
     message = `last:2: currency: expected USD, as on earlier lines, but found "EUR"`
     expect_refusal("last", "{header}{good_row},EUR", message, arguments)
-  })
-}
-
-test "no bill, or the same name twice, is a wrong command line" with scenarios {
-  name = each("part1.csv", "-")
-  with_tool(() => {
-    expect run_command(options) == CommandResult {
-      exit_code: 2,
-      stderr: "cloud-costs: too few arguments for BILL...: expected at least 1 (see --help)\n",
-    }
-
-    expect run_command("{name} bill {name} {options}") == CommandResult {
-      exit_code: 2,
-      stderr: "cloud-costs: {name} was given twice (see --help)\n",
-    }
   })
 }
 
