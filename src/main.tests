@@ -25,62 +25,6 @@ fn expect_refusal(file: Str, contents: Str, message: Str, arguments: Str = comma
     == CommandResult { exit_code: 1, stderr: "cloud-costs: {message}\n" }
 }
 
-test "each line goes to its owner, or is explained" with scenarios {
-  bill = """
-    start,end,region,account,service,resource,tags,cost
-    2026-12-01,2026-12-02,eu,prod,vm,vm-1,env=prod; team = shop,1200.504
-    2026-12-01,2026-12-02,eu,lab,db,db-1,team=search,"1E2"
-    2026-12-01T09:00:00Z,2026-12-01T10:00:00Z,eu,lab,vm,vm-2,team=search,7
-    2026-12-02,2026-12-03,eu,lab,vm,vm-2,team=search,7
-    2026-12-02,2026-12-03,eu,lab,vm,vm-3,,-0.50
-    2026-12-31T20:00:00-08:00,2026-12-31T21:00:00-08:00,eu,lab,vm,vm-3,,99
-    2026-12-31,2027-01-01,eu,prod,support,,,30
-    """
-  expected = """
-    Cloud costs for 2026-12
-
-    Team           Direct  Shared  Unused prepaid     Total
-    shop         1,300.50    0.00            0.00  1,300.50
-    research        -0.50    0.00            0.00     -0.50
-
-    All teams    1,300.00    0.00            0.00  1,300.00
-    Unassigned      44.00    0.00            0.00     44.00
-    Spread cost  1,344.00    0.00            0.00  1,344.00
-
-    Unassigned  Lines  First line  Why
-         30.00      1           8  no rule: account "prod", service "support"
-         14.00      2           4  claimed equally by rules "search-tag" and "lab-account"
-
-    """
-  with_tool(() => {
-    expect run_command("- --month 2026-12 --owners owners", input: bill) == CommandResult {
-      stdout: expected,
-      stderr: "cloud-costs: warning: left out 1 line of other months, costing 99.00\n",
-    }
-  })
-}
-
-test "rules that can't be understood stop the report" with scenarios {
-  with_tool(() => {
-    expect_refusal("owners", "rule,owner\na,x\na,y", "owners:3: there's already a rule named a")
-    expect_refusal("owners", "rule,owner\n,x", "owners:2: rule: can't be blank")
-    expect_refusal("owners", "rule,owner\na, ", "owners:2: owner: can't be blank")
-    expect_refusal(
-      "owners",
-      "rule,owner,acount\na,x,prod",
-      `owners:1: unknown column "acount" (expected rule, owner, account, service, resource, tags or note)`,
-    )
-  })
-}
-
-test "repeating a tag doesn't make a rule more specific" with scenarios {
-  with_tool(() => {
-    write_file("owners", "rule, owner, tags\none, x, a=1;a=1\ntwo, y, b=2")
-    write_file("bill", "{bill_header}2026-12-01,2026-12-02,,,,a=1;b=2,5")
-    expect run_command(command).stdout.contains(`claimed equally by rules "one" and "two"`)
-  })
-}
-
 const plans_header = "commitment,buyer,start,end,price,units_per_hour\n"
 const full_header = "start,end,account,service,resource,tags,cost,kind,commitment,covered_units\n"
 const with_plans = "bill --month 2026-12 --owners owners --commitments plans"
@@ -198,121 +142,9 @@ test "a commitment that can't be understood stops the report" with scenarios {
 
 const with_usage = "bill --month 2026-12 --owners owners --usage usage"
 
-test "platforms that use each other are passed on to teams" with scenarios {
-  lines = """
-    2026-12-01,2026-12-02,cluster,,,,300
-    2026-12-01,2026-12-02,logs,,,,100
-    2026-12-01,2026-12-02,attic,,,,5
-    """
-  usage = """
-    platform,user,amount
-    cluster,shop,50
-    cluster,logs,50
-    logs,cluster,0.25
-    logs,search,0.25
-    attic,shop,0
-    lgos,shop,1
-    """
-  expected = """
-    Cloud costs for 2026-12
-
-    Team         Direct  Shared  Unused prepaid   Total
-    shop           0.00  233.33            0.00  233.33
-    search         0.00  166.67            0.00  166.67
-
-    All teams      0.00  400.00            0.00  400.00
-    Unassigned     0.00    5.00            0.00    5.00
-    Spread cost    0.00  405.00            0.00  405.00
-
-    Unassigned  Lines  First line  Why
-          5.00                     part of platform "attic" that no team uses
-
-    Platform  Paid for by   Shared  Unused prepaid
-    attic     (unassigned)    5.00            0.00
-    cluster   shop          200.00            0.00
-    cluster   search        100.00            0.00
-    logs      search         66.67            0.00
-    logs      shop           33.33            0.00
-
-    """
-  with_tool(() => {
-    write_file("owners", "rule,owner,account\n1,cluster,cluster\n2,logs,logs\n3,attic,attic")
-    write_file("bill", "{bill_header}{lines}")
-    write_file("usage", usage)
-    expect run_command(with_usage) == CommandResult {
-      stdout: expected,
-      stderr: warned([
-        "no rule has the platform lgos as its owner",
-        "no rule has the team shop as its owner",
-        "no rule has the team search as its owner",
-      ]),
-    }
-
-    message = `usage:2: amount: expected 0 or more, but found "-1"`
-    expect_refusal("usage", "platform,user,amount\nlogs,shop,-1", message, with_usage)
-    for (row, column) in [(",shop,1", "platform"), ("logs,,1", "user")] {
-      expect_refusal(
-        "usage",
-        "platform,user,amount\n{row}",
-        "usage:2: {column}: can't be blank",
-        with_usage,
-      )
-    }
-  })
-}
-
-const mixed_lines = """
-  2026-12-01,2026-12-02,prod,vm,vm-1,team=shop,1200.50
-  2026-12-01,2026-12-02,lab,vm,vm-2,team=search,0.0000125
-  2026-11-01,2026-11-02,lab,vm,vm-2,team=search,9
-  2026-12-01,2026-12-02,prod,db,=1+1,,-30
-  """
-
-const tie = `claimed equally by rules "search-tag" and "lab-account"`
 const no_rule = `no rule: account "prod", service "db"`
 
-test "the totals can be printed as CSV" with scenarios {
-  with_tool(() => {
-    write_file("bill", "{bill_header}{mixed_lines}")
-    expect csv.rows(run_command("{command} --show csv").stdout, ',') == [
-      ["team", "direct", "shared", "unused_prepaid", "total", "why_unassigned"],
-      ["shop", "1200.50", "0.00", "0.00", "1200.50", ""],
-      ["", "0.00", "0.00", "0.00", "0.00", tie],
-      ["", "-30.00", "0.00", "0.00", "-30.00", no_rule],
-    ]
-  })
-}
-
-test "each unassigned line of the month can be listed" with scenarios {
-  with_tool(() => {
-    write_file("bill", "{bill_header}{mixed_lines}")
-    expect csv.rows(run_command("{command} --show unassigned").stdout, ',') == [
-      ["line", "account", "service", "resource", "tags", "cost", "covered_cost", "why_unassigned"],
-      ["3", "lab", "vm", "vm-2", "team=search", "0.0000125", "0", tie],
-      ["5", "prod", "db", "'=1+1", "", "-30", "0", no_rule],
-    ]
-  })
-}
-
 const good_row = "2026-12-01,2026-12-02,lab,vm,,,1"
-
-test "a bad line ends the list of unassigned lines, which are numbered as in the file"
-    with scenarios {
-  lines = """
-    2026-12-01,2026-12-02,prod,db,"two
-    lines",,1
-
-    2026-12-01,2026-12-02,prod,db,,,2
-    2026-12-01,2026-12-02,prod,db,,,?
-    2026-12-01,2026-12-02,prod,db,,,4
-    """
-  with_tool(() => {
-    write_file("bill", "{bill_header}{lines}")
-    run = run_command("{command} --show unassigned")
-    expect run.exit_code == 1 and run.stderr.starts_with("cloud-costs: bill:6: cost:")
-    expect csv.rows(run.stdout, ',').map(row => row[0]) == ["line", "2", "5"]
-  })
-}
 
 test "units that are too many to count stop the report" with scenarios {
   row = "2026-12-01,2026-12-02,lab,vm,,,0,,year,5e18\n"
@@ -320,21 +152,6 @@ test "units that are too many to count stop the report" with scenarios {
   with_tool(() => {
     write_file("plans", plans)
     expect_refusal("bill", "{full_header}{row}{row}", message, with_plans)
-  })
-}
-
-test "names and tags keep their case, and lose the spaces around them" with scenarios {
-  lines = """
-    2026-12-01,2026-12-02, lab ,vm,,,1
-    2026-12-01,2026-12-02,Lab,vm,,,2
-    2026-12-01,2026-12-02,Lab,vm,,Team=shop;team=Shop;team=shop=x,4
-    2026-12-01,2026-12-02,Lab,vm,, ; team = shop ;,8
-    """
-  with_tool(() => {
-    write_file("bill", "{bill_header}{lines}")
-    totals = csv.rows(run_command("{command} --show csv").stdout, ',')
-    expect totals[1..].map(row => (row[0], row[4]))
-      == [("shop", "8.00"), ("research", "1.00"), ("", "6.00")]
   })
 }
 
@@ -400,95 +217,12 @@ test "a line that ends at 23:59:59 fills its day" with scenarios {
 
 const web_owners = "rule,owner,tags\nweb-tag,web,team=web\nlog-tag,logging,app=logging\n"
 const web_plan = "plan,web,2026-11-01,2027-01-01,1464,1"  // 1.00 an hour, for 1 unit
-const list_header = "line,account,service,resource,tags,cost,covered_cost,why_unassigned"
 
 fn run_with_plans(view: Str, plan_rows: Str, lines: Str, rules: Str = web_owners) -> CommandResult {
   write_file("owners", rules)
   write_file("plans", "{plans_header}{plan_rows}")
   write_file("bill", "{full_header}{lines}")
   run_command("{with_plans} --show {view}")
-}
-
-test "the unassigned list has what covered lines cost, even if they started last month"
-    with scenarios {
-  lines = """
-    2026-12-01,2027-01-01,prod,compute,vm-1,,0,usage,plan,600
-    2026-11-30,2026-12-02,prod,compute,vm-2,,7,usage,plan,4
-    2026-12-01,2027-01-01,prod,storage,b-1,,1.50,,,
-    2026-11-30,2026-12-02,prod,storage,b-2,,9,,,
-    """
-  with_tool(() => {
-    run = run_with_plans("unassigned", web_plan, lines)
-    expect run.exit_code == 0
-    expect run.stdout.lines() == [
-      list_header,
-      `2,prod,compute,vm-1,,0,600,"no rule: account ""prod"", service ""compute"""`,
-      `3,prod,compute,vm-2,,0,2,"no rule: account ""prod"", service ""compute"""`,
-      `4,prod,storage,b-1,,1.5,0,"no rule: account ""prod"", service ""storage"""`,
-    ]
-  })
-}
-
-test "a covered cost is for the units in the month, to six places" with scenarios {
-  rules = """
-    rule,owner,account,service,tags
-    web-tag,web,,,team=web
-    lab,research,lab,,
-    gpus,vision,,gpu,
-    """
-  lines = """
-    2026-12-01,2027-02-01,prod,plans,,,1000,prepayment,plan,
-    2026-12-31,2027-01-02,lab,gpu,vm-1,,0.25,usage,plan,20
-    2026-12-05T09:00:00Z,2026-12-05T10:00:00Z,prod,compute,vm-2,,0,usage,plan,2
-    2026-12-01,2027-01-01,prod,compute,vm-3,team=web,0,usage,plan,744
-    """
-  with_tool(() => {
-    run = run_with_plans("unassigned", "plan,web,2026-12-01,2027-02-01,1000,3", lines, rules)
-    expect run.exit_code == 0
-    expect run.stdout.lines() == [
-      list_header,
-      `3,lab,gpu,vm-1,,0.25,2.240143,"claimed equally by rules ""lab"" and ""gpus"""`,
-      `4,prod,compute,vm-2,,0,0.448029,"no rule: account ""prod"", service ""compute"""`,
-    ]
-  })
-}
-
-test "an overdrawn hour doesn't lower a covered cost" with scenarios {
-  line = "2026-12-01T00:00:00Z,2026-12-01T01:00:00Z,prod,compute,vm-1,,0,usage,plan,2.5"
-  with_tool(() => {
-    run = run_with_plans("unassigned", web_plan, line)
-    expect run.exit_code == 0 and run.stderr.contains("draws more on plan than its units_per_hour")
-    expect run.stdout.lines() == [
-      list_header,
-      `2,prod,compute,vm-1,,0,2.5,"no rule: account ""prod"", service ""compute"""`,
-    ]
-  })
-}
-
-test "a covered cost is exact at the edges" with scenarios {
-  first_hour = "2026-12-01,2026-12-01T01:00:00Z"
-
-  // The commitment's term, price and units_per_hour, the line's period and units, and what's
-  // listed.
-  cases: List<(Text, Text, Text, List<Text>)> = [
-    ("{first_hour},1,1", first_hour, "0.0000005", ["7,0.000001"]),
-    ("{first_hour},1,1", first_hour, "0.000000499999999999", ["7,0"]),
-    ("{first_hour},1,1", first_hour, "0", ["7,0"]),
-    ("{first_hour},1e14,1e-18", first_hour, "9e18", ["7,9{"0".repeat(50)}"]),
-    // This month's line, whose units are all next month's.
-    ("2027-01-01,2027-01-02,24,1", "2026-12-31,2027-01-02", "24", ["7,0"]),
-    // Last month's line is listed for its units here, even free ones, and not without any.
-    ("2026-11-01,2027-01-01,0,1", "2026-11-30,2026-12-02", "4", ["0,0"]),
-    ("2026-11-01,2027-01-01,1464,1", "2026-11-30,2026-12-02", "0", []),
-    ("2026-11-01,2026-12-01,720,1", "2026-11-30,2026-12-02", "4", []),
-  ]
-  with_tool(() => {
-    for (plan, period, units, listed) in cases {
-      run = run_with_plans("unassigned", "plan,web,{plan}", "{period},prod,vm,,,7,,plan,{units}")
-      expect run.exit_code == 0
-      expect csv.rows(run.stdout, ',')[1..].map(row => row[5..7].join(",")) == listed
-    }
-  })
 }
 
 const totals_header = "team,direct,shared,unused_prepaid,total,why_unassigned\n"

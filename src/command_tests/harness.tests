@@ -10,6 +10,7 @@ pub const plans_header = "commitment,buyer,start,end,price,units_per_hour"
 pub const full_plans_header = "{plans_header},upfront"
 pub const usage_header = "platform,user,amount"
 pub const totals_header = "team,direct,shared,unused_prepaid,total,why_unassigned"
+pub const list_header = "line,account,service,resource,tags,cost,covered_cost,why_unassigned"
 
 pub const usual_owners = """
   rule,owner,account,service,resource,tags,note
@@ -21,26 +22,37 @@ pub const usual_owners = """
   log-tag,logging,,,,app=logging,
   """
 
-pub const good_row = "2026-12-01,2026-12-02,lab,vm,,,1"  // 1.00 for research
+pub const good_row = "2026-12-01,2026-12-02,lab,vm,,,1"       // 1.00 for research
+pub const web_plan = "plan,web,2026-11-01,2027-01-01,1464,1"  // 1.00 an hour, for 1 unit
+
+// Each of these teams owns the account that has its name.
+pub fn owners_of_accounts(teams: [Str]) -> Text {
+  "rule,owner,account\n" + teams.map(team => "r{team},{team},{team}\n").join("")
+}
 
 // The files on the machine. Each of the first four is named as its field is.
 pub data Files {
-  bill: [u8] = bill_header,
-  owners: Str = usual_owners,
-  plans: Str? = none,  // the commitments
-  usage: Str? = none,
-  others: [(Str, Str)] = [],  // each with its name
+  bill: Text = bill_header,
+  owners: Text = usual_owners,
+  plans: Text? = none,  // the commitments
+  usage: Text? = none,
+  others: List<(Text, Text)> = [],  // each with its name
+}
+
+// The rows of some commitments, and of a bill that has the columns for them.
+pub fn plan_files(plans: Str, lines: Str = "") -> Files {
+  Files { bill: "{full_bill_header}\n{lines}", plans: "{plans_header}\n{plans}" }
 }
 
 // Reports December 2026, with the commitments and the usage if there are any.
-pub fn Files.run(self, options: Str = "", bills: Str = "bill", input: Str = "") -> CommandResult {
+pub fn Files.run(self, options: Str = "", bills: Str = "bill", input: [u8] = []) -> CommandResult {
   var arguments = "{bills} --month 2026-12 --owners owners {options}"
   if @plans is not none { arguments += " --commitments plans" }
   if @usage is not none { arguments += " --usage usage" }
   @run_exactly(arguments, input)
 }
 
-pub fn Files.run_exactly(self, arguments: Str, input: Str = "") -> CommandResult {
+pub fn Files.run_exactly(self, arguments: Str, input: [u8] = []) -> CommandResult {
   var outcome = CommandResult {}
   scenarios.run(main.main, autostart: false, files: [("bill", @bill), ("owners", @owners)], () => {
     if @plans is some(plans) { scenarios.write_file("plans", plans) }

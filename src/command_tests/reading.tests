@@ -44,8 +44,8 @@ test "a damaged file stops the report, wherever the damage is" with scenarios {
     expect Files { bill: "{start}{row}" }.run() == refusal("bill:3: {message}")
   }
 
-  expect Files { bill: concat([start, [u8(255)], good_row]) }.run()
-    == refusal("bill:3: the data isn't valid UTF-8")
+  expect Files {}.run(bills: "-", input: concat([start, [u8(255)], good_row]))
+    == refusal("standard input:3: the data isn't valid UTF-8")
   expect Files { bill: "cost,{bill_header}\n" }.run()
     == refusal("bill:1: two columns have the same name")
 }
