@@ -37,44 +37,6 @@ const plans = """
   ended,shop,2025-01-01,2026-01-01,8760,2
   """
 
-test "commitments are spread, and the report leads from the bill to the spread cost"
-    with scenarios {
-  lines = """
-    2026-12-01,2027-12-01,prod,plans,,team=shop,8760,prepayment,year,
-    2026-12-01,2027-01-01,prod,vm,,team=search,10,usage,year,1116
-    2026-12-01,2026-12-02,prod,vm,,team=shop,0,,ending,12
-    """
-  expected = """
-    Cloud costs for 2026-12
-
-    Team         Direct  Shared  Unused prepaid   Total
-    search       568.00    0.00            0.00  568.00
-    shop           6.00    0.00          186.00  192.00
-
-    All teams    574.00    0.00          186.00  760.00
-    Unassigned     0.00    0.00           18.00   18.00
-    Spread cost  574.00    0.00          204.00  778.00
-
-    Unassigned  Lines  First line  Why
-         18.00                     unused part of commitment "ending", which has no buyer
-
-    Commitment  Buyer    Used  Unused  This month
-    year        shop   558.00  186.00      744.00
-    ending               6.00   18.00       24.00
-
-    Billed                           8,770.00
-    Less prepayments                -8,760.00
-    Plus this month of commitments     768.00
-    Spread cost                        778.00
-
-    """
-  with_tool(() => {
-    write_file("plans", plans)
-    write_file("bill", "{full_header}{lines}")
-    expect run_command(with_plans) == CommandResult { stdout: expected }
-  })
-}
-
 test "a short bill, a missing purchase and an overdrawn hour each get a warning" with scenarios {
   expected = """
     cloud-costs: warning: the bill doesn't span the month, and commitments count as unused where it's silent
@@ -91,69 +53,11 @@ test "a short bill, a missing purchase and an overdrawn hour each get a warning"
   })
 }
 
-test "a line that doesn't fit the commitments stops the report" with scenarios {
-  with_tool(() => {
-    write_file("plans", plans)
-    for (cells, message) in [
-      ("usage,other,1", "the commitment other isn't among the --commitments"),
-      ("prepayment,other,", "the commitment other isn't among the --commitments"),
-      ("usage,ended,1", "the line is outside the term of the commitment ended"),
-      ("usage,year,", "usage needs both commitment and covered_units, or neither"),
-      ("usage,,1", "usage needs both commitment and covered_units, or neither"),
-      ("prepayment,,", "a prepayment needs a commitment, and no covered_units"),
-      ("prepayment,year,1", "a prepayment needs a commitment, and no covered_units"),
-      ("fee,other,", "the commitment other isn't among the --commitments"),
-      ("fee,,", "a fee needs a commitment, and no covered_units"),
-      ("fee,year,1", "a fee needs a commitment, and no covered_units"),
-      ("usage,year,-1", `covered_units: expected 0 or more, but found "-1"`),
-      ("upfront,year,", `kind: expected usage, prepayment or fee, but found "upfront"`),
-    ] {
-      bill = "{full_header}2026-12-01,2026-12-02,lab,vm,,,5,{cells}"
-      expect_refusal("bill", bill, "bill:2: {message}", with_plans)
-    }
-  })
-}
-
-test "a commitment that can't be understood stops the report" with scenarios {
-  with_tool(() => {
-    for (row, message) in [
-      ("b,,2026-12-01,2026-12-01,1,1", "the term has to end after it starts"),
-      (
-        "b,,2026-12-01T00:30:00Z,2027-01-01,1,1",
-        `start: expected a whole hour in UTC, but found "2026-12-01T00:30:00Z"`,
-      ),
-      (
-        "b,,2026-12-01,2027-01-01,-1,1",
-        `price: expected 0 or more in whole cents, below 10^15, but found "-1"`,
-      ),
-      ("b,,2026-12-01,2027-01-01,1,0", `units_per_hour: expected a number above 0, but found "0"`),
-      (
-        "b,,2026-12-01,2027-01-01T00:30:00Z,1,1",
-        `end: expected a whole hour in UTC, but found "2027-01-01T00:30:00Z"`,
-      ),
-      (",,2026-12-01,2027-01-01,1,1", "commitment: can't be blank"),
-      ("a,,2026-12-01,2027-01-01,1,1", "there's already a commitment named a"),
-    ] {
-      contents = "{plans_header}a,,2026-01-01,2027-01-01,1,1\n{row}"
-      expect_refusal("plans", contents, "plans:3: {message}", with_plans)
-    }
-  })
-}
-
 const with_usage = "bill --month 2026-12 --owners owners --usage usage"
 
 const no_rule = `no rule: account "prod", service "db"`
 
 const good_row = "2026-12-01,2026-12-02,lab,vm,,,1"
-
-test "units that are too many to count stop the report" with scenarios {
-  row = "2026-12-01,2026-12-02,lab,vm,,,0,,year,5e18\n"
-  message = "bill:3: the units that year covers add up to 10^19 or more"
-  with_tool(() => {
-    write_file("plans", plans)
-    expect_refusal("bill", "{full_header}{row}{row}", message, with_plans)
-  })
-}
 
 test "a bill that keeps the cloud's names for the commitment columns gets a warning"
     with scenarios {
@@ -163,55 +67,6 @@ test "a bill that keeps the cloud's names for the commitment columns gets a warn
     write_file("bill", bill)
     expect run_command(with_plans).stderr
       == "cloud-costs: warning: no line has covered_units of old, so it all counts as unused\n"
-  })
-}
-
-const may_be_new =
-  "so this month's prepayment for it may be a new purchase, which needs a name of its own"
-
-test "a renewal that's missing from the commitments gets a warning" with scenarios {
-  renewal = "2026-12-01,2027-12-01,prod,plans,,,8760,prepayment,old,"
-  with_tool(() => {
-    write_file("plans", "{plans_header}old,shop,2025-12-01,2026-12-01,8760,2")
-    write_file("bill", "{full_header}{renewal}\n{good_row},,,")
-    expect run_command(with_plans).stderr == warned([
-      "old is prepaid after its term, so a renewal may be missing",
-      "old started in 2025-12, {may_be_new}",
-    ])
-  })
-}
-
-// Returns each team and its total. The commitment costs 1.00 a minute, for a unit a minute.
-fn totals_by_the_minute(term: Str, price: Int, lines: Str) -> List<(Text, Text)> {
-  write_file("plans", "{plans_header}plan,buyer,{term},{price},60")
-  write_file("bill", "{full_header}{lines}")
-  csv.rows(run_command("{with_plans} --show csv").stdout, ',')[1..].map(row => (row[0], row[4]))
-}
-
-test "lines that change over in mid-hour can use all of a commitment" with scenarios {
-  lines = """
-    2026-12-01T00:00:00Z,2026-12-01T00:50:00Z,,vm,,team=shop,0,,plan,50
-    2026-12-01T00:50:00Z,2026-12-01T02:00:00Z,,vm,,team=search,0,,plan,70
-    """
-  with_tool(() => {
-    expect totals_by_the_minute("2026-12-01,2026-12-01T02:00:00Z", 120, lines)
-      == [("search", "70.00"), ("shop", "50.00")]
-  })
-}
-
-test "a line that runs for the month's last minute isn't charged for the idle ones before it"
-    with scenarios {
-  line = "2026-12-31T23:59:00Z,2027-01-01T01:00:00Z,,vm,,team=shop,0,,plan,61"
-  with_tool(() => {
-    expect totals_by_the_minute("2026-12-31T23:00:00Z,2027-01-01T01:00:00Z", 120, line)
-      == [("buyer", "59.00"), ("shop", "1.00")]
-  })
-}
-
-test "a line that ends at 23:59:59 fills its day" with scenarios {
-  line = "2026-12-01,2026-12-01T{each("23:59:59", "23:59:59.999")}Z,,vm,,team=shop,0,,plan,1440"
-  with_tool(() => {
-    expect totals_by_the_minute("2026-12-01,2026-12-02", 1440, line) == [("shop", "1440.00")]
   })
 }
 
@@ -353,166 +208,6 @@ test "a team is warned of once, even if it pays nothing, until it has a rule" wi
 
     write_file("owners", "{web_owners}data-tag,data,team=data")
     expect run_command(arguments) == CommandResult { stdout: before.stdout }
-  })
-}
-
-const upfront_header = "commitment,buyer,start,end,price,units_per_hour,upfront\n"
-
-test "an upfront is in whole cents, from 0 to the price" with scenarios {
-  upfront = each("8760.01", "-0.01", "0.005", "half", "NULL")
-  plan = "plan,logging,2026-06-01,2027-06-01,8760,1,{upfront}"
-  message = "plans:2: upfront: expected whole cents from 0 to the price, but found \"{upfront}\""
-  with_tool(() => expect_refusal("plans", "{upfront_header}{plan}", message, with_plans))
-}
-
-// Web uses all of the plan's December, and `payments` are the bill's other lines.
-fn run_with_payments(view: Str, plan: Str, payments: Str) -> CommandResult {
-  used = "2026-12-01T00:00:00Z,2027-01-01T00:00:00Z,prod,compute,vm-1,team=web,0,usage,plan,744"
-  write_file("owners", web_owners)
-  write_file("plans", "{upfront_header}{plan}")
-  write_file("bill", "{full_header}{used}\n{payments}")
-  run_command("{with_plans} --show {view}")
-}
-
-test "prepayments are compared with the upfront, which is the whole price if it's blank"
-    with scenarios {
-  cases: List<(Text, Text, Text?)> = [
-    ("500", "500.00", none),
-    ("500", "744.00", "500.00"),
-    ("0", "0.00", none),
-    ("0", "0.01", "0.00"),
-    ("744", "744.00", none),
-    ("", "744.00", none),
-    ("", "500.00", "744.00"),
-  ]
-  with_tool(() => {
-    for (upfront, paid, shown) in cases {
-      plan = "plan,web,2026-12-01,2027-01-01,744,1,{upfront}"
-      run = run_with_payments("csv", plan, "2026-12-01,2027-01-01,,,,,{paid},prepayment,plan,")
-      expect run.stdout == "{totals_header}web,744.00,0.00,0.00,744.00,\n"
-      expect match shown {
-        some(due) => run.stderr.contains(
-          "plan is due {due} up front, but this month's prepayment lines for it come to {paid}\n"
-        )
-        none => not run.stderr.contains("prepayment")
-      }
-    }
-  })
-}
-
-test "a missing prepayment's warning doesn't call the upfront the commitment's cost"
-    with scenarios {
-  plan = "plan,web,2026-12-01,2027-01-01,744,1,500"
-  with_tool(() => {
-    expect run_with_payments("csv", plan, fee_lines(["244"])) == CommandResult {
-      stdout: "{totals_header}web,744.00,0.00,0.00,744.00,\n",
-      stderr: warned([
-        "plan is due 500.00 up front, but this month's prepayment lines for it come to 0.00",
-      ]),
-    }
-  })
-}
-
-test "prepayments for an earlier month's commitment get one warning, and change no figure"
-    with scenarios {
-  renewal = "2026-12-31,2028-01-01,a,plans,,"
-  warning = "plan started in 2026-01, {may_be_new}"
-  cases: List<(List<Text>, List<Text>)> = [
-    (["8760"], [warning]),
-    (["4380", "4380"], [warning]),
-    (["8760", "-8760"], [warning]),
-    (["0"], [warning]),
-    (
-      ["5"],
-      [
-        warning,
-        "plan is due 8,760.00 up front, but this month's prepayment lines for it come to 5.00",
-      ],
-    ),
-  ]
-  with_tool(() => {
-    for (amounts, messages) in cases {
-      payments = amounts.map(amount => "{renewal},{amount},prepayment,plan,\n").join("")
-      expect run_with_payments("csv", "plan,web,2026-01-01,2027-01-01,8760,1,", payments)
-        == CommandResult {
-          stdout: "{totals_header}web,744.00,0.00,0.00,744.00,\n",
-          stderr: warned(messages),
-        }
-    }
-  })
-}
-
-test "a payment may be a new purchase by the months, in UTC, in which it and its commitment start"
-    with scenarios {
-  // The commitment's start, the payment's start and kind, and the month that's warned of.
-  cases: List<(Text, Text, Text, Text?)> = [
-    ("2026-11-30T23:00:00Z", "2026-12-01", "prepayment", "2026-11"),
-    ("2026-12-01T00:00:00+01:00", "2026-12-31T23:59:59Z", "prepayment", "2026-11"),
-    ("1969-12-31T23:00:00Z", "2026-12-01", "prepayment", "1969-12"),
-    ("0000-01-01", "2026-12-01", "prepayment", "0000-01"),
-    ("2026-12-01", "2026-12-31", "prepayment", none),
-    ("2026-11-01", "2026-11-30T23:59:59Z", "prepayment", none),
-    ("2026-11-01", "2027-01-01", "prepayment", none),
-    ("2026-11-01", "2026-12-01", "fee", none),
-  ]
-  with_tool(() => {
-    for (start, paid, kind, month) in cases {
-      plan = "plan,web,{start},2027-06-01,1,1,"
-      run = run_with_payments("csv", plan, "{paid},2027-06-01,,,,,1,{kind},plan,")
-      expect run.exit_code == 0
-      expect match month {
-        some(started) => run.stderr == warned(["plan started in {started}, {may_be_new}"])
-        none => not run.stderr.contains("started in")
-      }
-    }
-  })
-}
-
-const monthly_plan = "plan,logging,2026-06-01,2027-06-01,8760,1,0"  // 744.00 is due in December
-
-fn fee_lines(amounts: [Text]) -> Text {
-  amounts.map(amount => "2026-12-01,2027-01-01,prod,plans,,team=web,{amount},fee,plan,\n").join("")
-}
-
-test "fees are charged to nobody, and get a warning if they're over a cent from what's due"
-    with scenarios {
-  cases: List<(List<Text>, Text?)> = [
-    (["744"], none),
-    (["720"], "720.00"),
-    (["730"], "730.00"),  // a twelfth of the price
-    ([], "0.00"),
-    (["743.985"], none),
-    (["743.984"], "743.98"),
-    (["372.007", "372.007"], none),
-    (["800", "-55.985"], "744.02"),
-  ]
-  with_tool(() => {
-    for (amounts, shown) in cases {
-      warning = shown.map(sum => warned([
-        "plan is due 744.00 in fees, but this month's fee lines for it come to {sum}",
-      ]))
-      expect run_with_payments("csv", monthly_plan, fee_lines(amounts)) == CommandResult {
-        stdout: "{totals_header}web,744.00,0.00,0.00,744.00,\n",
-        stderr: warning else "",
-      }
-    }
-  })
-}
-
-test "the report takes off fees just when a fee line starts in the month" with scenarios {
-  expected = """
-    Billed                           744.00
-    Less prepayments                   0.00
-    Less commitment fees            -744.00
-    Plus this month of commitments   744.00
-    Spread cost                      744.00
-
-    """
-  earlier = "2026-11-15,2026-12-15,,,,,720,fee,plan,"
-  with_tool(() => {
-    expect run_with_payments("report", monthly_plan, fee_lines(["744"])).stdout.ends_with(expected)
-    expect run_with_payments("report", monthly_plan, fee_lines(["0"])).stdout.contains("fees")
-    expect not run_with_payments("report", monthly_plan, earlier).stdout.contains("fees")
   })
 }
 

@@ -25,6 +25,9 @@ pub const usual_owners = """
 pub const good_row = "2026-12-01,2026-12-02,lab,vm,,,1"       // 1.00 for research
 pub const web_plan = "plan,web,2026-11-01,2027-01-01,1464,1"  // 1.00 an hour, for 1 unit
 
+// It has an upfront of 0, so 744.00 is due in fees for December.
+pub const monthly_plan = "plan,logging,2026-06-01,2027-06-01,8760,1,0"
+
 // Each of these teams owns the account that has its name.
 pub fn owners_of_accounts(teams: [Str]) -> Text {
   "rule,owner,account\n" + teams.map(team => "r{team},{team},{team}\n").join("")
@@ -40,8 +43,8 @@ pub data Files {
 }
 
 // The rows of some commitments, and of a bill that has the columns for them.
-pub fn plan_files(plans: Str, lines: Str = "") -> Files {
-  Files { bill: "{full_bill_header}\n{lines}", plans: "{plans_header}\n{plans}" }
+pub fn plan_files(plans: Str, lines: Str = "", header: Str = plans_header) -> Files {
+  Files { bill: "{full_bill_header}\n{lines}", plans: "{header}\n{plans}" }
 }
 
 // Reports December 2026, with the commitments and the usage if there are any.
