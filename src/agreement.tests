@@ -142,7 +142,7 @@ fn report(world: World, bill: Bill, found: Model) -> Rows {
     + reconciliation(world, found)
 }
 
-// The cells that aren't blank. The examples in main.tests check how they line up.
+// The cells that aren't blank. The other tests of the command check how they line up.
 fn cells_of(printed: Str) -> Rows {
   printed.lines().filter(line => not line.is_empty()).map(line => {
     line.split_text("  ").filter(cell => not cell.is_blank()).map(cell => Text(cell.trim()))
