@@ -12,6 +12,14 @@ pub const usage_header = "platform,user,amount"
 pub const totals_header = "team,direct,shared,unused_prepaid,total,why_unassigned"
 pub const list_header = "line,account,service,resource,tags,cost,covered_cost,why_unassigned"
 
+pub const focus_header = "ChargePeriodStart,ChargePeriodEnd,SubAccountId,ServiceName,ResourceId,"
+  + "Tags,BilledCost,BillingCurrency,ChargeCategory"
+
+pub const focus_commitment_columns =
+  "ChargeFrequency,CommitmentDiscountId,CommitmentDiscountStatus,CommitmentDiscountQuantity"
+
+pub const full_focus_header = "{focus_header},{focus_commitment_columns}"
+
 pub const usual_owners = """
   rule,owner,account,service,resource,tags,note
   shop-tag,shop,,,,team=shop,
@@ -22,7 +30,9 @@ pub const usual_owners = """
   log-tag,logging,,,,app=logging,
   """
 
-pub const good_row = "2026-12-01,2026-12-02,lab,vm,,,1"       // 1.00 for research
+pub const december = "2026-12-01T00:00:00Z,2027-01-01T00:00:00Z"  // a start and an end
+pub const web_json = `"{""team"":""web""}"`  // the tag team=web, as a cell of FOCUS
+pub const good_row = "2026-12-01,2026-12-02,lab,vm,,,1"  // 1.00 for research
 pub const web_plan = "plan,web,2026-11-01,2027-01-01,1464,1"  // 1.00 an hour, for 1 unit
 
 // It has an upfront of 0, so 744.00 is due in fees for December.

@@ -1,7 +1,10 @@
 // A bill in several files, and the warning about a copy.
 import csv
 import server/scenarios { CommandResult }
-import ./harness { Files, bill_header, good_row, owners_of_accounts, refusal, totals, warned }
+import ./harness {
+  Files, bill_header, december, full_focus_header, full_plans_header, good_row, monthly_plan,
+  owners_of_accounts, refusal, totals, warned, web_json,
+}
 
 test "parts are read in order, each by its own header, and their lines are named as in an error"
     with scenarios {
@@ -92,4 +95,22 @@ test "first lines are the same just when their times, names, tags and cost are" 
     run = Files { others: [("one", one), ("two", "{bill_header}\n{lines}")] }.run(bills: "one two")
     expect run.exit_code == 0 and run.stderr.count(copy_warning("two", "one")) == Int(is_same)
   }
+}
+
+test "rows for unused commitment are passed over in looking for a part's first line"
+    with scenarios {
+  unused = "{full_focus_header}\n{december},prod,plans,plan,,0,USD,Usage,,plan,Unused,1\n"
+  files = Files {
+    plans: "{full_plans_header}\n{monthly_plan}",
+    others: [
+      ("a", "{unused}{december},prod,vm,NULL,{web_json},5,USD,Usage,,,,"),
+      ("b", "{unused}{december},prod,vm,NULL,{web_json},6,USD,Usage,,,,"),
+      ("c", unused),
+      ("d", "{bill_header}\n{december},prod,vm,,team=web,6"),
+    ],
+  }
+
+  warnings = files.run(bills: "a b c d").stderr.lines()
+  expect warnings.filter(warning => warning.contains("copy"))
+    == warned([copy_warning("d", "b")]).lines()
 }

@@ -3,8 +3,8 @@
 import time
 import server/scenarios { CommandResult }
 import ./harness {
-  Files, bill_header, good_row, plan_files, plans_header, totals, usage_header, usual_owners,
-  warned, web_plan,
+  Files, bill_header, december, focus_header, good_row, plan_files, plans_header, totals,
+  usage_header, usual_owners, warned, web_json, web_plan,
 }
 
 test "a short bill, a missing purchase and an overdrawn hour each get a warning" with scenarios {
@@ -44,6 +44,25 @@ test "other months' costs are summed and rounded once, unless the sum is too lar
       stderr: warned(["left out {message}"]),
     }
   }
+}
+
+test "a late correction's cost is warned of, and charged when its month is run with both bills"
+    with scenarios {
+  november = "2026-11-01,2026-12-01,a,vm,NULL,{web_json}"
+  bill = """
+    {focus_header}
+    {december},a,vm,NULL,{web_json},100,USD,Usage
+    {november},5000.004,USD,Usage
+    2026-10-01,2026-11-01,b,vm,NULL,NULL,-199.996,USD,Credit
+    """
+  files = Files { bill, others: [("earlier", "{focus_header}\n{november},70,USD,Usage")] }
+  expect files.run("--show csv") == CommandResult {
+    stdout: totals(["web,100.00,0.00,0.00,100.00,"]),
+    stderr: warned(["left out 2 lines of other months, costing 4,800.01"]),
+  }
+
+  again = files.run_exactly("earlier bill --month 2026-11 --owners owners --show csv")
+  expect again.exit_code == 0 and again.stdout == totals(["web,5070.00,0.00,0.00,5070.00,"])
 }
 
 test "a bill that keeps the cloud's names for the commitment columns gets a warning"
