@@ -1,7 +1,7 @@
 // Small made-up months, and their files.
 import random { Rng }
 import time
-import server/scenarios { write_file }
+import ./harness { Files, full_bill_header, full_focus_header, full_plans_header, usage_header }
 
 // With so few values, rules often tie and platforms often form loops.
 pub type Word = x | y
@@ -102,12 +102,6 @@ fn World.period(self, hours: [Int], starts_late: Bool = false, ends_early: Bool 
   "{time.format(start)},{time.format(end)}"
 }
 
-const own_header = "start,end,account,service,resource,tags,cost,kind,commitment,covered_units\n"
-
-const focus_header = "ChargePeriodStart,ChargePeriodEnd,SubAccountId,ServiceName,ResourceId,Tags,"
-  + "BilledCost,BillingCurrency,ChargeCategory,ChargeFrequency,CommitmentDiscountId,"
-  + "CommitmentDiscountStatus,CommitmentDiscountQuantity\n"
-
 fn World.own_row(self, line: Line) -> Text {
   kind: Text = match line.kind {
     :covered(name, units) if not @covered_hours(line, name).is_empty() =>
@@ -158,7 +152,7 @@ pub data Bill {
 
 pub fn World.whole_bill(self) -> Bill {
   var bill = Bill { places: List.filled_by(@lines.size, at => "{at + 2}") }
-  bill.files["bill"] = own_header + @lines.map(line => @own_row(line)).join("")
+  bill.files["bill"] = "{full_bill_header}\n" + @lines.map(line => @own_row(line)).join("")
   bill
 }
 
@@ -170,7 +164,7 @@ pub fn World.bill_in_parts(self, seed: u64) -> Bill {
     List.filled_by(rng.between(1, 3), _ => rng.between(0, @lines.size)).sorted() + [@lines.size]
   for at, end in ends {
     is_focus = rng.chance(0.7)
-    var rows: List<Text> = [if is_focus { focus_header } else { own_header }]
+    var rows: List<Text> = [if is_focus { "{full_focus_header}\n" } else { "{full_bill_header}\n" }]
     lines = @lines[bill.places.size..end]
     if lines.first() is some(first) { bill.first_lines.push(("part{at}", first)) }
     for line in lines {
@@ -190,13 +184,13 @@ pub fn World.bill_in_parts(self, seed: u64) -> Bill {
   bill
 }
 
-pub fn write_files(world: World, bill: Bill) {
+pub fn files(world: World, bill: Bill) -> Files {
   var owners = "rule,owner,account,service,resource,tags\n"
   for number, rule in world.rules {
     owners += "{number},{rule.owner.name},{rule.traits.cells().join(",")}\n"
   }
 
-  var plans = "commitment,buyer,start,end,price,units_per_hour,upfront\n"
+  var plans = "{full_plans_header}\n"
   for name in PlanName.all {
     plan = world.plans[Int(name)]
     plans += "{name.name},{plan.buyer?.name else ""},{world.period(plan.hours())},"
@@ -204,16 +198,12 @@ pub fn write_files(world: World, bill: Bill) {
     plans += if plan.fifths_upfront is none { "\n" } else { "{plan.upfront()}e-2\n" }
   }
 
-  var usage = "platform,user,amount\n"
+  var usage = "{usage_header}\n"
   for use in world.usage {
     usage += "{use.platform.name},{use.user.name},{use.amount}\n"
   }
 
-  for (name, text) in [("owners", owners), ("plans", plans), ("usage", usage)] {
-    write_file(name, text)
-  }
-
-  for name, text in bill.files { write_file(name, text) }
+  Files { owners, plans, usage, others: bill.files.map((name, text) => (name, text)) }
 }
 
 fn pick<T: Copy>(edit rng: Rng, choices: [T]) -> T { choices[rng.below(choices.size)] }

@@ -1,7 +1,7 @@
 // Compares all that the command prints, in each of its views, with what the model says it should.
 import csv
-import server/scenarios { run_command }
-import ./main
+import server/scenarios
+import ./harness { list_header, totals_header, warned }
 import ./model { Figures, Model, Party }
 import ./worlds {
   Bill, Kind, Line, Owner, Plan, PlanName, Platform, Rule, Small, Traits, Use, Word, World,
@@ -20,7 +20,7 @@ fn Figures.columns(self) -> List<Int> { [@direct, @shared, @unused, @total()] }
 fn Model.spread_cost(self) -> Int { @billed + @plans.sum(plan => plan.cost) }
 
 fn totals_csv(found: Model) -> Rows {
-  var rows: Rows = [["team", "direct", "shared", "unused_prepaid", "total", "why_unassigned"]]
+  var rows: Rows = csv.rows(totals_header, ',')
   for party in found.parties() {
     (team, why) = if party.is_unassigned {
       (Text(""), party.label)
@@ -45,9 +45,7 @@ fn charges(world: World) -> List<(Int, Line, Party)> {
 }
 
 fn unassigned_csv(world: World, bill: Bill) -> Rows {
-  var rows: Rows = [
-    ["line", "account", "service", "resource", "tags", "cost", "covered_cost", "why_unassigned"],
-  ]
+  var rows: Rows = csv.rows(list_header, ',')
   for at, line in world.lines {
     party = model.party_of(line, world.rules)
     covered = model.covered_millionths(world, line)
@@ -284,30 +282,27 @@ fn check_teams_are_known(totals: Rows, rules: [Rule], stderr: Str) {
   }
 }
 
-const options = "--month 2026-12 --owners owners --commitments plans --usage usage"
-
 fn check(world: World) { check_bill(world, world.whole_bill()) }
 
 fn check_bill(world: World, bill: Bill, overhead: Owner? = none) {
   found = Model.of(world, overhead)
   expect found.books.values().sum(figures => figures.total()) == found.spread_cost()
-  stderr = warnings(world, bill, found).map(warning => "cloud-costs: warning: {warning}\n").join("")
+  stderr = warned(warnings(world, bill, found))
 
-  scenarios.run(main.main, autostart: false, () => {
-    worlds.write_files(world, bill)
-    views = ["csv", "unassigned", "report"]
-    var command = "{bill.files.keys().join(" ")} {options}"
-    if overhead is some(owner) { command += " --overhead {owner.name}" }
-    runs = views.map(view => run_command("{command} --show {view}"))
-    totals = csv.rows(runs[0].stdout, ',')
-    list = csv.rows(runs[1].stdout, ',')
-    check_teams_are_known(totals, world.rules, runs[0].stderr)
-    for run in runs { expect run.exit_code == 0 and run.stderr == stderr }
-    check_list_adds_up(list, totals, found.plans.any(plan => plan.is_overdrawn))
-    expect totals == totals_csv(found)
-    expect list == unassigned_csv(world, bill)
-    expect cells_of(runs[2].stdout) == report(world, bill, found)
+  files = worlds.files(world, bill)
+  options = overhead.map(owner => "--overhead {owner.name}") else ""
+  runs = ["csv", "unassigned", "report"].map(view => {
+    files.run("{options} --show {view}", bills: bill.files.keys().join(" "))
   })
+
+  totals = csv.rows(runs[0].stdout, ',')
+  list = csv.rows(runs[1].stdout, ',')
+  check_teams_are_known(totals, world.rules, runs[0].stderr)
+  for run in runs { expect run.exit_code == 0 and run.stderr == stderr }
+  check_list_adds_up(list, totals, found.plans.any(plan => plan.is_overdrawn))
+  expect totals == totals_csv(found)
+  expect list == unassigned_csv(world, bill)
+  expect cells_of(runs[2].stdout) == report(world, bill, found)
 }
 
 test "the command agrees with the model" (world: World) with scenarios { check(world) }
@@ -372,14 +367,8 @@ test "how commitments are paid for changes nobody's costs" (seed: u64) with scen
   var unpaid = World { ..world, lines: world.lines.filter(line => not line.is_payment()) }
   for edit plan in unpaid.plans { plan.fifths_upfront = none }
 
-  scenarios.run(main.main, autostart: false, () => {
-    runs = [world, unpaid].map(each_world => {
-      worlds.write_files(each_world, each_world.whole_bill())
-      run_command("bill {options} --show csv")
-    })
-
-    expect runs[0].exit_code == 0 and runs[0].stdout == runs[1].stdout
-  })
+  runs = [world, unpaid].map(it => worlds.files(it, it.whole_bill()).run("--show csv"))
+  expect runs[0].exit_code == 0 and runs[0].stdout == runs[1].stdout
 }
 
 // Generated worlds seldom have platforms that all cost something and use each other. These do.
