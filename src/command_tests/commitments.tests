@@ -1,7 +1,7 @@
 // Spreading commitments over their hours. Paying for them is in payments.tests.
 import csv
 import server/scenarios { CommandResult }
-import ./harness { Files, plan_files, refusal }
+import ./harness { Files, owners_of_accounts, plan_files, refusal, totals }
 
 // These cost 1.00 an hour, for 2 units.
 const plans = """
@@ -70,6 +70,36 @@ test "a line that ends at 23:59:59 fills its day" with scenarios {
   plan = "plan,buyer,2026-12-01,2026-12-02,1440,60"
   line = "2026-12-01,2026-12-01T{each("23:59:59", "23:59:59.999")}Z,,vm,,team=shop,0,,plan,1440"
   expect team_totals(plan_files(plan, line)) == [("shop", "1440.00")]
+}
+
+test "a line that runs into the next month has its cost here, and only this month's units"
+    with scenarios {
+  lines = """
+    2026-12-31,2026-12-31T11:59:59Z,b,vm,,,0,,plan,12
+    2026-12-31T23:30:00Z,2027-01-01T01:00:00Z,c,vm,,,2,,plan,1.5
+    """
+  owners = owners_of_accounts(["a", "b", "c"])
+  run = Files { ..plan_files("plan,a,2026-12-31,2027-01-02,48,1", lines), owners }.run("--show csv")
+  expect run.exit_code == 0 and run.stderr.contains("plan is due 48.00 up front")
+  expect run.stdout
+    == totals(["b,12.00,0.00,0.00,12.00,", "a,0.00,0.00,11.50,11.50,", "c,2.50,0.00,0.00,2.50,"])
+}
+
+test "an overdrawn hour costs only its price, which its users share" with scenarios {
+  lines = """
+    2026-12-01,2026-12-01T01:00:00Z,a,vm,,,0,,plan,6
+    2026-12-01,2026-12-01T01:00:00Z,b,vm,,,0,,plan,2
+    """
+  owners = owners_of_accounts(["a", "b"])
+  run = Files { ..plan_files("plan,,2026-11-01,2027-01-01,1464,1", lines), owners }.run(
+    "--show csv"
+  )
+  expect run.exit_code == 0 and run.stderr.contains("draws more on plan than its units_per_hour")
+  expect run.stdout == totals([
+    "a,0.75,0.00,0.00,0.75,",
+    "b,0.25,0.00,0.00,0.25,",
+    `,0.00,0.00,743.00,743.00,"unused part of commitment ""plan"", which has no buyer"`,
+  ])
 }
 
 test "a line that doesn't fit the commitments stops the report" with scenarios {

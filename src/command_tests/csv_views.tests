@@ -1,7 +1,7 @@
 // --show csv and --show unassigned.
 import csv
-import server/scenarios
-import ./harness { Files, bill_header, list_header, plan_files, web_plan }
+import server/scenarios { CommandResult }
+import ./harness { Files, bill_header, list_header, plan_files, refusal, totals, web_plan }
 
 const mixed_bill = """
   {bill_header}
@@ -21,6 +21,23 @@ test "the totals can be printed as CSV" with scenarios {
     ["", "0.00", "0.00", "0.00", "0.00", tie],
     ["", "-30.00", "0.00", "0.00", "-30.00", no_rule],
   ]
+}
+
+test "spare cents go by name, and a name that looks like a formula is escaped" with scenarios {
+  owners = "rule,owner,account\nrc,c,c\nrb,b,b\npay,@acme/pay,pay\n"
+  bill = """
+    {bill_header}
+    2026-12-01,2027-01-01,c,vm,,,10.005
+    2026-12-01,2027-01-01,b,vm,,,10.005
+    2026-12-01,2027-01-01,pay,vm,,,10.005
+    """
+  expect Files { bill, owners }.run("--show csv") == CommandResult {
+    stdout: totals([
+      `"'@acme/pay","10.01","0.00","0.00","10.01",""`,
+      "b,10.01,0.00,0.00,10.01,",
+      "c,10.00,0.00,0.00,10.00,",
+    ]),
+  }
 }
 
 test "each unassigned line of the month can be listed" with scenarios {
@@ -45,6 +62,15 @@ test "a bad line ends the list of unassigned lines, which are numbered as in the
   run = Files { bill }.run("--show unassigned")
   expect run.exit_code == 1 and run.stderr.starts_with("cloud-costs: bill:6: cost:")
   expect csv.rows(run.stdout, ',').map(row => row[0]) == ["line", "2", "5"]
+}
+
+test "the list has a header just when the first part can be opened" with scenarios {
+  missing = refusal(`"gone": no such file or folder`)
+  expect Files { bill: mixed_bill }.run("--show unassigned", bills: "gone bill") == missing
+  expect Files {}.run("--show unassigned", bills: "bill gone")
+    == CommandResult { ..missing, stdout: "{list_header}\n" }
+  expect Files { bill: "" }.run("--show unassigned")
+    == CommandResult { ..refusal("bill:1: expected a header row"), stdout: "{list_header}\n" }
 }
 
 test "the unassigned list has what covered lines cost, even if they started last month"

@@ -1,8 +1,8 @@
 // --overhead.
 import server/scenarios { CommandResult }
 import ./harness {
-  Files, bill_header, december, full_focus_header, full_plans_header, owners_of_accounts, totals,
-  usage_header, wrong_command,
+  Files, bill_header, december, full_focus_header, full_plans_header, owners_of_accounts,
+  plan_files, totals, usage_header, wrong_command,
 }
 
 const owners = owners_of_accounts(["web", "data", "ml", "logs"]) + "payer,central,payer"
@@ -83,6 +83,18 @@ test "a team's total includes its platforms and its unused commitment" with scen
   usage = "{usage_header}\nlogs,web,3\nlogs,data,2\nlogs,ml,1"
   expect Files { bill, owners, plans, usage }.run("--overhead central")
     == CommandResult { stdout: expected }
+}
+
+test "the overhead's unused commitment reaches the teams as unused" with scenarios {
+  lines = """
+    {december},web,vm,,,0,,plan,372
+    {december},data,db,,,124,,,
+    {december},payer,support,,,100,,,
+    """
+  files = Files { ..plan_files("plan,central,2026-11-01,2027-01-01,1464,1", lines), owners }
+  expect files.run(as_csv) == CommandResult {
+    stdout: totals(["web,372.00,75.00,279.00,726.00,", "data,124.00,25.00,93.00,242.00,"]),
+  }
 }
 
 test "a team whose total is 0 or less takes no part" with scenarios {

@@ -1,7 +1,7 @@
 // Whose each line is.
 import csv
 import server/scenarios { CommandResult }
-import ./harness { Files, bill_header, refusal, warned }
+import ./harness { Files, bill_header, refusal, totals, warned }
 
 test "each line goes to its owner, or is explained" with scenarios {
   bill = """
@@ -33,6 +33,33 @@ test "each line goes to its owner, or is explained" with scenarios {
   expect Files {}.run(bills: "-", input: bill) == CommandResult {
     stdout: expected,
     stderr: warned(["left out 1 line of other months, costing 99.00"]),
+  }
+}
+
+test "the most specific rule wins, one owner's rules can tie, and a comma doesn't end a tag"
+    with scenarios {
+  owners = """
+    rule,owner,account,service,resource,tags
+    rest,c,,,,
+    wide,a,prod,db,,team=a
+    exact,b,,,db-1,
+    lab,a,lab,,,
+    gpus,a,,gpu,,
+    """
+  bill = """
+    {bill_header}
+    2026-12-01,2027-01-01,prod,db,db-1,team=a,100
+    2026-12-01,2027-01-01,prod,db,db-2,team=a,40
+    2026-12-01,2027-01-01,lab,gpu,,,7
+    2026-12-01,2027-01-01,prod,db,db-3,"team=a,env=live",2
+    """
+  expect Files { owners }.run("--show csv", bills: "-", input: bill) == CommandResult {
+    stdout: totals([
+      "b,100.00,0.00,0.00,100.00,",
+      "a,40.00,0.00,0.00,40.00,",
+      "c,2.00,0.00,0.00,2.00,",
+      `,7.00,0.00,0.00,7.00,"claimed equally by rules ""lab"" and ""gpus"""`,
+    ]),
   }
 }
 

@@ -1,6 +1,6 @@
 // Passing the platforms' costs on to their users.
 import server/scenarios { CommandResult }
-import ./harness { Files, bill_header, owners_of_accounts, refusal, usage_header, warned }
+import ./harness { Files, bill_header, owners_of_accounts, refusal, totals, usage_header, warned }
 
 test "platforms that use each other are passed on to teams" with scenarios {
   owners = owners_of_accounts(["cluster", "logs", "attic"])
@@ -47,6 +47,26 @@ test "platforms that use each other are passed on to teams" with scenarios {
       "no rule has the platform lgos as its owner",
       "no rule has the team shop as its owner",
       "no rule has the team search as its owner",
+    ]),
+  }
+}
+
+test "a platform's use of itself is ignored, and a closed loop is unassigned" with scenarios {
+  owners = owners_of_accounts(["a", "b", "p", "q", "r", "s"])
+  bill = """
+    {bill_header}
+    2026-12-01,2027-01-01,p,vm,,,300
+    2026-12-01,2027-01-01,q,vm,,,100
+    2026-12-01,2027-01-01,r,vm,,,5
+    2026-12-01,2027-01-01,s,vm,,,7
+    """
+  usage = "{usage_header}\np,a,1\np,q,1\np,p,9\nq,b,1\nq,p,1\nr,s,1\ns,r,1\n"
+  expect Files { bill, owners, usage }.run("--show csv") == CommandResult {
+    stdout: totals([
+      "a,0.00,233.33,0.00,233.33,",
+      "b,0.00,166.67,0.00,166.67,",
+      `,0.00,7.00,0.00,7.00,"part of platform ""s"" that no team uses"`,
+      `,0.00,5.00,0.00,5.00,"part of platform ""r"" that no team uses"`,
     ]),
   }
 }

@@ -102,6 +102,11 @@ test "no column of the bill is skipped for the way that it's written" (capitals:
     == totals(["research,1.00,0.00,0.00,1.00,"])
 }
 
+test "two columns of the same name are refused, even if they'd be ignored" with scenarios {
+  expect Files { bill: "{bill_header},region,region\n{good_row},eu,eu\n" }.run("--show csv")
+    == refusal("bill:1: two columns have the same name")
+}
+
 test "a misspelled column of the commitments or the usage is refused" with scenarios {
   expect Files { plans: "commitment,start,end,price,units_per_hour\n" }.run()
     == refusal(`plans:1: the column "buyer" is missing`)
