@@ -3,7 +3,7 @@ import time
 import ./commitments { Units }
 import ./hours { Period }
 import ./numbers { Fine }
-import ./sheet { Mistake }
+import ./csv_input { Mistake }
 
 pub fn bad_cell(column: Str, text: Str, expected: Str) -> Mistake {
   Mistake { message: "{column}: expected {expected}, but found \"{text}\"" }

@@ -5,7 +5,7 @@ import time
 import ./cells { bad_cell, parse_number, parse_units }
 import ./ledger { Kind, Line, Place, Tag }
 import ./numbers { Fine }
-import ./sheet { Layout }
+import ./csv_input { Layout }
 
 pub data Row {
   start: Text,

@@ -36,6 +36,6 @@ test "a time may leave out its zone or its seconds, but only in FOCUS's two form
     "2026-02-30 09:30:00",
     "2026-12-01T24:30Z",
   ] {
-    expect parse_time("start", text) fails sheet.Mistake { .. }
+    expect parse_time("start", text) fails csv_input.Mistake { .. }
   }
 }

@@ -10,7 +10,7 @@ import ./ledger { Kind, Line, Place, Tag }
 import ./numbers { Fine }
 import ./ownership { Fact, Rule, Rulebook }
 import ./platforms { Usage }
-import ./sheet { Layout, Mistake }
+import ./csv_input { Layout, Mistake }
 
 type Name = Text where not it.is_empty(), "can't be blank"
 
@@ -28,7 +28,7 @@ RuleRow is csv.Csv
 pub fn read_rules(take input: io.Reader) -> Rulebook {
   var rulebook = Rulebook.new(), names = Set<Text>()
   layout = Layout { optional: ["account", "service", "resource", "tags"] }
-  sheet.each_record<RuleRow>(input, layout, (row, _) => {
+  csv_input.each_record<RuleRow>(input, layout, (row, _) => {
     if names.has(row.rule) {
       fail Mistake { message: "there's already a rule named {row.rule}" }
     }
@@ -61,7 +61,7 @@ data CommitmentRow {
 CommitmentRow is csv.Csv
 
 pub fn each_commitment(take input: io.Reader, handle: fn(Commitment) fails ledger.Refusal) {
-  sheet.each_record<CommitmentRow>(input, Layout { optional: ["upfront"] }, (row, _) => {
+  csv_input.each_record<CommitmentRow>(input, Layout { optional: ["upfront"] }, (row, _) => {
     start = parse_hour("start", row.start)
     end = parse_hour("end", row.end)
     if end <= start {
@@ -89,7 +89,7 @@ UsageRow is csv.Csv
 
 pub fn read_usages(take input: io.Reader) -> List<Usage> {
   var usages = List<Usage>()
-  sheet.each_record<UsageRow>(input, Layout {}, (row, _) => {
+  csv_input.each_record<UsageRow>(input, Layout {}, (row, _) => {
     amount = parse_units("amount", row.amount)
     usages.push(Usage { platform: row.platform, user: row.user, amount })
   })
@@ -155,23 +155,23 @@ pub fn BillReader.each_line(
 
   file: Text? = if @has_parts { input.name } else { none }
   var is_focus = false, has_opening = false
-  sheet.each_row(input, (kind, rows) => match kind {
+  csv_input.each_row(input, (kind, rows) => match kind {
     :header => {
       is_focus = focus.is_header(rows.names)
       if is_focus {
-        sheet.check_header(rows.names, csv.column_names<focus.Row>(), focus.layout)
+        csv_input.check_header(rows.names, csv.column_names<focus.Row>(), focus.layout)
       } else {
-        sheet.check_header(rows.names, csv.column_names<BillRow>(), layout)
+        csv_input.check_header(rows.names, csv.column_names<BillRow>(), layout)
       }
     }
     :record(number) => {
       place = Place { file, number }
       line = if is_focus {
-        row = sheet.decode<focus.Row>(rows, focus.layout)
+        row = csv_input.decode<focus.Row>(rows, focus.layout)
         @check_currency("BillingCurrency", focus.blank_if_null(row.currency))
         row.line(place)
       } else {
-        row = sheet.decode<BillRow>(rows, layout)
+        row = csv_input.decode<BillRow>(rows, layout)
         @check_currency("currency", row.currency)
         row.line(place)
       }

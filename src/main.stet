@@ -8,7 +8,7 @@ import ./ledger { Ledger }
 import ./ownership { Rulebook }
 import ./platforms { Usage }
 import ./report
-import ./spreadsheet
+import ./csv_output
 import ./statement { Statement }
 import ./warnings
 
@@ -75,12 +75,12 @@ fn run(options: Options) {
   var reader = inputs.BillReader.new(options.bills.size)
   for at, bill in options.bills {
     input = io.reader_or_stdin(bill.path())
-    if at == 0 and options.show == :unassigned { print(spreadsheet.unassigned_header()) }
+    if at == 0 and options.show == :unassigned { print(csv_output.unassigned_header()) }
     reader.each_line(input, line => {
       charge = ledger.add(line, rulebook) else return
       if options.show == :unassigned and charge.holder is :nobody(reason) {
         print(
-          spreadsheet.unassigned_row(line, charge.cost, ledger.covered_cost(line, charge), reason)
+          csv_output.unassigned_row(line, charge.cost, ledger.covered_cost(line, charge), reason)
         )
       }
     })
@@ -88,7 +88,7 @@ fn run(options: Options) {
 
   match options.show {
     :report => print(report.text(ledger, final_statement(ledger, usages, overhead)))
-    :csv => print(spreadsheet.totals(final_statement(ledger, usages, overhead).books))
+    :csv => print(csv_output.totals(final_statement(ledger, usages, overhead).books))
     :unassigned => {}  // Those were printed as they were read, since there may be millions.
   }
 
