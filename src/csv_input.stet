@@ -1,4 +1,6 @@
 // Reads a CSV file as records, one row at a time.
+part line_breaks
+
 import csv
 import io
 import system
@@ -17,55 +19,48 @@ pub data Layout {
   ignores_other_columns: Bool = false,
 }
 
+// A file whose header has been read, so that the header can choose the type of its records.
+pub unique type CsvFile { input: io.Reader, rows: csv.LineReader, respacer: Respacer }
+
+pub fn CsvFile.open(take input: io.Reader) -> CsvFile {
+  var rows = new_reader()
+  respacer = {
+    read_header(edit input, edit rows)
+    Respacer.new(rows)
+  } catch Mistake(mistake) {
+    fail mistake.located(input.name, rows)
+  }
+
+  CsvFile { input, rows, respacer }
+}
+
+pub fn CsvFile.has_column(self, name: Str) -> Bool {
+  @rows.names.any(found => found.trim() == name)
+}
+
 // Calls `handle` with each record, and the number of the line on which it starts.
-pub fn each_record<T: csv.Csv + Owned>(
-  take input: io.Reader,
+pub fn CsvFile.each_record<T: csv.Csv + Owned>(
+  take self,
   layout: Layout,
   handle: fn(T, Int) fails Mistake,
 ) {
-  each_row(input, (kind, rows) => match kind {
-    :header => check_header(rows.names, csv.column_names<T>(), layout)
-    :record(line) => handle(decode<T>(rows, layout), line)
-  })
-}
-
-pub type RowKind = header | record(line: Int)
-
-// Calls `handle` at the header and then at each record, so that the header can choose their type.
-// It's given a space in place of each line break or form feed around a heading or a cell.
-pub fn each_row(take input: io.Reader, handle: fn(RowKind, csv.LineReader) fails Mistake) {
-  name = input.name
-
-  // The library trims only spaces and tabs, and a reader's row can't be edited. So a row that has
-  // a break anywhere, or whose header has, is read again by `spaced`.
-  var rows = new_reader(), spaced = new_reader()
-  var has_header = false, header_has_break = false
-
+  name = @input.name
   {
-    input.each_line(text => {
-      has_break = rows.is_mid_row() or text.has('\r') or text.has('\u{c}')
-      match rows.add_line(text) {
-        :row => if has_break or header_has_break {
-          add_with_spaces(edit spaced, rows.row)
-          handle(:record(rows.line), spaced)
-        } else {
-          handle(:record(rows.line), rows)
-        }
-        :invalid(kind) => fail Mistake { message: "{kind.message()}" }
-        :need_input => if not has_header and not rows.names.is_empty() {
-          add_with_spaces(edit spaced, rows.names)
-          handle(:header, spaced)
-          has_header = true
-          header_has_break = has_break
-        }
-      }
+    check_header(@rows.names, csv.column_names<T>(), layout)
+    (take @input).each_line(text => {
+      result = @rows.add_line(text)
+      check_syntax(result)
+      if result is :row { handle(@respacer.decode<T>(@rows, layout), @rows.line) }
     })
 
-    if rows.end() is :invalid(kind) { fail Mistake { message: "{kind.message()}" } }
-    if not has_header { fail Mistake { message: "expected a header row" } }
-  } catch Mistake { message } {
-    fail BadFile { name, line: max(rows.line, 1), message }
+    check_syntax(@rows.end())
+  } catch Mistake(mistake) {
+    fail mistake.located(name, @rows)
   }
+}
+
+fn Mistake.located(self, name: Str, rows: csv.LineReader) -> BadFile {
+  BadFile { name, line: max(rows.line, 1), message: @message }
 }
 
 fn new_reader() -> csv.LineReader {
@@ -74,27 +69,22 @@ fn new_reader() -> csv.LineReader {
   rows
 }
 
-// The whitespace isn't dropped here, since two ignored columns may differ only in that.
-fn with_outer_spaces(cell: Text) -> Text {
-  value = cell.trim()
-  if value.size == cell.size { return cell }
-  start = cell.size - cell.trim_start().size
-  "{as_spaces(cell[..start])}{value}{as_spaces(cell[start + value.size..])}"
+fn check_syntax(result: csv.LineResult) {
+  if result is :invalid(kind) { fail Mistake { message: "{kind.message()}" } }
 }
 
-fn as_spaces(whitespace: Str) -> Text {
-  whitespace.replace("\n", " ").replace("\r", " ").replace("\u{c}", " ")
-}
+fn read_header(edit input: io.Reader, edit rows: csv.LineReader) {
+  while rows.names.is_empty() {
+    text = input.read_line() else {
+      check_syntax(rows.end())
+      fail Mistake { message: "expected a header row" }
+    }
 
-fn add_with_spaces(edit rows: csv.LineReader, cells: [Text]) {
-  var text = ""
-  csv.add_exact_row(edit text, cells.map(with_outer_spaces), ',', :lf)
-  for line in text.trim_suffix("\n").split('\n') {
-    if rows.add_line(line) is :invalid(kind) { fail Mistake { message: "{kind.message()}" } }
+    check_syntax(rows.add_line(text))
   }
 }
 
-pub fn decode<T: csv.Csv + Owned>(rows: csv.LineReader, layout: Layout) -> T {
+fn decode<T: csv.Csv + Owned>(rows: csv.LineReader, layout: Layout) -> T {
   rows.decode<T>(csv.RecordOptions { allow_missing: layout.optional, trim_cells: true }) catch e {
     fail Mistake { message: "{e.column.trim()}: {e.message}" }
   }
@@ -102,7 +92,7 @@ pub fn decode<T: csv.Csv + Owned>(rows: csv.LineReader, layout: Layout) -> T {
 
 // A misspelled optional column would otherwise be read as empty, which would widen every rule, or
 // make a prepayment an ordinary charge.
-pub fn check_header(names: [Text], known: [Text], layout: Layout) {
+fn check_header(names: [Text], known: [Text], layout: Layout) {
   found = names.map(name => Text(name.trim()))
   for name in found {
     if not (layout.ignores_other_columns or name == "note" or known.has(name)) {

@@ -5,7 +5,7 @@ import time
 import ./cells { bad_cell, parse_number, parse_units }
 import ./ledger { Kind, Line, Place, Tag }
 import ./numbers { Fine }
-import ./csv_input { Layout }
+import ./csv_input { CsvFile, Layout }
 
 pub data Row {
   start: Text,
@@ -47,8 +47,8 @@ pub const layout = Layout {
   ignores_other_columns: true,
 }
 
-pub fn is_header(names: [Text]) -> Bool {
-  names.any(name => name.trim() == "BilledCost") and not names.any(name => name.trim() == "cost")
+pub fn is_format_of(file: CsvFile) -> Bool {
+  file.has_column("BilledCost") and not file.has_column("cost")
 }
 
 pub fn blank_if_null(cell: Str) -> Str {

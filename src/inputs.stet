@@ -10,7 +10,7 @@ import ./ledger { Kind, Line, Place, Tag }
 import ./numbers { Fine }
 import ./ownership { Fact, Rule, Rulebook }
 import ./platforms { Usage }
-import ./csv_input { Layout, Mistake }
+import ./csv_input { CsvFile, Layout, Mistake }
 
 type Name = Text where not it.is_empty(), "can't be blank"
 
@@ -28,7 +28,7 @@ RuleRow is csv.Csv
 pub fn read_rules(take input: io.Reader) -> Rulebook {
   var rulebook = Rulebook.new(), names = Set<Text>()
   layout = Layout { optional: ["account", "service", "resource", "tags"] }
-  csv_input.each_record<RuleRow>(input, layout, (row, _) => {
+  CsvFile.open(input).each_record<RuleRow>(layout, (row, _) => {
     if names.has(row.rule) {
       fail Mistake { message: "there's already a rule named {row.rule}" }
     }
@@ -61,7 +61,7 @@ data CommitmentRow {
 CommitmentRow is csv.Csv
 
 pub fn each_commitment(take input: io.Reader, handle: fn(Commitment) fails ledger.Refusal) {
-  csv_input.each_record<CommitmentRow>(input, Layout { optional: ["upfront"] }, (row, _) => {
+  CsvFile.open(input).each_record<CommitmentRow>(Layout { optional: ["upfront"] }, (row, _) => {
     start = parse_hour("start", row.start)
     end = parse_hour("end", row.end)
     if end <= start {
@@ -89,7 +89,7 @@ UsageRow is csv.Csv
 
 pub fn read_usages(take input: io.Reader) -> List<Usage> {
   var usages = List<Usage>()
-  csv_input.each_record<UsageRow>(input, Layout {}, (row, _) => {
+  CsvFile.open(input).each_record<UsageRow>(Layout {}, (row, _) => {
     amount = parse_units("amount", row.amount)
     usages.push(Usage { platform: row.platform, user: row.user, amount })
   })
@@ -154,36 +154,33 @@ pub fn BillReader.each_line(
   }
 
   file: Text? = if @has_parts { input.name } else { none }
-  var is_focus = false, has_opening = false
-  csv_input.each_row(input, (kind, rows) => match kind {
-    :header => {
-      is_focus = focus.is_header(rows.names)
-      if is_focus {
-        csv_input.check_header(rows.names, csv.column_names<focus.Row>(), focus.layout)
-      } else {
-        csv_input.check_header(rows.names, csv.column_names<BillRow>(), layout)
-      }
-    }
-    :record(number) => {
-      place = Place { file, number }
-      line = if is_focus {
-        row = csv_input.decode<focus.Row>(rows, focus.layout)
-        @check_currency("BillingCurrency", focus.blank_if_null(row.currency))
-        row.line(place)
-      } else {
-        row = csv_input.decode<BillRow>(rows, layout)
-        @check_currency("currency", row.currency)
-        row.line(place)
-      }
+  var has_opening = false
+  records = CsvFile.open(input)
+  if focus.is_format_of(records) {
+    records.each_record<focus.Row>(focus.layout, (row, number) => {
+      @check_currency("BillingCurrency", focus.blank_if_null(row.currency))
+      @pass_on(row.line(Place { file, number }), edit has_opening, handle)
+    })
+  } else {
+    records.each_record<BillRow>(layout, (row, number) => {
+      @check_currency("currency", row.currency)
+      @pass_on(row.line(Place { file, number }), edit has_opening, handle)
+    })
+  }
+}
 
-      if not has_opening and line.kind is not :unused(_) and file is some(part) {
-        @note_opening(part, Opening.of(line))
-        has_opening = true
-      }
+fn BillReader.pass_on(
+  edit self,
+  line: Line,
+  edit has_opening: Bool,
+  handle: fn(Line) fails ledger.Refusal,
+) {
+  if not has_opening and line.kind is not :unused(_) and line.place.file is some(part) {
+    @note_opening(part, Opening.of(line))
+    has_opening = true
+  }
 
-      handle(line) catch refusal { fail Mistake { message: "{refusal}" } }
-    }
-  })
+  handle(line) catch refusal { fail Mistake { message: "{refusal}" } }
 }
 
 fn BillReader.note_opening(edit self, part: Str, take opening: Opening) {
