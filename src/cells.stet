@@ -2,6 +2,7 @@
 import time
 import ./commitments { Units }
 import ./hours { Period }
+import ./ledger { Tag }
 import ./numbers { Fine }
 import ./csv_input { Mistake }
 
@@ -25,4 +26,15 @@ pub fn parse_time(column: Str, text: Str) -> Moment {
 pub fn line_period(start: Moment, end: Moment) -> Period {
   if end < start { fail Mistake { message: "the line ends before it starts" } }
   Period.between(start, end)
+}
+
+pub fn parse_tags(text: Str) -> List<Tag> {
+  var tags = List<Tag>()
+  for pair in text.split(';') {
+    if pair.is_blank() { continue }
+    (key, some(value)) = pair.cut('=') else fail bad_cell("tags", text, "key=value;key=value")
+    tags.push(Tag { key: key.trim(), value: value.trim() })
+  }
+
+  tags
 }

@@ -34,6 +34,8 @@ pub fn CsvFile.open(take input: io.Reader) -> CsvFile {
   CsvFile { input, rows, respacer }
 }
 
+pub fn CsvFile.name(self) -> Str { @input.name }
+
 pub fn CsvFile.has_column(self, name: Str) -> Bool {
   @rows.names.any(found => found.trim() == name)
 }

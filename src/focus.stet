@@ -2,6 +2,7 @@
 import csv
 import json
 import time
+import ./bill_format { BillRow }
 import ./cells { bad_cell, parse_number, parse_units }
 import ./ledger { Kind, Line, Place, Tag }
 import ./numbers { Fine }
@@ -39,52 +40,57 @@ pub Row is csv.Csv {
   quantity as "CommitmentDiscountQuantity"
 }
 
-pub const layout = Layout {
-  optional: [
-    "ChargeFrequency", "CommitmentDiscountId", "CommitmentDiscountStatus",
-    "CommitmentDiscountQuantity",
-  ],
-  ignores_other_columns: true,
+pub Row is BillRow {
+  layout = Layout {
+    optional: [
+      "ChargeFrequency", "CommitmentDiscountId", "CommitmentDiscountStatus",
+      "CommitmentDiscountQuantity",
+    ],
+    ignores_other_columns: true,
+  }
+
+  currency_column = "BillingCurrency"
+  fn currency_code(self) -> Str { blank_if_null(@currency) }
+
+  fn line(self, take place: Place) -> Line {
+    // Usage that says it drew on a commitment does so, with all of its units, unless it's refused.
+    claim if succeeds and @is_usage_marked("Used") {
+      result.kind is :covered(name, units)
+        and name == @commitment
+        and numbers.read(@quantity) == units
+    }
+
+    // Nor is a row for unused commitment ever taken for usage, and it hides no cost.
+    claim if succeeds and @is_usage_marked("Unused") {
+      result.kind == :unused(@commitment) and result.cost == 0
+    }
+
+    start = parse_time("ChargePeriodStart", blank_if_null(@start))
+    end = parse_time("ChargePeriodEnd", blank_if_null(@end))
+    cost = parse_number("BilledCost", blank_if_null(@cost))
+    Line {
+      place,
+      period: cells.line_period(start, end),
+      account: blank_if_null(@account),
+      service: blank_if_null(@service),
+      resource: blank_if_null(@resource),
+      tags: parse_tags(blank_if_null(@tags)),
+      cost,
+      kind: @kind(cost),
+    }
+  }
 }
 
 pub fn is_format_of(file: CsvFile) -> Bool {
   file.has_column("BilledCost") and not file.has_column("cost")
 }
 
-pub fn blank_if_null(cell: Str) -> Str {
+fn blank_if_null(cell: Str) -> Str {
   if cell is "NULL" | "null" { "" } else { cell }
 }
 
 spec fn Row.is_usage_marked(self, status: Str) -> Bool {
   @category == "Usage" and @status.bytes.equals_no_case_ascii(status)
-}
-
-pub fn Row.line(self, take place: Place) -> Line {
-  // Usage that says it drew on a commitment does so, with all of its units, unless it's refused.
-  claim if succeeds and @is_usage_marked("Used") {
-    result.kind is :covered(name, units)
-      and name == @commitment
-      and numbers.read(@quantity) == units
-  }
-
-  // Nor is a row for unused commitment ever taken for usage, and it hides no cost.
-  claim if succeeds and @is_usage_marked("Unused") {
-    result.kind == :unused(@commitment) and result.cost == 0
-  }
-
-  start = parse_time("ChargePeriodStart", blank_if_null(@start))
-  end = parse_time("ChargePeriodEnd", blank_if_null(@end))
-  cost = parse_number("BilledCost", blank_if_null(@cost))
-  Line {
-    place,
-    period: cells.line_period(start, end),
-    account: blank_if_null(@account),
-    service: blank_if_null(@service),
-    resource: blank_if_null(@resource),
-    tags: parse_tags(blank_if_null(@tags)),
-    cost,
-    kind: @kind(cost),
-  }
 }
 
 fn Row.kind(self, cost: Fine) -> Kind {

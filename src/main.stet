@@ -3,6 +3,7 @@ import cli
 import io
 import system
 import time
+import ./bill { BillReader }
 import ./inputs
 import ./ledger { Ledger }
 import ./ownership { Rulebook }
@@ -72,7 +73,7 @@ fn run(options: Options) {
     inputs.each_commitment(io.reader(file.path()), commitment => ledger.add_commitment(commitment))
   }
 
-  var reader = inputs.BillReader.new(options.bills.size)
+  var reader = BillReader.new(options.bills.size)
   for at, bill in options.bills {
     input = io.reader_or_stdin(bill.path())
     if at == 0 and options.show == :unassigned { print(csv_output.unassigned_header()) }
@@ -92,7 +93,7 @@ fn run(options: Options) {
     :unassigned => {}  // Those were printed as they were read, since there may be millions.
   }
 
-  found = reader.possible_copies.map(warnings.about_copy)
+  found = reader.copy_finder.possible_copies.map(warnings.about_copy)
     + warnings.about_bill(ledger)
     + warnings.about_names(usages, ledger, rulebook)
   for warning in found {

@@ -1,7 +1,7 @@
 // Signs that the files don't belong together. The report still balances, but may mislead.
 import time
 import ./commitments { Drawdown }
-import ./inputs { PossibleCopy }
+import ./copies { PossibleCopy }
 import ./ledger { Ledger }
 import ./numbers { grouped_text }
 import ./ownership { Rulebook }
