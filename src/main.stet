@@ -2,54 +2,43 @@
 import cli
 import io
 import system
-import time
 import ./bill { BillReader }
+import ./command_line { Options, View }
+import ./copies { PossibleCopy }
+import ./csv_output
 import ./inputs
-import ./ledger { Ledger }
+import ./ledger { Ledger, Line }
 import ./ownership { Rulebook }
 import ./platforms { Usage }
 import ./report
-import ./csv_output
 import ./statement { Statement }
 import ./warnings
 
-// Turns a cloud billing export into each team's monthly cost. Every file is CSV with a header row.
-data Options {
-  // start, end, account, service, resource, tags, cost [, kind, commitment, covered_units,
-  // currency], or a FOCUS export. Several are read in order, as one bill
-  bills: Bills,
-  month: time.YearMonth,   // the month to report, in UTC
-  owners: cli.File,        // rule, owner [, account, service, resource, tags]
-  commitments: cli.File?,  // commitment, buyer, start, end, price, units_per_hour [, upfront]
-  usage: cli.File?,        // platform, user, amount
-  overhead: Text?,         // an owner whose costs are divided among the teams by what they spend
-  show: View = :report,    // the report, its totals as CSV, or each unassigned line as CSV
-}
-
-type Bills = List<cli.FileOrDash> where it.size > 0
-
-type View = report | csv | unassigned
-
-Options is cli.Cli {
-  bills as "BILL"
-  month as "--month YYYY-MM"
-  owners as "--owners FILE"
-  commitments as "--commitments FILE"
-  usage as "--usage FILE"
-  overhead as "--overhead NAME"
-  show as "--show"
-}
-
 fn print(lines: Str) { Console.print(lines.trim_suffix("\n")) }
 
-fn check_overhead(name: Str, rulebook: Rulebook, usages: [Usage]) {
-  if usages.any(usage => usage.platform == name) {
-    fail cli.invalid("cloud-costs", "--overhead {name} can't be a platform")
+// Unassigned lines are listed as they're read, since there may be millions.
+fn add_line(edit ledger: Ledger, line: Line, rulebook: Rulebook, view: View) {
+  charge = ledger.add(line, rulebook) else return
+  if view == :unassigned and charge.holder is :nobody(reason) {
+    print(csv_output.unassigned_row(line, charge.cost, ledger.covered_cost(line, charge), reason))
+  }
+}
+
+// Adds every part's lines to the ledger, and returns the parts that look like copies.
+fn add_bill(edit ledger: Ledger, options: Options, rulebook: Rulebook) -> List<PossibleCopy> {
+  // The list's header waits until the first part is open, so that a bill that isn't there gets only
+  // an error, and not what looks like an empty list.
+  first = io.reader_or_stdin(options.bills[0].path())
+  if options.show == :unassigned { print(csv_output.unassigned_header()) }
+
+  var reader = BillReader.new(options.bills.size)
+  reader.each_line(first, line => add_line(edit ledger, line, rulebook, options.show))
+  for part in options.bills[1..] {
+    input = io.reader_or_stdin(part.path())
+    reader.each_line(input, line => add_line(edit ledger, line, rulebook, options.show))
   }
 
-  if not rulebook.rules.any(rule => rule.owner == name) {
-    fail cli.invalid("cloud-costs", "--overhead {name} isn't any rule's owner")
-  }
+  reader.copy_finder.possible_copies
 }
 
 fn final_statement(ledger: Ledger, usages: [Usage], overhead: Text?) -> Statement {
@@ -65,35 +54,21 @@ fn run(options: Options) {
     none => List<Usage>()
   }
 
-  overhead = options.overhead.map(name => Text(name.trim()))
-  if overhead is some(name) { check_overhead(name, rulebook, usages) }
+  overhead = options.checked_overhead(rulebook, usages)
 
   var ledger = Ledger.new(options.month)
   if options.commitments is some(file) {
     inputs.each_commitment(io.reader(file.path()), commitment => ledger.add_commitment(commitment))
   }
 
-  var reader = BillReader.new(options.bills.size)
-  for at, bill in options.bills {
-    input = io.reader_or_stdin(bill.path())
-    if at == 0 and options.show == :unassigned { print(csv_output.unassigned_header()) }
-    reader.each_line(input, line => {
-      charge = ledger.add(line, rulebook) else return
-      if options.show == :unassigned and charge.holder is :nobody(reason) {
-        print(
-          csv_output.unassigned_row(line, charge.cost, ledger.covered_cost(line, charge), reason)
-        )
-      }
-    })
-  }
-
+  possible_copies = add_bill(edit ledger, options, rulebook)
   match options.show {
     :report => print(report.text(ledger, final_statement(ledger, usages, overhead)))
     :csv => print(csv_output.totals(final_statement(ledger, usages, overhead).books))
-    :unassigned => {}  // Those were printed as they were read, since there may be millions.
+    :unassigned => {}  // `add_bill` has printed it.
   }
 
-  found = reader.copy_finder.possible_copies.map(warnings.about_copy)
+  found = possible_copies.map(warnings.about_copy)
     + warnings.about_bill(ledger)
     + warnings.about_names(usages, ledger, rulebook)
   for warning in found {
@@ -102,15 +77,7 @@ fn run(options: Options) {
 }
 
 fn main() -> u8 {
-  options = cli.read<Options>("cloud-costs", reject_repeats: true) catch e { return cli.report(e) }
-  var names = Set<Text>()
-  for bill in options.bills {
-    if not names.add(bill.text()) {
-      return cli.report(cli.invalid("cloud-costs", "{bill} was given twice"))
-    }
-  }
-
-  run(options) catch e {
+  run(command_line.read()) catch e {
     if e is cli.Error(mistake) { return cli.report(mistake) }
     return io.report(1, "cloud-costs: {system.unquoted_line("{e}")}")
   }
