@@ -68,10 +68,7 @@ fn run(options: Options) {
     :unassigned => {}  // `add_bill` has printed it.
   }
 
-  found = possible_copies.map(warnings.about_copy)
-    + warnings.about_bill(ledger)
-    + warnings.about_names(usages, ledger, rulebook)
-  for warning in found {
+  for warning in warnings.find(possible_copies, ledger, usages, rulebook) {
     Log.line("cloud-costs: warning: {system.unquoted_line(warning)}")
   }
 }

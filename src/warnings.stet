@@ -1,18 +1,19 @@
 // Signs that the files don't belong together. The report still balances, but may mislead.
 import time
-import ./commitments { Drawdown }
+import ./commitments { Commitment, Drawdown }
 import ./copies { PossibleCopy }
 import ./ledger { Ledger }
 import ./numbers { grouped_text }
 import ./ownership { Rulebook }
 import ./platforms { Usage }
 
-// Identical lines can be real, so a part that's given twice is counted twice.
-pub fn about_copy(found: PossibleCopy) -> Text {
-  "{found.part} begins with the same line as {found.original}, so check that it isn't a copy"
-}
-
-pub fn about_bill(ledger: Ledger) -> List<Text> {
+// Every warning, in the order in which they're printed. Each has a function below, in that order.
+pub fn find(
+  possible_copies: [PossibleCopy],
+  ledger: Ledger,
+  usages: [Usage],
+  rulebook: Rulebook,
+) -> List<Text> {
   // A whole day of a commitment is never charged as unused without a warning.
   claim every _, drawdown in ledger.drawdowns {
     every day: Int {
@@ -22,61 +23,53 @@ pub fn about_bill(ledger: Ledger) -> List<Text> {
     }
   }
 
-  var found = List<Text>()
-  if ledger.tallies.is_empty() { found.push("the bill has no charges for {ledger.month}") }
-  if ledger.lines_of_other_months > 0 { found.push(about_other_months(ledger)) }
-  if ledger.drawdowns.any((_, drawdown) => outlasts_bill(drawdown, ledger)) {
-    found.push("the bill doesn't span the month, and commitments count as unused where it's silent")
+  var found = possible_copies.map(about_copy)
+  add(edit found, about_no_charges(ledger))
+  add(edit found, about_other_months(ledger))
+  add(edit found, about_short_bill(ledger))
+  for _, drawdown in ledger.drawdowns {
+    add(edit found, about_idle_time(drawdown, ledger.month))
+    add(edit found, about_overdrawn_hours(drawdown))
+    add(edit found, about_late_payment(drawdown.commitment, ledger))
+    add(edit found, about_new_purchase(drawdown.commitment, ledger))
+    add(edit found, about_prepayments(drawdown.commitment, ledger))
+    add(edit found, about_fees(drawdown.commitment, ledger))
   }
 
-  for name, drawdown in ledger.drawdowns {
-    if about_idle_time(drawdown, ledger.month) is some(warning) { found.push(warning) }
-    if drawdown.is_overdrawn() {
-      found.push("in some hours the bill draws more on {name} than its units_per_hour")
-    }
+  found + about_names(usages, ledger, rulebook)
+}
 
-    // It's charged to nobody, and no hours are left to spread it over.
-    if ledger.paid_after_term.has(name) {
-      found.push("{name} is prepaid after its term, so a renewal may be missing")
-    }
+fn add(edit found: List<Text>, take warning: Text?) {
+  if warning is some(text) { found.push(text) }
+}
 
-    // A renewal under the old name is charged to nobody too, but looks just like a late invoice.
-    term = drawdown.commitment.term
-    if ledger.prepaid.has(name) and term.start < ledger.hours.start {
-      found.push(
-        "{name} started in {term.first_month()}, so this month's prepayment for it may be a new"
-          + " purchase, which needs a name of its own"
-      )
-    }
+// Identical lines can be real, so a part that's given twice is counted twice.
+fn about_copy(found: PossibleCopy) -> Text {
+  "{found.part} begins with the same line as {found.original}, so check that it isn't a copy"
+}
 
-    // A purchase that isn't marked as a prepayment would be charged on top of being spread.
-    prepaid = numbers.nearest_cents(ledger.prepaid.get(name) else 0)
-    upfront = drawdown.commitment.upfront
-    if prepaid != upfront and (prepaid != 0 or ledger.hours.has(term.start)) {
-      found.push(
-        "{name} is due {grouped_text(upfront)} up front, but this month's prepayment lines for it"
-          + " come to {grouped_text(prepaid)}"
-      )
-    }
-
-    fees = numbers.nearest_cents(ledger.fees.get(name) else 0)
-    due = drawdown.commitment.fees_due_in(ledger.hours)
-    if (fees - due).abs() > 1 {
-      found.push(
-        "{name} is due {grouped_text(due)} in fees, but this month's fee lines for it"
-          + " come to {grouped_text(fees)}"
-      )
-    }
-  }
-
-  found
+fn about_no_charges(ledger: Ledger) -> Text? {
+  if not ledger.tallies.is_empty() { return none }
+  "the bill has no charges for {ledger.month}"
 }
 
 // A late correction is among these lines, and is in no report until its own month is run again.
-fn about_other_months(ledger: Ledger) -> Text {
+fn about_other_months(ledger: Ledger) -> Text? {
+  if ledger.lines_of_other_months == 0 { return none }
   warning = "left out {ledger.lines_of_other_months.with_noun("line", "lines")} of other months"
   cents = ledger.cents_of_other_months() else return warning
   "{warning}, costing {grouped_text(cents)}"
+}
+
+fn about_short_bill(ledger: Ledger) -> Text? {
+  if not ledger.drawdowns.any((_, drawdown) => outlasts_bill(drawdown, ledger)) { return none }
+  "the bill doesn't span the month, and commitments count as unused where it's silent"
+}
+
+fn outlasts_bill(drawdown: Drawdown, ledger: Ledger) -> Bool {
+  active = drawdown.commitment.term.overlap(ledger.hours) else return false
+  seen = ledger.hours_seen else return true
+  active.start < seen.start or active.end > seen.end
 }
 
 // What's missing from a bill looks just like time in which a commitment was idle.
@@ -95,15 +88,49 @@ fn about_idle_time(drawdown: Drawdown, month: time.YearMonth) -> Text? {
     + " starting with {month}-{(first + 1).zero_pad(2)}, so check that the bill is whole"
 }
 
-fn outlasts_bill(drawdown: Drawdown, ledger: Ledger) -> Bool {
-  active = drawdown.commitment.term.overlap(ledger.hours) else return false
-  seen = ledger.hours_seen else return true
-  active.start < seen.start or active.end > seen.end
+fn about_overdrawn_hours(drawdown: Drawdown) -> Text? {
+  if not drawdown.is_overdrawn() { return none }
+  "in some hours the bill draws more on {drawdown.commitment.name} than its units_per_hour"
+}
+
+// A prepayment or a fee is charged to nobody, and no hours are left to spread this one over.
+fn about_late_payment(commitment: Commitment, ledger: Ledger) -> Text? {
+  if not ledger.paid_after_term.has(commitment.name) { return none }
+  "{commitment.name} is prepaid after its term, so a renewal may be missing"
+}
+
+// A renewal under the old name is charged to nobody too, but looks just like a late invoice.
+fn about_new_purchase(commitment: Commitment, ledger: Ledger) -> Text? {
+  Commitment { name, term, .. } = commitment
+  if not ledger.prepaid.has(name) or term.start >= ledger.hours.start { return none }
+  "{name} started in {term.first_month()}, so this month's prepayment for it may be a new"
+    + " purchase, which needs a name of its own"
+}
+
+// A purchase that isn't marked as a prepayment would be charged on top of being spread. The upfront
+// is paid just once, so most months have nothing to compare. When one does, it has to be exact.
+fn about_prepayments(commitment: Commitment, ledger: Ledger) -> Text? {
+  Commitment { name, term, upfront, .. } = commitment
+  paid = numbers.nearest_cents(ledger.prepaid.get(name) else 0)
+  is_due = ledger.hours.has(term.start) or paid != 0
+  if not is_due or paid == upfront { return none }
+  "{name} is due {grouped_text(upfront)} up front, but this month's prepayment lines for it"
+    + " come to {grouped_text(paid)}"
+}
+
+// Unlike prepayments, fees are compared in every month. They may be a cent off, since what's due is
+// a rounded share of the term's.
+fn about_fees(commitment: Commitment, ledger: Ledger) -> Text? {
+  paid = numbers.nearest_cents(ledger.fees.get(commitment.name) else 0)
+  due = commitment.fees_due_in(ledger.hours)
+  if (paid - due).abs() <= 1 { return none }
+  "{commitment.name} is due {grouped_text(due)} in fees, but this month's fee lines for it"
+    + " come to {grouped_text(paid)}"
 }
 
 // If a platform's name is misspelled, its costs are reported as those of a team. If a user's or a
 // buyer's is, it becomes a team, and takes what another should pay.
-pub fn about_names(usages: [Usage], ledger: Ledger, rulebook: Rulebook) -> List<Text> {
+fn about_names(usages: [Usage], ledger: Ledger, rulebook: Rulebook) -> List<Text> {
   users = usages.map(usage => usage.user)
   buyers = ledger.drawdowns.filter_map((_, drawdown) => drawdown.commitment.buyer)
 
