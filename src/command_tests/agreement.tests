@@ -2,18 +2,13 @@
 import csv
 import server/scenarios
 import ./harness { list_header, totals_header, warned }
-import ./model { Figures, Model, Party }
+import ./model { Figures, Model, Party, dollars, grouped, paid_mills }
+import ./model_warnings
 import ./worlds {
-  Bill, Kind, Line, Owner, Plan, PlanName, Platform, Rule, Small, Traits, Use, Word, World,
+  Bill, Line, Owner, Plan, PlanName, Platform, Rule, Small, Traits, Use, Word, World,
 }
 
 type Rows = List<List<Text>>
-
-fn dollars(cents: Int) -> Text {
-  "{if cents < 0 { "-" } else { "" }}{cents.abs() / 100}.{(cents.abs() % 100).zero_pad(2)}"
-}
-
-fn grouped(cents: Int) -> Text { dollars(cents).with_commas() }
 
 fn Figures.columns(self) -> List<Int> { [@direct, @shared, @unused, @total()] }
 
@@ -110,12 +105,6 @@ fn commitments_table(world: World, found: Model) -> Rows {
   titled(["Commitment", "Buyer", "Used", "Unused", "This month"], rows)
 }
 
-fn paid_mills(world: World, kind: Kind) -> Int {
-  world.lines
-    .filter(line => world.is_in_month(line.start) and line.kind == kind)
-    .sum(line => Int(line.mills))
-}
-
 fn reconciliation(world: World, found: Model) -> Rows {
   prepaid = model.nearest_cents(PlanName.all.sum(name => paid_mills(world, :prepayment(name))))
   fees = model.nearest_cents(PlanName.all.sum(name => paid_mills(world, :fee(name))))
@@ -147,117 +136,6 @@ fn cells_of(printed: Str) -> Rows {
   })
 }
 
-fn is_bill_short(world: World) -> Bool {
-  seen = world.lines
-    .filter(line => not line.is_payment() and line.hours().any(hour => world.is_in_month(hour)))
-    .flat_map(line => line.hours())
-  world.plans.flat_map(plan => plan.hours()).any(hour => {
-    world.is_in_month(hour) and not (seen.any(it => it <= hour) and seen.any(it => it >= hour))
-  })
-}
-
-// Whether a payment that reaches this month has none of its plan left to pay for.
-fn is_paid_too_late(world: World, name: PlanName) -> Bool {
-  world.lines.any(
-    line => (line.kind == :prepayment(name) or line.kind == :fee(name))
-      and line.hours().any(hour => world.is_in_month(hour))
-      and world.plans[Int(name)].hours().all(hour => hour < line.start)
-  )
-}
-
-fn copy_warnings(bill: Bill) -> List<Text> {
-  var all = List<Text>()
-  for at, (part, line) in bill.first_lines {
-    earlier = bill.first_lines[..at].filter(first => Line { ..first.1, kind: line.kind } == line)
-    if earlier.first() is some((original, _)) {
-      all.push("{part} begins with the same line as {original}, so check that it isn't a copy")
-    }
-  }
-
-  all
-}
-
-fn warnings(world: World, bill: Bill, found: Model) -> List<Text> {
-  var all = copy_warnings(bill)
-  if charges(world).is_empty() { all.push("the bill has no charges for 2026-12") }
-  left_out = world.lines.filter(line => not world.is_in_month(line.start))
-  if not left_out.is_empty() {
-    cost = grouped(model.nearest_cents(left_out.sum(line => Int(line.mills))))
-    all.push("left out {left_out.size.with_noun("line", "lines")} of other months, costing {cost}")
-  }
-
-  if is_bill_short(world) {
-    all.push("the bill doesn't span the month, and commitments count as unused where it's silent")
-  }
-
-  for name in PlanName.all {
-    if found.plans.any(plan => plan.name == name and plan.cost > 0 and plan.is_idle) {
-      all.push("no line has covered_units of {name.name}, so it all counts as unused")
-    }
-
-    // A term is too short to have more than one idle day beside a busy one.
-    if found.plans.any(plan => plan.name == name and plan.cost > 0 and not plan.is_idle)
-        and model.idle_days(world, name) is [day] {
-      all.push(
-        "no line draws on {name.name} on 1 day, starting with 2026-12-{day},"
-          + " so check that the bill is whole"
-      )
-    }
-
-    if found.plans.any(plan => plan.name == name and plan.is_overdrawn) {
-      all.push("in some hours the bill draws more on {name.name} than its units_per_hour")
-    }
-
-    if is_paid_too_late(world, name) {
-      all.push("{name.name} is prepaid after its term, so a renewal may be missing")
-    }
-
-    // No plan starts more than a few hours before December.
-    plan = world.plans[Int(name)]
-    if plan.start < world.edge.month_start
-        and world.lines.any(
-          line => line.kind == :prepayment(name) and world.is_in_month(line.start)
-        ) {
-      all.push(
-        "{name.name} started in 2026-11, so this month's prepayment for it may be a new purchase,"
-          + " which needs a name of its own"
-      )
-    }
-
-    paid = model.nearest_cents(paid_mills(world, :prepayment(name)))
-    if paid != plan.upfront() and (paid != 0 or world.is_in_month(plan.start)) {
-      all.push(
-        "{name.name} is due {grouped(plan.upfront())} up front,"
-          + " but this month's prepayment lines for it come to {grouped(paid)}"
-      )
-    }
-
-    due = model.fees_due(world, plan)
-    fees = model.nearest_cents(paid_mills(world, :fee(name)))
-    if not (due - 1 <= fees <= due + 1) {
-      all.push(
-        "{name.name} is due {grouped(due)} in fees, but this month's fee lines for it"
-          + " come to {grouped(fees)}"
-      )
-    }
-  }
-
-  for use in world.usage {
-    if not world.rules.any(rule => rule.owner.name == use.platform.name) {
-      all.push_unique("no rule has the platform {use.platform.name} as its owner")
-    }
-  }
-
-  for name in world.usage.map(use => use.user) + world.plans.filter_map(plan => plan.buyer) {
-    if not world.usage.any(use => use.platform.name == name.name)
-        and not world.rules.any(rule => rule.owner == name) {
-      all.push_unique("no rule has the team {name.name} as its owner")
-    }
-  }
-
-  all
-}
-
 fn amount(cell: Str) -> F64 { cell.to_float() else panic("not a number") }
 
 // For each reason, the listed lines account for the direct cost that the report leaves unassigned.
@@ -287,7 +165,7 @@ fn check(world: World) { check_bill(world, world.whole_bill()) }
 fn check_bill(world: World, bill: Bill, overhead: Owner? = none) {
   found = Model.of(world, overhead)
   expect found.books.values().sum(figures => figures.total()) == found.spread_cost()
-  stderr = warned(warnings(world, bill, found))
+  stderr = warned(model_warnings.expected(world, bill, found))
 
   files = worlds.files(world, bill)
   options = overhead.map(owner => "--overhead {owner.name}") else ""

@@ -1,6 +1,8 @@
 // A slow model of README.md and NOTES.md, which shares none of the command's code. It rounds as
 // they say, so the two have to agree to the cent.
-import ./worlds { Line, Owner, Plan, PlanName, Platform, Rule, Traits, Use, Word, World, cell }
+import ./worlds {
+  Kind, Line, Owner, Plan, PlanName, Platform, Rule, Traits, Use, Word, World, cell,
+}
 
 // A team or a platform, or else why an amount is unassigned. They sort as spare cents are given
 // out.
@@ -67,6 +69,19 @@ fn by_weight(total: Int, weights: Map<Party, i128>) -> Map<Party, Int> {
 }
 
 pub fn nearest_cents(mills: Int) -> Int { mills.sign() * ((mills.abs() + 5) / 10) }
+
+pub fn dollars(cents: Int) -> Text {
+  "{if cents < 0 { "-" } else { "" }}{cents.abs() / 100}.{(cents.abs() % 100).zero_pad(2)}"
+}
+
+pub fn grouped(cents: Int) -> Text { dollars(cents).with_commas() }
+
+// What the month's lines of one kind come to.
+pub fn paid_mills(world: World, kind: Kind) -> Int {
+  world.lines
+    .filter(line => world.is_in_month(line.start) and line.kind == kind)
+    .sum(line => Int(line.mills))
+}
 
 pub data PlanCost { name: PlanName, used: Int, cost: Int, is_idle: Bool, is_overdrawn: Bool }
 pub data Transfer { platform: Text, payer: Party, figures: Figures }
