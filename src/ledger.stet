@@ -63,6 +63,29 @@ Refusal is Shown {
 // This keeps any sum of cents well inside an Int.
 const money_limit: Fine = 1_000_000_000_000_000 * numbers.fine_per_unit
 
+// The lines that start in other months, whose costs are left out of this one.
+pub type OtherMonths {
+  pub readonly line_count: Int = 0,
+  cost: Integer = Integer.from_int(0),  // in Fines, but with no limit
+}
+
+fn OtherMonths.add(edit self, cost: Fine) {
+  @line_count += 1
+  @cost = @cost.add(Integer.from_i128(cost))
+}
+
+// What they cost, or none if that's too much to give.
+pub fn OtherMonths.cents(self) -> Cents? {
+  spec exact = @cost.value()
+  claim (result is not none) == (-money_limit < exact < money_limit)
+  claim if result is some(cents) {
+    -numbers.fine_per_cent <= 2 * (cents * numbers.fine_per_cent - exact) <= numbers.fine_per_cent
+  }
+
+  cost = try @cost.to_i128()
+  if -money_limit < cost < money_limit { numbers.nearest_cents(cost) } else { none }
+}
+
 pub type Ledger {
   pub readonly month: time.YearMonth,
   pub readonly hours: Span,
@@ -72,10 +95,9 @@ pub type Ledger {
   pub readonly prepaid: Map<Text, Fine> = Map(),  // by commitment, and no part of `billed`
   pub readonly fees: Map<Text, Fine> = Map(),     // likewise
   pub readonly paid_after_term: Set<Text> = Set(),
-  pub readonly lines_of_other_months: Int = 0,
-  cost_of_other_months: Integer = Integer.from_int(0),  // in Fines, but with no limit
-  pub readonly hours_seen: Span? = none,                // from the first charge to the last
-  turnover: Fine = 0,                                   // every amount so far, without its sign
+  pub readonly other_months: OtherMonths = OtherMonths {},
+  pub readonly hours_seen: Span? = none,  // from the first charge to the last
+  turnover: Fine = 0,                     // every amount so far, without its sign
 }
   claim @billed == @tallies.values().sum(tally => tally.cost)
   claim every name, drawdown in @drawdowns {
@@ -86,7 +108,7 @@ pub fn Ledger.new(month: time.YearMonth) -> Ledger {
   claim result.month == month and result.hours == Span.of_month(month)
   claim result.tallies.is_empty() and result.drawdowns.is_empty() and result.prepaid.is_empty()
   claim result.fees.is_empty()
-  claim result.lines_of_other_months == 0 and result.cost_of_other_months.value() == 0
+  claim result.other_months.line_count == 0 and result.other_months.cost.value() == 0
 
   Ledger { month, hours: Span.of_month(month) }
 }
@@ -244,14 +266,14 @@ pub fn Ledger.add(edit self, line: Line, rulebook: Rulebook) -> Charge? {
   // Any other line that's neither charged nor a payment of this month is counted as left out.
   claim if succeeds {
     @charge_count() == (old self).charge_count() + Int(is_charge)
-      and @lines_of_other_months
-        == old @lines_of_other_months + Int(not is_of_month and line.kind is not :unused(_))
+      and @other_months.line_count
+        == old @other_months.line_count + Int(not is_of_month and line.kind is not :unused(_))
   }
 
   // The costs of just those lines are summed, exactly.
   claim if succeeds {
-    @cost_of_other_months.value()
-      == (old @cost_of_other_months).value()
+    @other_months.cost.value()
+      == (old @other_months).cost.value()
         + if not is_of_month and line.kind is not :unused(_) { line.cost } else { 0 }
   }
 
@@ -278,54 +300,25 @@ pub fn Ledger.add(edit self, line: Line, rulebook: Rulebook) -> Charge? {
   claim if (old self).has_room_for(line) { succeeds }
   claim old @turnover <= @turnover <= old @turnover + max(line.cost, -line.cost)
 
-  line_hours = line.period.hours()
-  if line.kind is :unused(commitment) {
-    if @hours.overlap(line_hours) is none or @drawdowns.has(commitment) { return none }
-    fail Refusal.unknown_commitment(commitment)
+  // A row for unused commitment isn't a cost, so it's never one that was left out.
+  if not @is_month_of(line) and line.kind is not :unused(_) { @other_months.add(line.cost) }
+
+  // A line with no time in this month may name a commitment that's long gone, so it goes no
+  // further.
+  if @hours.overlap(line.period.hours()) is none { return none }
+
+  match line.kind {
+    :plain | :covered(_, _) => return @add_usage(line, rulebook)
+    :prepayment(name) => if @accept_payment(name, line) is some(paid) {
+      @prepaid.get_or_insert(name, 0) += paid
+    }
+    :fee(name) => if @accept_payment(name, line) is some(paid) {
+      @fees.get_or_insert(name, 0) += paid
+    }
+    :unused(name) => if not @drawdowns.has(name) { fail Refusal.unknown_commitment(name) }
   }
 
-  starts_in_month = @hours.has(line_hours.start)
-  if not starts_in_month {
-    @lines_of_other_months += 1
-    @cost_of_other_months = @cost_of_other_months.add(Integer.from_i128(line.cost))
-  }
-
-  if @hours.overlap(line_hours) is none { return none }
-
-  if line.kind is :prepayment(commitment) | :fee(commitment) {
-    // Even if it was paid for earlier, this month's part of the commitment would be missing.
-    term =
-      @drawdowns.get(commitment)?.commitment.term else fail Refusal.unknown_commitment(commitment)
-    if line_hours.start >= term.end { @paid_after_term.add(commitment) }
-    if starts_in_month { @pay(commitment, line) }
-    return none
-  }
-
-  @hours_seen = line_hours.joined(@hours_seen else line_hours)
-  holder = line.holder(rulebook)
-  units = match line.kind {
-    :covered(commitment, all_units) => @draw(commitment, holder, line.period, all_units)
-    else => 0
-  }
-
-  if not starts_in_month {
-    return if units > 0 { Charge { holder, cost: 0, units } } else { none }
-  }
-
-  @charge(holder, line)
-  Charge { holder, cost: line.cost, units }
-}
-
-// What the lines that were left out cost, or none if that's too much to give.
-pub fn Ledger.cents_of_other_months(self) -> Cents? {
-  spec exact = @cost_of_other_months.value()
-  claim (result is not none) == (-money_limit < exact < money_limit)
-  claim if result is some(cents) {
-    -numbers.fine_per_cent <= 2 * (cents * numbers.fine_per_cent - exact) <= numbers.fine_per_cent
-  }
-
-  cost = try @cost_of_other_months.to_i128()
-  if -money_limit < cost < money_limit { numbers.nearest_cents(cost) } else { none }
+  none
 }
 
 // What the units of a line's charge cost, on the commitment that the line names.
@@ -337,6 +330,37 @@ pub fn Ledger.covered_cost(self, line: Line, charge: Charge) -> Millionths {
 
   :covered(commitment, _) = line.kind else return Integer.from_int(0)
   @drawdowns[commitment].covered_cost(charge.units)
+}
+
+fn Ledger.is_month_of(self, line: Line) -> Bool { @hours.has(line.period.hours().start) }
+
+fn Ledger.add_usage(edit self, line: Line, rulebook: Rulebook) -> Charge? {
+  line_hours = line.period.hours()
+  @hours_seen = line_hours.joined(@hours_seen else line_hours)
+  holder = line.holder(rulebook)
+  units = match line.kind {
+    :covered(commitment, all_units) => @draw(commitment, holder, line.period, all_units)
+    else => 0
+  }
+
+  if not @is_month_of(line) {
+    return if units > 0 { Charge { holder, cost: 0, units } } else { none }
+  }
+
+  @charge(holder, line)
+  Charge { holder, cost: line.cost, units }
+}
+
+// Checks a prepayment or a fee against its commitment. Returns its cost, if that's this month's.
+fn Ledger.accept_payment(edit self, commitment: Str, line: Line) -> Fine? {
+  // Even if it was paid for earlier, this month's part of the commitment would be missing.
+  term =
+    @drawdowns.get(commitment)?.commitment.term else fail Refusal.unknown_commitment(commitment)
+  if line.period.hours().start >= term.end { @paid_after_term.add(commitment) }
+  if not @is_month_of(line) { return none }
+
+  @count_money(line.cost)
+  line.cost
 }
 
 fn Ledger.charge(edit self, take holder: Holder, line: Line) {
@@ -355,12 +379,6 @@ fn Ledger.draw(edit self, commitment: Str, holder: Holder, period: Period, units
       :too_many_units => fail Refusal.too_many_units(commitment)
     }
   }
-}
-
-fn Ledger.pay(edit self, commitment: Str, line: Line) {
-  @count_money(line.cost)
-  edit paid = if line.kind is :fee(_) { @fees } else { @prepaid }
-  paid.get_or_insert(commitment, 0) += line.cost
 }
 
 fn Ledger.count_money(edit self, amount: Fine) {

@@ -19,7 +19,7 @@ test "lines are added up by holder, without rounding" {
 test "a line belongs to the month in which it starts" {
   ledger = ledger_of([line("a", "1", -1, 5), line("a", "2", 743, 750), line("a", "4", 744, 745)])
   expect ledger.billed == number("2")
-  expect ledger.lines_of_other_months == 2
+  expect ledger.other_months.line_count == 2
 }
 
 test "amounts that are too large to count are refused, even if they cancel" {
@@ -39,7 +39,7 @@ test "a prepayment counts only in the month in which it starts, and is charged t
     prepayment("plan", "8", 744, 800),
   ])
   expect ledger.prepaid == Map.of_pairs([("plan", number("6"))])
-  expect ledger.lines_of_other_months == 2
+  expect ledger.other_months.line_count == 2
   expect ledger.billed == 0 and ledger.tallies.is_empty()
 }
 

@@ -55,9 +55,10 @@ fn about_no_charges(ledger: Ledger) -> Text? {
 
 // A late correction is among these lines, and is in no report until its own month is run again.
 fn about_other_months(ledger: Ledger) -> Text? {
-  if ledger.lines_of_other_months == 0 { return none }
-  warning = "left out {ledger.lines_of_other_months.with_noun("line", "lines")} of other months"
-  cents = ledger.cents_of_other_months() else return warning
+  count = ledger.other_months.line_count
+  if count == 0 { return none }
+  warning = "left out {count.with_noun("line", "lines")} of other months"
+  cents = ledger.other_months.cents() else return warning
   "{warning}, costing {grouped_text(cents)}"
 }
 
