@@ -89,17 +89,17 @@ pub fn OtherMonths.cents(self) -> Cents? {
 pub type Ledger {
   pub readonly month: time.YearMonth,
   pub readonly hours: Span,
-  pub readonly billed: Fine = 0,
+  pub readonly charged: Fine = 0,  // the cost of the month's lines, apart from payments
   pub readonly tallies: Map<Holder, Tally> = Map(),
   pub readonly drawdowns: Map<Text, Drawdown> = Map(),
-  pub readonly prepaid: Map<Text, Fine> = Map(),  // by commitment, and no part of `billed`
+  pub readonly prepaid: Map<Text, Fine> = Map(),  // by commitment, and no part of `charged`
   pub readonly fees: Map<Text, Fine> = Map(),     // likewise
   pub readonly paid_after_term: Set<Text> = Set(),
   pub readonly other_months: OtherMonths = OtherMonths {},
   pub readonly hours_seen: Span? = none,  // from the first charge to the last
   turnover: Fine = 0,                     // every amount so far, without its sign
 }
-  claim @billed == @tallies.values().sum(tally => tally.cost)
+  claim @charged == @tallies.values().sum(tally => tally.cost)
   claim every name, drawdown in @drawdowns {
     drawdown.commitment.name == name and drawdown.month == @hours
   }
@@ -202,7 +202,7 @@ pub fn Ledger.add(edit self, line: Line, rulebook: Rulebook) -> Charge? {
   spec is_charge = is_of_month and line.kind is :plain | :covered(_, _)
   claim @hours == old @hours
   claim if succeeds {
-    @billed == old @billed + if is_charge { line.cost } else { 0 }
+    @charged == old @charged + if is_charge { line.cost } else { 0 }
   }
 
   // The cost goes to the line's holder, and to nobody else.
@@ -368,7 +368,7 @@ fn Ledger.charge(edit self, take holder: Holder, line: Line) {
   edit tally = @tallies.get_or_insert(holder, Tally { first_line: line.place })
   tally.cost += line.cost
   tally.line_count += 1
-  @billed += line.cost
+  @charged += line.cost
 }
 
 fn Ledger.draw(edit self, commitment: Str, holder: Holder, period: Period, units: Units) -> Units {

@@ -9,7 +9,7 @@ fn ledger_of(lines: [Line]) -> Ledger {
 
 test "lines are added up by holder, without rounding" {
   ledger = ledger_of([line("a", "0.004"), line("both", "2"), line("a", "-1"), line("new", "3")])
-  expect ledger.billed == number("4.004")
+  expect ledger.charged == number("4.004")
   expect ledger.tallies[:owner("a")].cost == number("-0.996")
   expect ledger.tallies[:owner("a")].line_count == 2
   expect ledger.tallies[:nobody(:contested(["one", "two"]))].cost == number("2")
@@ -18,7 +18,7 @@ test "lines are added up by holder, without rounding" {
 
 test "a line belongs to the month in which it starts" {
   ledger = ledger_of([line("a", "1", -1, 5), line("a", "2", 743, 750), line("a", "4", 744, 745)])
-  expect ledger.billed == number("2")
+  expect ledger.charged == number("2")
   expect ledger.other_months.line_count == 2
 }
 
@@ -40,7 +40,7 @@ test "a prepayment counts only in the month in which it starts, and is charged t
   ])
   expect ledger.prepaid == Map.of_pairs([("plan", number("6"))])
   expect ledger.other_months.line_count == 2
-  expect ledger.billed == 0 and ledger.tallies.is_empty()
+  expect ledger.charged == 0 and ledger.tallies.is_empty()
 }
 
 test "a prepayment for an unknown commitment is refused, unless it's wholly in other months" {

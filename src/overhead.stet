@@ -34,7 +34,7 @@ pub fn Statement.spread_overhead(edit self, overhead: Text) {
   // The overhead is passed on in full, and none of its unused commitment becomes usage.
   claim @books.row(:owner(overhead)) == Costs {}
   claim @books.usage() == before.usage() and @books.unused() == before.unused()
-  claim @billed == old @billed and identical(@spreads, old @spreads)
+  claim @charged == old @charged and identical(@spreads, old @spreads)
 
   // Nobody else's direct cost changes.
   claim every holder: Holder {

@@ -110,11 +110,11 @@ fn reconciliation(ledger: Ledger, statement: Statement) -> Text {
   fees = numbers.nearest_cents(ledger.fees.values().sum())
   spread = statement.spreads.sum(each_spread => each_spread.cost())
   var rows: List<List<Text>> = [
-    ["Billed", grouped_text(statement.billed + prepaid + fees)],
+    ["Billed", grouped_text(statement.charged + prepaid + fees)],
     ["Less prepayments", grouped_text(-prepaid)],
   ]
   if not ledger.fees.is_empty() { rows.push(["Less commitment fees", grouped_text(-fees)]) }
   rows.push(["Plus this month of commitments", grouped_text(spread)])
-  rows.push(["Spread cost", grouped_text(statement.billed + spread)])
+  rows.push(["Spread cost", grouped_text(statement.charged + spread)])
   unicode.format_table(rows, [:left, :right])
 }

@@ -155,21 +155,21 @@ spec fn Books.are_passed_along(
 
 pub type Statement {
   pub readonly books: Books,
-  pub readonly billed: Cents,  // apart from prepayments and fees
+  pub readonly charged: Cents,  // apart from prepayments and fees
   pub readonly spreads: List<Spread>,
   pub readonly transfers: List<Transfer>,
   own: ProofOnly<Books>,  // before the platforms' costs are passed on
 }
   // Team totals plus the unassigned amount equal the month's spread cost, to the cent.
   claim @books.usage() + @books.unused()
-    == @billed + @spreads.sum(spread => spread.used) + @spreads.sum(spread => spread.unused)
+    == @charged + @spreads.sum(spread => spread.used) + @spreads.sum(spread => spread.unused)
 
   // What went unused is all shown as unused, so none of it is in anyone's usage.
   claim @books.unused() == @spreads.sum(spread => spread.unused)
 
 pub fn Statement.of(ledger: Ledger, platforms: Map<Text, List<Payer>>) -> Statement {
   proved require are_final(platforms)
-  claim result.billed == numbers.nearest_cents(ledger.billed)
+  claim result.charged == numbers.nearest_cents(ledger.charged)
   claim result.spreads.size == ledger.drawdowns.size
   claim every at, drawdown in ledger.drawdowns.values() {
     result.spreads[at].used == drawdown.used_cost()
@@ -191,10 +191,10 @@ pub fn Statement.of(ledger: Ledger, platforms: Map<Text, List<Payer>>) -> Statem
       or result.books.row(:owner(team)) == result.own.row(:owner(team))
   }
 
-  billed = numbers.nearest_cents(ledger.billed)
-  var books = billed_costs(ledger), spreads = List<Spread>()
+  charged = numbers.nearest_cents(ledger.charged)
+  var books = charged_costs(ledger), spreads = List<Spread>()
   for drawdown in ledger.drawdowns.values() {
-    invariant books.usage() == billed + spreads.sum(spread => spread.used)
+    invariant books.usage() == charged + spreads.sum(spread => spread.used)
     invariant books.unused() == spreads.sum(spread => spread.unused)
 
     // Each holder has just its own lines, and its part of each commitment that's posted so far.
@@ -212,7 +212,7 @@ pub fn Statement.of(ledger: Ledger, platforms: Map<Text, List<Payer>>) -> Statem
     others_receive_nothing(transfers, :owner(team))
   }
 
-  Statement { books: final_books, billed, spreads, transfers, own: proof_only(books) }
+  Statement { books: final_books, charged, spreads, transfers, own: proof_only(books) }
 }
 
 fn Books.post_commitment(edit self, drawdown: Drawdown) -> Spread {
@@ -253,15 +253,15 @@ fn Books.post_commitment(edit self, drawdown: Drawdown) -> Spread {
   spread
 }
 
-fn billed_costs(ledger: Ledger) -> Books {
-  claim result.usage() == numbers.nearest_cents(ledger.billed) and result.unused() == 0
+fn charged_costs(ledger: Ledger) -> Books {
+  claim result.usage() == numbers.nearest_cents(ledger.charged) and result.unused() == 0
   claim result.are_own_costs(ledger, [])
 
   entries = ledger.tallies.entry_list().sorted_by(entry => entry.key.sort_key())
   shares = rounding.round_together(
     entries.map(entry => Integer.from_i128(entry.value.cost)),
     Integer.from_i128(numbers.fine_per_cent),
-    numbers.nearest_cents(ledger.billed),
+    numbers.nearest_cents(ledger.charged),
   )
 
   prove every i in 0..entries.size {

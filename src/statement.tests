@@ -11,7 +11,7 @@ fn statement_of(lines: [Line], plans: [Commitment] = [], usages: [Usage] = []) -
 
 test "fractions of a cent are added up before they're rounded" {
   statement = statement_of([line("a", "0.004"), line("b", "0.003"), line("both", "1.003")])
-  expect statement.billed == 101
+  expect statement.charged == 101
   expect statement.books.owners == Map.of_pairs([("a", Costs { direct: 1 }), ("b", Costs {})])
   expect statement.books.unassigned[:contested(["one", "two"])] == Costs { direct: 100 }
 }
@@ -21,7 +21,7 @@ test "the order of the lines doesn't decide who gets a spare cent" {
   expect statement_of(lines).books == statement_of(lines.reversed()).books
 }
 
-expect statement_of([]).billed == 0
+expect statement_of([]).charged == 0
 
 fn covered(account: Str, cost: Str, units: Str) -> Line {
   Line { ..line(account, cost), kind: :covered("plan", number(units)) }
@@ -33,7 +33,7 @@ test "a prepayment is spread in place of its purchase, and the buyer has what we
     [purchase, covered("a", "0.07", "0.5"), covered("both", "0", "0.25")],
     [commitment(1000, 0, 10)],
   )
-  expect statement.billed == 7
+  expect statement.charged == 7
   shares = Map.of_pairs([(Holder.owner("a"), 50), (Holder.nobody(:contested(["one", "two"])), 25)])
   expect statement.spreads == [Spread { name: "plan", buyer: "c", used: 75, unused: 925, shares }]
   expect statement.books == Books {

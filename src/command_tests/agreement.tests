@@ -12,7 +12,7 @@ type Rows = List<List<Text>>
 
 fn Figures.columns(self) -> List<Int> { [@direct, @shared, @unused, @total()] }
 
-fn Model.spread_cost(self) -> Int { @billed + @plans.sum(plan => plan.cost) }
+fn Model.spread_cost(self) -> Int { @charged + @plans.sum(plan => plan.cost) }
 
 fn totals_csv(found: Model) -> Rows {
   var rows: Rows = csv.rows(totals_header, ',')
@@ -110,7 +110,7 @@ fn reconciliation(world: World, found: Model) -> Rows {
   fees = model.nearest_cents(PlanName.all.sum(name => paid_mills(world, :fee(name))))
   has_fees = world.lines.any(line => world.is_in_month(line.start) and line.kind is :fee(_))
   rows: Rows = [
-    ["Billed", grouped(found.billed + prepaid + fees)],
+    ["Billed", grouped(found.charged + prepaid + fees)],
     ["Less prepayments", grouped(-prepaid)],
     ["Less commitment fees", grouped(-fees)],
     ["Plus this month of commitments", grouped(found.plans.sum(plan => plan.cost))],

@@ -89,7 +89,7 @@ pub data Transfer { platform: Text, payer: Party, figures: Figures }
 // What the command should find.
 pub data Model {
   books: Map<Party, Figures> = Map(),
-  billed: Int = 0,
+  charged: Int = 0,
   plans: List<PlanCost> = [],
   transfers: List<Transfer> = [],
 }
@@ -111,8 +111,8 @@ fn Model.charge_lines(edit self, world: World) {
     }
   }
 
-  @billed = nearest_cents(Int(mills.values().sum()))
-  for party, direct in apportion(@billed, mills, 10) { @books[party] = Figures { direct } }
+  @charged = nearest_cents(Int(mills.values().sum()))
+  for party, direct in apportion(@charged, mills, 10) { @books[party] = Figures { direct } }
 }
 
 // A line lasts for up to 12 thirds of an hour, and every number up to 12 divides this.
