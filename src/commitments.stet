@@ -1,4 +1,5 @@
-// Spreads a prepayment over the hours that it covers, and tells what was used from what wasn't.
+// Spreads a commitment's price over the hours of its term, whether it's prepaid or paid in fees,
+// and tells what was used from what wasn't.
 import big { Integer }
 import ./holders { Holder }
 import ./hours { Hour, Period, Span, micros_per_hour }
@@ -171,7 +172,7 @@ pub fn Drawdown.draw(edit self, holder: Holder, period: Period, units: Units) ->
   prove in_term == period.time_within(@commitment.term.start, @commitment.term.end)
   prove period.time_within(counted.start, counted.end)
     == period.time_within(first_hour, min(@commitment.term.end, @month.end))
-  spread(edit @by_hour, first_hour, counted, period, units, in_term)
+  add_to_hours(edit @by_hour, first_hour, counted, period, units, in_term)
   proof hours_hold_their_part(
     units * period.time_in(counted),
     units_in_month,
@@ -183,7 +184,7 @@ pub fn Drawdown.draw(edit self, holder: Holder, period: Period, units: Units) ->
 }
 
 // Gives each of the `counted` hours its part of the units, by how much of `whole_time` is in it.
-fn spread(
+fn add_to_hours(
   edit by_hour: [Units],
   first_hour: Hour,
   counted: Span,

@@ -43,7 +43,7 @@ fn add_bill(edit ledger: Ledger, options: Options, rulebook: Rulebook) -> List<P
 
 fn final_statement(ledger: Ledger, usages: [Usage], overhead: Text?) -> Statement {
   var statement = Statement.of(ledger, platforms.final_payers(usages))
-  if overhead is some(name) { statement.spread_overhead(name) }
+  if overhead is some(name) { statement.divide_overhead(name) }
   statement
 }
 

@@ -26,7 +26,7 @@ spec fn Books.has_part_of(self, overhead: Text, team: Text, before: Books) -> Bo
 }
 
 // The owner is passed along as one more platform, so its unused commitment stays unused.
-pub fn Statement.spread_overhead(edit self, overhead: Text) {
+pub fn Statement.divide_overhead(edit self, overhead: Text) {
   spec before = old @books
   spec own = before.row(:owner(overhead))
   spec whole = before.all_spending(overhead)
@@ -34,7 +34,7 @@ pub fn Statement.spread_overhead(edit self, overhead: Text) {
   // The overhead is passed on in full, and none of its unused commitment becomes usage.
   claim @books.row(:owner(overhead)) == Costs {}
   claim @books.usage() == before.usage() and @books.unused() == before.unused()
-  claim @charged == old @charged and identical(@spreads, old @spreads)
+  claim @charged == old @charged and identical(@commitment_costs, old @commitment_costs)
 
   // Nobody else's direct cost changes.
   claim every holder: Holder {

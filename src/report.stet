@@ -3,7 +3,7 @@ import unicode
 import ./holders { Reason }
 import ./ledger { Ledger }
 import ./numbers { grouped_text }
-import ./statement { Books, Costs, Spread, Statement, Transfer }
+import ./statement { Books, CommitmentCost, Costs, Statement, Transfer }
 
 pub fn text(ledger: Ledger, statement: Statement) -> Text {
   sections = [
@@ -11,7 +11,7 @@ pub fn text(ledger: Ledger, statement: Statement) -> Text {
     teams_table(statement),
     unassigned_table(ledger, statement.books),
     platforms_table(statement.transfers),
-    commitments_table(statement.spreads),
+    commitments_table(statement.commitment_costs),
     reconciliation(ledger, statement),
   ]
   sections.filter(section => not section.is_empty()).join("\n")
@@ -87,12 +87,12 @@ fn platforms_table(transfers: [Transfer]) -> Text {
   unicode.format_table(rows, [:left, :left, :right, :right])
 }
 
-fn commitments_table(spreads: [Spread]) -> Text {
+fn commitments_table(commitment_costs: [CommitmentCost]) -> Text {
   var rows: List<List<Text>> = [["Commitment", "Buyer", "Used", "Unused", "This month"]]
-  for spread in spreads {
-    if spread.cost() == 0 { continue }
-    amounts = [spread.used, spread.unused, spread.cost()].map(grouped_text)
-    rows.push([spread.name, spread.buyer else ""] + amounts)
+  for cost in commitment_costs {
+    if cost.total() == 0 { continue }
+    amounts = [cost.used, cost.unused, cost.total()].map(grouped_text)
+    rows.push([cost.name, cost.buyer else ""] + amounts)
   }
 
   if rows.size == 1 {
@@ -104,17 +104,17 @@ fn commitments_table(spreads: [Spread]) -> Text {
 
 // Shows how the spread cost differs from what the cloud billed.
 fn reconciliation(ledger: Ledger, statement: Statement) -> Text {
-  if statement.spreads.is_empty() { return "" }
+  if statement.commitment_costs.is_empty() { return "" }
 
   prepaid = numbers.nearest_cents(ledger.prepaid.values().sum())
   fees = numbers.nearest_cents(ledger.fees.values().sum())
-  spread = statement.spreads.sum(each_spread => each_spread.cost())
+  this_month = statement.commitment_costs.sum(cost => cost.total())
   var rows: List<List<Text>> = [
     ["Billed", grouped_text(statement.charged + prepaid + fees)],
     ["Less prepayments", grouped_text(-prepaid)],
   ]
   if not ledger.fees.is_empty() { rows.push(["Less commitment fees", grouped_text(-fees)]) }
-  rows.push(["Plus this month of commitments", grouped_text(spread)])
-  rows.push(["Spread cost", grouped_text(statement.charged + spread)])
+  rows.push(["Plus this month of commitments", grouped_text(this_month)])
+  rows.push(["Spread cost", grouped_text(statement.charged + this_month)])
   unicode.format_table(rows, [:left, :right])
 }

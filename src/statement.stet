@@ -56,18 +56,24 @@ fn Books.post(edit self, holder: Holder, costs: Costs) {
 }
 
 // A commitment's cost in the month.
-pub data Spread { name: Text, buyer: Text?, used: Cents, unused: Cents, shares: Map<Holder, Cents> }
+pub data CommitmentCost {
+  name: Text,
+  buyer: Text?,
+  used: Cents,
+  unused: Cents,
+  shares: Map<Holder, Cents>,
+}
 
-spec fn Spread.is_of(self, drawdown: Drawdown) -> Bool {
+spec fn CommitmentCost.is_of(self, drawdown: Drawdown) -> Bool {
   @name == drawdown.commitment.name
     and @buyer == drawdown.commitment.buyer
     and drawdown.is_divided_as(@used, @shares)
 }
 
-spec fn Spread.used_by(self, holder: Holder) -> Int { @shares.get(holder) else 0 }
+spec fn CommitmentCost.used_by(self, holder: Holder) -> Int { @shares.get(holder) else 0 }
 
 // What went unused is the buyer's, or is unassigned if there's no buyer.
-spec fn Spread.unused_by(self, holder: Holder) -> Int {
+spec fn CommitmentCost.unused_by(self, holder: Holder) -> Int {
   is_buyer = match holder {
     :owner(name) => @buyer == name
     :nobody(reason) => @buyer is none and reason == :no_buyer(@name)
@@ -78,17 +84,17 @@ spec fn Spread.unused_by(self, holder: Holder) -> Int {
 
 // Whether each holder has the cost of its own lines, its share of each commitment that it drew on,
 // what went unused of those that it bought, and nothing else.
-spec fn Books.are_own_costs(self, ledger: Ledger, spreads: [Spread]) -> Bool {
+spec fn Books.are_own_costs(self, ledger: Ledger, commitment_costs: [CommitmentCost]) -> Bool {
   every holder: Holder {
     row = @row(holder)
-    for_lines = row.direct - spreads.sum(spread => spread.used_by(holder))
+    for_lines = row.direct - commitment_costs.sum(cost => cost.used_by(holder))
     rounding.is_within_a_cent(for_lines, ledger.cost_of(holder), numbers.fine_per_cent)
       and row.shared == 0
-      and row.unused == spreads.sum(spread => spread.unused_by(holder))
+      and row.unused == commitment_costs.sum(cost => cost.unused_by(holder))
   }
 }
 
-pub fn Spread.cost(self) -> Cents { @used + @unused }
+pub fn CommitmentCost.total(self) -> Cents { @used + @unused }
 
 // The part of a platform's own costs that a team, or nobody, ends up with.
 pub data Transfer { platform: Text, team: Text?, costs: Costs }
@@ -156,28 +162,30 @@ spec fn Books.are_passed_along(
 pub type Statement {
   pub readonly books: Books,
   pub readonly charged: Cents,  // apart from prepayments and fees
-  pub readonly spreads: List<Spread>,
+  pub readonly commitment_costs: List<CommitmentCost>,
   pub readonly transfers: List<Transfer>,
   own: ProofOnly<Books>,  // before the platforms' costs are passed on
 }
   // Team totals plus the unassigned amount equal the month's spread cost, to the cent.
   claim @books.usage() + @books.unused()
-    == @charged + @spreads.sum(spread => spread.used) + @spreads.sum(spread => spread.unused)
+    == @charged
+      + @commitment_costs.sum(cost => cost.used)
+      + @commitment_costs.sum(cost => cost.unused)
 
   // What went unused is all shown as unused, so none of it is in anyone's usage.
-  claim @books.unused() == @spreads.sum(spread => spread.unused)
+  claim @books.unused() == @commitment_costs.sum(cost => cost.unused)
 
 pub fn Statement.of(ledger: Ledger, platforms: Map<Text, List<Payer>>) -> Statement {
   proved require are_final(platforms)
   claim result.charged == numbers.nearest_cents(ledger.charged)
-  claim result.spreads.size == ledger.drawdowns.size
+  claim result.commitment_costs.size == ledger.drawdowns.size
   claim every at, drawdown in ledger.drawdowns.values() {
-    result.spreads[at].used == drawdown.used_cost()
-      and result.spreads[at].used + result.spreads[at].unused == drawdown.cost()
-      and result.spreads[at].is_of(drawdown)
+    result.commitment_costs[at].used == drawdown.used_cost()
+      and result.commitment_costs[at].used + result.commitment_costs[at].unused == drawdown.cost()
+      and result.commitment_costs[at].is_of(drawdown)
   }
 
-  claim result.own.are_own_costs(ledger, result.spreads)
+  claim result.own.are_own_costs(ledger, result.commitment_costs)
   claim result.books.are_passed_along(result.own, platforms, result.transfers)
 
   // A team that's no platform's payer is charged nothing for any of them.
@@ -192,15 +200,15 @@ pub fn Statement.of(ledger: Ledger, platforms: Map<Text, List<Payer>>) -> Statem
   }
 
   charged = numbers.nearest_cents(ledger.charged)
-  var books = charged_costs(ledger), spreads = List<Spread>()
+  var books = charged_costs(ledger), commitment_costs = List<CommitmentCost>()
   for drawdown in ledger.drawdowns.values() {
-    invariant books.usage() == charged + spreads.sum(spread => spread.used)
-    invariant books.unused() == spreads.sum(spread => spread.unused)
+    invariant books.usage() == charged + commitment_costs.sum(cost => cost.used)
+    invariant books.unused() == commitment_costs.sum(cost => cost.unused)
 
     // Each holder has just its own lines, and its part of each commitment that's posted so far.
-    invariant books.are_own_costs(ledger, spreads)
+    invariant books.are_own_costs(ledger, commitment_costs)
 
-    spreads.push(books.post_commitment(drawdown))
+    commitment_costs.push(books.post_commitment(drawdown))
   }
 
   (final_books, transfers) = pass_along(books, platforms)
@@ -212,10 +220,10 @@ pub fn Statement.of(ledger: Ledger, platforms: Map<Text, List<Payer>>) -> Statem
     others_receive_nothing(transfers, :owner(team))
   }
 
-  Statement { books: final_books, charged, spreads, transfers, own: proof_only(books) }
+  Statement { books: final_books, charged, commitment_costs, transfers, own: proof_only(books) }
 }
 
-fn Books.post_commitment(edit self, drawdown: Drawdown) -> Spread {
+fn Books.post_commitment(edit self, drawdown: Drawdown) -> CommitmentCost {
   claim result.used == drawdown.used_cost() and result.used + result.unused == drawdown.cost()
   claim @usage() == (old self).usage() + result.used
   claim @unused() == (old self).unused() + result.unused
@@ -226,7 +234,7 @@ fn Books.post_commitment(edit self, drawdown: Drawdown) -> Spread {
   }
 
   Commitment { name, buyer, .. } = drawdown.commitment
-  spread = Spread {
+  cost = CommitmentCost {
     name,
     buyer,
     used: drawdown.used_cost(),
@@ -234,23 +242,23 @@ fn Books.post_commitment(edit self, drawdown: Drawdown) -> Spread {
     shares: drawdown.shares(),
   }
 
-  shares = spread.shares.entry_list()
+  shares = cost.shares.entry_list()
   for at, share in shares {
     invariant @usage() == (old self).usage() + shares[..at].sum(done => done.value)
     invariant every holder: Holder {
       is_done = any i in 0..at { shares[i].key == holder }
       @row(holder)
-        .exceeds((old self).row(holder), if is_done { spread.used_by(holder) } else { 0 }, 0, 0)
+        .exceeds((old self).row(holder), if is_done { cost.used_by(holder) } else { 0 }, 0, 0)
     }
 
     @post(share.key, Costs { direct: share.value })
   }
 
-  if spread.unused != 0 {
-    @post(Holder.of(buyer, :no_buyer(name)), Costs { unused: spread.unused })
+  if cost.unused != 0 {
+    @post(Holder.of(buyer, :no_buyer(name)), Costs { unused: cost.unused })
   }
 
-  spread
+  cost
 }
 
 fn charged_costs(ledger: Ledger) -> Books {

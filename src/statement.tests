@@ -35,7 +35,8 @@ test "a prepayment is spread in place of its purchase, and the buyer has what we
   )
   expect statement.charged == 7
   shares = Map.of_pairs([(Holder.owner("a"), 50), (Holder.nobody(:contested(["one", "two"])), 25)])
-  expect statement.spreads == [Spread { name: "plan", buyer: "c", used: 75, unused: 925, shares }]
+  expect statement.commitment_costs
+    == [CommitmentCost { name: "plan", buyer: "c", used: 75, unused: 925, shares }]
   expect statement.books == Books {
     owners: Map.of_pairs([("a", Costs { direct: 57 }), ("c", Costs { unused: 925 })]),
     unassigned: Map.of_pairs([(Reason.contested(["one", "two"]), Costs { direct: 25 })]),
@@ -75,7 +76,7 @@ test "the overhead's spare cent goes by name, whatever the order of the books" {
   )
   expect statement.books.owners.keys() == ["b", "c", "a"]
 
-  statement.spread_overhead("c")
+  statement.divide_overhead("c")
   expect statement.books.owners
     == Map.of_pairs([("a", Costs { shared: 1, unused: 1000 }), ("b", Costs { direct: 1000 })])
 }
@@ -86,7 +87,7 @@ test "the overhead's unused commitment stays unused, whether it or its platform 
     [commitment(1000, 0, 10, each<Text>("c", "platform"))],
     [Usage { platform: "platform", user: "c", amount: 1 }],
   )
-  statement.spread_overhead("c")
+  statement.divide_overhead("c")
   expect statement.books.owners == Map.of_pairs([
     ("a", Costs { direct: 2000, shared: 67, unused: 600 }),
     ("b", Costs { direct: 1000, shared: 33, unused: 300 }),
@@ -95,7 +96,7 @@ test "the overhead's unused commitment stays unused, whether it or its platform 
 
 test "a credit that cancels the overhead's unused commitment doesn't hide it" {
   var statement = statement_of([line("a", "1"), line("c", "-10")], [commitment(1000, 0, 10)])
-  statement.spread_overhead("c")
+  statement.divide_overhead("c")
   expect statement.books.owners
     == Map.of_pairs([("a", Costs { direct: 100, shared: -1000, unused: 1000 })])
 }
@@ -103,13 +104,13 @@ test "a credit that cancels the overhead's unused commitment doesn't hide it" {
 test "an overhead of nothing leaves no row and no parts" {
   others = each<List<Line>>([], [line("a", "1")])
   var statement = statement_of(others + each<List<Line>>([], [line("c", "0")]))
-  statement.spread_overhead("c")
+  statement.divide_overhead("c")
   expect statement.books == statement_of(others).books and statement.transfers.is_empty()
 }
 
 test "the largest overhead is divided exactly" {
   var statement =
     statement_of([line("a", "4e14"), line("b", "0.01"), line("c", "599999999999999.98")])
-  statement.spread_overhead("c")
+  statement.divide_overhead("c")
   expect statement.transfers.map(part => part.costs.shared) == [59_999_999_999_999_997, 1]
 }

@@ -59,11 +59,11 @@ gap=$((listed - direct))
 
 # With one team as the overhead, it has no row, and the total and the others' direct costs stay.
 "$PROGRAM" bill.csv --month 2026-12 --owners owners.csv --commitments commitments.csv \
-  --usage usage.csv --overhead team7 --show csv > spread.csv
-found=$(tr -d '".' < spread.csv | awk -F, 'NR > 1 { cents += $5 } END { printf "%.0f", cents }')
+  --usage usage.csv --overhead team7 --show csv > with-overhead.csv
+found=$(tr -d '".' < with-overhead.csv | awk -F, 'NR > 1 { cents += $5 } END { printf "%.0f", cents }')
 [ "$found" = "$expected" ] || { echo "with an overhead it's $found cents, not $expected"; exit 1; }
 grep -v '^team7,' totals.csv | cut -d, -f1,2 | sort > others.csv
-cut -d, -f1,2 spread.csv | sort | cmp others.csv -
+cut -d, -f1,2 with-overhead.csv | sort | cmp others.csv -
 
 # The same lines as a FOCUS export in eight parts, with the commitments paid for monthly.
 awk -F, 'NR == 1 {

@@ -99,7 +99,7 @@ pub fn Model.of(world: World, overhead: Owner?) -> Model {
   model.charge_lines(world)
   for name in PlanName.all { model.spread_plan(world, name) }
   for platform in Platform.all { model.pass_on(platform, world.usage) }
-  if overhead is some(owner) { model.spread_overhead(owner) }
+  if overhead is some(owner) { model.divide_overhead(owner) }
   model
 }
 
@@ -257,7 +257,7 @@ pub fn can_be_overhead(world: World, owner: Owner) -> Bool {
   world.rules.any(rule => rule.owner == owner) and not is_platform(owner.name, world.usage)
 }
 
-fn Model.spread_overhead(edit self, owner: Owner) {
+fn Model.divide_overhead(edit self, owner: Owner) {
   own = @books.swap_remove(Party { label: owner.name }) else return
 
   var payers = Map<Party, i128>()
