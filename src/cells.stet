@@ -1,9 +1,8 @@
 // Reads the kinds of cell that several formats have.
 import time
-import ./commitments { Units }
 import ./hours { Period }
 import ./ledger { Tag }
-import ./numbers { Fine }
+import ./numbers { Fine, Units }
 import ./csv_input { Mistake }
 
 pub fn bad_cell(column: Str, text: Str, expected: Str) -> Mistake {

@@ -3,11 +3,10 @@
 import big { Integer }
 import ./holders { Holder }
 import ./hours { Hour, Period, Span, micros_per_hour }
-import ./numbers { Cents, Fine, Millionths }
+import ./numbers { Cents, Fine, Millionths, Units }
 import ./rounding
 
 pub type Price = Cents where it >= 0
-pub type Units = Fine where it >= 0
 pub type Capacity = Fine where it > 0
 
 // `price` buys `units_per_hour` in each hour of the term. What an hour doesn't use is lost.

@@ -1,10 +1,10 @@
 // Adds up a month's billing lines as they're read, so that the bill needn't fit in memory.
 import big { Integer }
 import time
-import ./commitments { Commitment, Drawdown, Units }
+import ./commitments { Commitment, Drawdown }
 import ./holders { Holder }
 import ./hours { Period, Span }
-import ./numbers { Cents, Fine, Millionths }
+import ./numbers { Cents, Fine, Millionths, Units }
 import ./ownership { Fact, Rulebook }
 
 pub data Tag { key: Text, value: Text }

@@ -6,6 +6,9 @@ import decimal
 // A count of 10^-18ths of a dollar, or of a unit of usage.
 pub type Fine = i128
 
+// How much was used of a commitment or a platform, in whatever unit that one measures.
+pub type Units = Fine where it >= 0
+
 pub type Cents = Int
 
 // Of a dollar. Units that overdraw a commitment can be worth more than a Fine holds.
@@ -37,6 +40,14 @@ pub fn read(text: Str) -> Fine? {
   }
 
   if written.is_negative { -count } else { count }
+}
+
+pub fn sum(terms: [Integer]) -> Integer {
+  claim result.value() == terms.sum(term => term.value())
+
+  var total = Integer.from_int(0)
+  for term in terms { total = total.add(term) }
+  total
 }
 
 // Half a cent rounds away from zero.

@@ -6,13 +6,10 @@
 part platform_proofs, platform_equations
 
 import big { Integer }
-import ./numbers { Fine }
-import ./rounding
-
-pub type Amount = Fine where it >= 0
+import ./numbers { Units }
 
 // How much of `platform` a team or another platform used, in whatever unit that platform measures.
-pub data Usage { platform: Text, user: Text, amount: Amount }
+pub data Usage { platform: Text, user: Text, amount: Units }
 
 // A `team` of none stands for the part of a cost that never reaches one.
 pub data Payer { team: Text?, weight: Integer }
@@ -265,7 +262,7 @@ fn eliminate(edit rows: [List<Integer>], platform: Int) {
   claim is_elimination(old rows, rows, platform)
 
   users = users_of(rows[platform], platform)
-  total = rounding.sum(users)
+  total = numbers.sum(users)
   for at, edit row in rows {
     invariant every done in 0..at {
       done == platform or is_substituted(rows[done], (old rows)[done], platform, users)

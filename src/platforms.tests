@@ -35,7 +35,7 @@ type User = p | q | r | s | a | b
 fn fraction(payers: Map<Text, List<Payer>>, name: Str, team: Str) -> (Integer, Integer) {
   found = payers.get(name) else return (Integer.from_int(Int(name == team)), Integer.from_int(1))
   own = found.filter(payer => payer.team == team)
-  (rounding.sum(own.map(payer => payer.weight)), rounding.sum(found.map(payer => payer.weight)))
+  (numbers.sum(own.map(payer => payer.weight)), numbers.sum(found.map(payer => payer.weight)))
 }
 
 test "a team's part of a platform is exactly the average of its parts of that platform's users" (

@@ -59,13 +59,5 @@ pub fn split(total: Cents, weights: [Integer]) -> List<Cents> {
     is_within_a_cent(cents, weights[at].value() * total, weights.sum(weight => weight.value()))
   }
 
-  round_together(weights.map(weight => weight.mul_int(total)), sum(weights), total)
-}
-
-pub fn sum(terms: [Integer]) -> Integer {
-  claim result.value() == terms.sum(term => term.value())
-
-  var total = Integer.from_int(0)
-  for term in terms { total = total.add(term) }
-  total
+  round_together(weights.map(weight => weight.mul_int(total)), numbers.sum(weights), total)
 }

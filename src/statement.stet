@@ -345,7 +345,7 @@ fn pass_along(own: Books, platforms: Map<Text, List<Payer>>) -> (Books, List<Tra
     if not own.owners.has(platform) { divides(sent_by(transfers, platform), Costs {}, payers) }
   } by {
     prove sent_by(transfers, platform).is_empty()
-    has_weight(payers)
+    total_weight_is_positive(payers)
     unfold divides(sent_by(transfers, platform), Costs {}, payers) 1
   }
 
@@ -367,7 +367,7 @@ fn Books.post_platform(edit self, platform: Str, own: Costs, payers: [Payer]) ->
   }
 
   weights = payers.map(payer => payer.weight)
-  proof has_weight(payers)
+  proof total_weight_is_positive(payers)
   prove weights.sum(weight => weight.value()) == payers.sum(payer => payer.weight.value())
   usage_shares = rounding.split(own.direct + own.shared, weights)
   unused_shares = rounding.split(own.unused, weights)

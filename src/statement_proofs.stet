@@ -7,7 +7,7 @@ proof fn sent_by_one(earlier: [Transfer], parts: [Transfer], platform: Text, nam
     == sent_by(earlier, name) + if name == platform { parts } else { [] }
 }
 
-proof fn has_weight(payers: [Payer]) {
+proof fn total_weight_is_positive(payers: [Payer]) {
   require can_share(payers)
   claim payers.sum(payer => payer.weight.value()) > 0
 }
