@@ -3,7 +3,7 @@
 // Each platform starts with a weight for each of its users. Then one platform at a time is
 // replaced, wherever it's a user, by its own users, until only teams are left. That solves the
 // reciprocal method's equations exactly, and the order of the platforms makes no difference.
-part platform_proofs, platform_equations
+part platform_specs, platform_proofs
 
 import big { Integer }
 import ./numbers { Units }
