@@ -28,6 +28,14 @@ pub fn find(
   add(edit found, about_other_months(ledger))
   add(edit found, about_short_bill(ledger))
   for _, drawdown in ledger.drawdowns {
+    invariant every name, done in ledger.drawdowns {
+      every day: Int {
+        if not _rest.has(name) and done.cost() > 0 and done.is_idle_on(day) {
+          about_idle_time(done, ledger.month) is some(warning) and found.has(warning)
+        }
+      }
+    }
+
     add(edit found, about_idle_time(drawdown, ledger.month))
     add(edit found, about_overdrawn_hours(drawdown))
     add(edit found, about_late_payment(drawdown.commitment, ledger))
@@ -39,7 +47,11 @@ pub fn find(
   found + about_names(usages, ledger, rulebook)
 }
 
-fn add(edit found: List<Text>, take warning: Text?) {
+fn add(edit found: List<Text>, warning: Text?) {
+  claim every text: Text {
+    found.has(text) == ((old found).has(text) or warning == text)
+  }
+
   if warning is some(text) { found.push(text) }
 }
 
@@ -75,6 +87,10 @@ fn outlasts_bill(drawdown: Drawdown, ledger: Ledger) -> Bool {
 
 // What's missing from a bill looks just like time in which a commitment was idle.
 fn about_idle_time(drawdown: Drawdown, month: time.YearMonth) -> Text? {
+  claim every day: Int {
+    if drawdown.cost() > 0 and drawdown.is_idle_on(day) { result is not none }
+  }
+
   if drawdown.cost() == 0 { return none }
 
   // The bill's columns for commitments are optional, so they may be there under other names.
