@@ -1,12 +1,13 @@
 # Cloud Costs by Team
 
-Turns a cloud billing export into each team's monthly cost. It finds each line's owner, spreads
-prepaid commitments over the hours they cover, and passes the costs of shared platforms on to their
-users, even when the platforms use each other. It can also divide [overhead](#overhead), such as
-support and tax, by what the teams spend.
+This command turns a cloud's bill into each team's cost for a month. It finds each line's owner,
+spreads commitments over the hours they cover, and passes the costs of shared platforms on to their
+users, even when the platforms use each other. What it can't assign, it shows with the reason.
 
-Build it with `stet build`, and then try the example:
+## Run a month
+From the top of this project, build the program and run it on the example:
 
+    stet build
     tmp/main example/bill.csv --month 2026-12 --owners example/owners.csv \
       --commitments example/commitments.csv --usage example/usage.csv
 
@@ -43,280 +44,160 @@ Plus this month of commitments    7,440.00
 Spread cost                      20,771.56
 ```
 
-Add `--show csv` for the totals as CSV, or `--show unassigned` to list each unassigned billing line.
-`--commitments` and `--usage` are optional, and a bill of `-` is read from standard input. The bill
-is read a line at a time: ten million lines (1.1 GB) took about 20 seconds and 14 MB. Thirty
-platforms that all use each other add little to that. A hundred add from 14 seconds to a minute,
-by how many digits their usage has, and two hundred that form loops can take many minutes.
+A team's direct cost is its own lines and what it used of commitments. Its shared cost is its part
+of the platforms. What nobody used of a commitment stays in a column of its own. The spread cost is
+the month's lines, with its part of each commitment in place of the payments for them.
 
-A bill may be in several files, each with its own header, in our own format or in [FOCUS](#focus).
-They're read in order as one bill, with one currency, and the same name can't be given twice. With
-several, the list's `line` and the report's `First line` are written `part2.csv:3`.
+- `--commitments` and `--usage` are optional.
+- `--show csv` prints the totals as CSV.
+- `--show unassigned` lists each unassigned line as CSV, with the `cost` that was billed and the
+  `covered_cost` of the commitment that it used.
+- `--overhead NAME` divides one owner's costs, such as support and tax, among the other teams in
+  proportion to their totals, as if it were a platform that they share. To try it, run the example
+  with `--owners example/owners-central.csv` and `--overhead central`.
 
-Identical lines can be real, so a part that's given twice under two names is counted twice. There's
-a warning if a part's first line, in any month, has the same times, account, service, resource, tags
-and cost as an earlier part's. FOCUS's `Unused` rows are passed over. It names the earliest such part:
-
-    copy.csv begins with the same line as bill.csv, so check that it isn't a copy
-
-Other overlaps go unnoticed, such as a copy in another order, or parts that share only later lines.
-
-Warnings go to standard error. The exit code is 1 for a file that can't be read or understood, and
-2 for a wrong command line.
-
-A line's cost belongs to the month in which it starts, so a late correction for November is left out
-of December's report. A warning gives the sum of such lines, unless it's too large:
-
-    left out 1 line of other months, costing 5,000.00
-
-To charge a correction, run its month again with both bills:
-
-    tmp/main november.csv december.csv --month 2026-11 --owners owners.csv
-
-Days that are missing from a bill count as unused commitment, so there's a warning for each
-commitment that has days with no units drawn on it. Truly idle days get it too. A covered line's
-units are spread over all of its time, so a month-long one leaves no day without any. There's no
-expected total to check the bill against, and a file that's cut off inside its last cell can go
-unnoticed.
-
-## The unassigned lines
-`--show unassigned` gives each line two amounts, which together are what it costs this month:
-- `cost` is what was billed. A line that starts in an earlier month is listed if any of its units
-  fall in this one, with a `cost` of 0, since that belongs to the earlier month.
-- `covered_cost` is the line's units in the month, times its commitment's cost for the month, divided
-  by the units that the commitment holds in the month. It's rounded to six decimal places, with a
-  half going up, and is 0 for a line that drew nothing.
-
-Apart from rounding, the two columns add up to the report's unassigned direct cost. But an overdrawn
-hour, in which the bill draws more on a commitment than it holds, doesn't lower `covered_cost`. The
-report charges no more than the hour's price, so the list can then come to more than the report.
-
-## Overhead
-Support and tax belong to no one team. Give those lines an owner in your rules, and name it with
-`--overhead`. example/owners-central.csv has one more rule, `support,central,,support,,`, for the
-300.00 of support that's unassigned above:
-
-    tmp/main example/bill.csv --month 2026-12 --owners example/owners-central.csv \
-      --commitments example/commitments.csv --usage example/usage.csv --overhead central
-
-```
-Cloud costs for 2026-12
-
-Team            Direct    Shared  Unused prepaid      Total
-checkout      5,210.80  5,608.80          946.91  11,766.51
-search        1,488.00  2,593.20          507.27   4,588.47
-research      3,100.00    462.36           33.82   3,596.18
-
-All teams     9,798.80  8,664.36        1,488.00  19,951.16
-Unassigned      820.40      0.00            0.00     820.40
-Spread cost  10,619.20  8,664.36        1,488.00  20,771.56
-
-Unassigned  Lines  First line  Why
-    820.40      1           8  claimed equally by rules "search-tag" and "lab-account"
-
-Platform    Paid for by    Shared  Unused prepaid
-central     checkout       176.93            0.00
-central     search          69.00            0.00
-central     research        54.07            0.00
-...
-```
-
-The month is first worked out as usual, platforms included. Then the overhead's total is divided
-among the other teams in proportion to their totals, and added to their shared costs. It's left with
-no row among the teams, and the platform table lists its parts, along with any platform that it uses.
-- The parts are rounded as a platform's are. A negative total, from credits, is divided too.
-- If it has unused commitment, that's divided in the same proportions, but reaches the teams as
-  unused, and not as shared cost.
-- A team whose total is 0 or less takes no part, and nor does an unassigned amount. If that leaves no
-  team, the overhead is unassigned, as `part of platform "central" that no team uses`.
-- The name has to be some rule's owner, and can't be a platform. Otherwise the exit code is 2.
-- `--show unassigned` lists the same lines as without the option.
+Read the warnings on standard error. They change no figure, but point out files that may not belong
+together, such as a bill with idle days, payments that differ from what's due, or a misspelled name.
+The exit code is 1 for a file that can't be read or understood, and 2 for a wrong command line.
 
 ## The files
-Each is CSV with a header row. A time is `2026-12-01` or `2026-12-01T09:00:00Z`, months are in UTC,
-and an `end` isn't part of its period. Tags are written `key=value;key=value`. Spaces, tabs, line
-breaks and form feeds around a heading, a name, a tag or any other value are dropped.
+Each file is CSV with a header row, and example/ has one of every kind. A time is `2026-12-01` or
+`2026-12-01T09:00:00Z`, months are in UTC, and an `end` isn't part of its period. Tags are written
+`key=value;key=value`. Whitespace around a heading, a tag or any other value is dropped.
 
-**The bill** has `start`, `end`, `account`, `service`, `resource`, `tags` and `cost`, which is what
-was billed, and is negative for a credit. Unless it's FOCUS, rename your cloud's columns to these.
-It may also have:
-- `commitment` and `covered_units`, on a line that drew on a commitment. Its `cost` is then only what
-  was billed on top.
-- `kind`, which is `prepayment` on a line that paid for its `commitment` up front, `fee` on one that
-  pays for it monthly, and otherwise `usage` or blank. Prepayments and fees aren't charged to anyone,
-  since the commitment is spread in their place.
-- `currency`, which has to be the same throughout.
+**The bill** has the columns `start`, `end`, `account`, `service`, `resource`, `tags` and `cost`,
+which is negative for a credit. A line's cost belongs to the month in which it starts. Other columns
+are ignored, apart from these optional ones:
+- `commitment` and `covered_units` say what a line drew on a commitment. Its `cost` is then only
+  what was billed on top.
+- `kind` is `prepayment` on a line that paid for its `commitment` up front, `fee` on one that pays
+  for it monthly, and otherwise `usage` or blank. Prepayments and fees are charged to nobody, since
+  the commitment is spread in their place.
+- `currency` has to be the same throughout.
 
-Other columns are ignored, so mixed currencies aren't noticed in one such as `BillingCurrency`.
+A bill may be in several files, each with its own header, which are read in order as one. A bill of
+`-` is read from standard input.
 
-**Owners** has a `rule` name and an `owner`, with any of the conditions `account`, `service`,
-`resource` and `tags`. A rule claims the lines that meet all of its conditions. One that names a
-resource beats any that doesn't, and after that more conditions win, with each tag counted as one.
-A line is unassigned if its best rules tie, or if no rule claims it.
+**The owners file** has a `rule` name and an `owner`, with any of the conditions `account`,
+`service`, `resource` and `tags`. A rule claims the lines that meet all of its conditions. One that
+names a resource beats any that doesn't, and after that more conditions win, with each tag counted
+as one. A line is unassigned if no rule claims it, or if its best rules tie, even with the same
+owner.
 
-**Commitments** has `commitment`, `buyer`, `start`, `end`, `price` and `units_per_hour`. The price is
-for the whole term, and is spread evenly over its hours. Units are whatever `covered_units` counts,
-such as instance-hours or dollars. Covered units are part of their owner's direct cost. What an hour
-doesn't use is the buyer's unused prepaid cost, or is unassigned if `buyer` is blank.
+**The commitments file** has `commitment`, `buyer`, `start`, `end`, `price` and `units_per_hour`.
+The price is for the whole term, and is spread evenly over its hours. Units are whatever
+`covered_units` counts, such as instance-hours. What an hour doesn't use is the buyer's unused
+prepaid cost, or is unassigned if `buyer` is blank. The optional column `upfront` is the part of the
+price that's prepaid, and blank means all of it. The rest is due in fees.
 
-The price includes any fees. The optional column `upfront` is the part of it that's prepaid, in whole
-cents from 0 to `price`, and blank means all of it. The rest is due in fees, which are divided among
-the months by their hours, as the price is. There's a warning if the month's fee lines differ from
-that by more than 0.01. Equal monthly instalments get it too, since months differ in length:
+**The usage file** has `platform`, `user` and `amount`, for the month. An owner that's listed as a
+`platform` is one, and every other owner or user is a team. A platform's costs, including what other
+platforms pass to it, are divided among its users by amount.
 
-    plan is due 744.00 in fees, but this month's fee lines for it come to 720.00
-
-That changes nobody's costs. The report's `Billed` includes fees, and if the month has a fee line,
-`Less commitment fees` takes them off again.
-
-If a commitment starts or is prepaid in the month, its prepayment lines should come to its `upfront`:
-
-    plan is due 500.00 up front, but this month's prepayment lines for it come to 0.00
-
-A prepayment that starts in the month, for a commitment that started in an earlier one, could be a
-late invoice, so it's still charged to nobody. But it could be a renewal, so there's a warning:
-
-    plan started in 2026-01, so this month's prepayment for it may be a new purchase, which needs a name of its own
-
-**Usage** has `platform`, `user` and `amount`, for the month. An owner that's listed as a `platform`
-is one, and every other owner or user is a team. A platform's costs, including what other platforms
-pass to it, are divided among its users by amount. The report traces each platform's own costs to
-the teams that end up paying. Its unused commitment reaches them as unused, and not as shared cost.
-
-A `user` or `buyer` that's neither a platform nor the owner in any rule may be misspelled, so it gets
-a warning. It's still a team, and keeps its row and its costs. Giving a real team a rule ends the
-warning, even if the rule claims no line. Give that rule a condition, or it claims them all.
-
-## FOCUS
-A bill whose header has `BilledCost` and no `cost` is read as FOCUS. This is example/focus-1.csv:
-
-```
-ChargePeriodStart,ChargePeriodEnd,SubAccountId,ServiceName,ResourceId,Tags,BilledCost,BillingCurrency,ChargeCategory,ChargeFrequency,CommitmentDiscountId,CommitmentDiscountStatus,CommitmentDiscountQuantity
-2026-12-01 00:00:00,2027-12-01 00:00:00,prod,savings-plans,NULL,NULL,87600,USD,Purchase,One-Time,compute-1y,NULL,NULL
-2026-12-01 00:00:00,2027-01-01 00:00:00,prod,compute,cluster-1,"{""app"":""kubernetes""}",1500.25,USD,Usage,Usage-Based,compute-1y,Used,4464
-2026-12-01 00:00:00,2027-01-01 00:00:00,prod,compute,indexer,"{""team"":""search""}",0,USD,Usage,Usage-Based,compute-1y,Used,1488
-2026-12-01 00:00:00,2027-01-01 00:00:00,prod,savings-plans,NULL,NULL,0,USD,Usage,Usage-Based,compute-1y,Unused,1488
-```
-
-With its second part, it gives the figures at the top of this page:
+### A bill in FOCUS
+A file whose header has `BilledCost` and no `cost` is read as FOCUS, the format that clouds export.
+This gives the same figures as the first example:
 
     tmp/main example/focus-1.csv example/focus-2.csv --month 2026-12 --owners example/owners.csv \
       --commitments example/commitments.csv --usage example/usage.csv
 
-The first eight columns there stand for our `start`, `end`, `account`, `service`, `resource`, `tags`,
-`cost` and `currency`. They and `ChargeCategory` are needed, the last four are optional, and others
-are ignored. In FOCUS only:
-- A cell of `NULL` or `null` is blank.
-- A time may also be `2026-12-01 09:00:00` or `2026-12-01T09:00Z`, in UTC.
-- `Tags` is blank or a JSON object, with nothing nested. A number or a boolean counts as written, and
-  null as an empty value. A `;` or `=` inside a tag is just a character. Rules' tags are still
-  `key=value;key=value`, so no rule can ask for a tag that has a `;`, or an `=` in its key.
+It needs the columns `ChargePeriodStart`, `ChargePeriodEnd`, `SubAccountId`, `ServiceName`,
+`ResourceId`, `Tags`, `BilledCost` and `BillingCurrency`, which stand for ours, and
+`ChargeCategory`. `Tags` is a JSON object with nothing nested. A row is an ordinary line, unless
+it's `Usage` or `Purchase` with a `CommitmentDiscountId`. Then it has to be one of these:
 
-`ChargeCategory` is `Usage`, `Purchase`, `Tax`, `Credit` or `Adjustment`. Every row is an ordinary
-line, except `Usage` or `Purchase` with a `CommitmentDiscountId`. That has to be among the
-`--commitments`, and the row has to be one of these:
-
-|Category|With|What it is|
+|Category|With|What it means|
 |-|-|-|
-|`Usage`|status `Used`|It draws `CommitmentDiscountQuantity` units, which can't be blank.|
-|`Usage`|status `Unused`|It adds nothing, since we work out unused time ourselves. It has to cost 0.|
-|`Purchase`|frequency `One-Time`|A prepayment.|
-|`Purchase`|frequency `Recurring`|A fee.|
+|`Usage`|`CommitmentDiscountStatus` `Used`|It draws `CommitmentDiscountQuantity` units, which can't be blank.|
+|`Usage`|`CommitmentDiscountStatus` `Unused`|It has to cost 0, and adds nothing, since we work out unused time ourselves.|
+|`Purchase`|`ChargeFrequency` `One-Time`|It's a prepayment.|
+|`Purchase`|`ChargeFrequency` `Recurring`|It's a fee.|
 
-A `Usage` row with no `CommitmentDiscountId` isn't ordinary either if its status is `Used` or
-`Unused`, in any capitals. It's refused, in any month, whatever it costs.
+A `Usage` row that's `Used` or `Unused` and has no id is refused.
 
-## What's proved, and what's tested
-The proofs start from the rules, commitments, usage and billing lines as they were parsed, and stop
-at the figures and warnings, before they're printed. They cover any run that reaches its end, and
-don't show that a run can't crash.
+[NOTES.md](NOTES.md) has the finer rules, such as how amounts are rounded and when each warning is
+given.
 
-**The totals**
-- Team totals plus the unassigned amount equal the spread cost, to the cent. That cost is the
-  month's lines apart from prepayments and fees, rounded once, plus the month's part of each
-  commitment.
-- Each line is charged, is a prepayment or a fee of this month, is a row for unused commitment, is
-  counted as another month's, or is refused. A line that could be read is only refused if its
-  commitment wasn't given, it's outside that commitment's term, or a sum gets too large.
-- The costs of the lines that are counted as other months' are summed exactly, apart from the
-  month's own. That sum is rounded to the nearest cent, unless it's 10^15 or more in either
-  direction. Putting it in the warning is only tested.
+## Known limits
+These can put a cost on the wrong team, or leave it out:
+- Tags that are separated by commas are one tag, so `team=a,env=live` doesn't meet `team=a`. Nothing
+  points out a rule that claimed no line.
+- A rule whose conditions are all blank claims every line that no other rule does.
+- An owner that's misspelled in one rule becomes a team, with no warning.
+- A team's more specific rule beats the overhead's, so that team can pay for all of the support.
+- A purchase or a refund that isn't marked as a prepayment or a fee falls on its line's owner.
+- A bill with days or parts missing can pass without a warning, as can a file that's cut off in its
+  last cell, since there's no expected total. Any use of a commitment that's missing counts as
+  unused.
+- Identical lines are all counted, so a part that's given under two names counts twice. There's a
+  warning only if both begin with the same line.
+- A late correction for November is left out of December's report, with a warning. To charge it, run
+  November again with both bills.
+- In our own format, mixed currencies are only noticed in the column `currency`.
+- An hour in which the bill draws more than a commitment holds costs only its price, and there's a
+  warning. Its units still count in full when the users' shares are worked out, and in
+  `covered_cost`.
 
-**Whose a line is**
+These may surprise you:
+- A negative quantity of covered units stops the report, even in another month.
+- Two ignored columns with the same name are refused.
+- The CSV outputs put `'` before a name that looks like a formula, so `@acme/pay` is `'@acme/pay`.
+- A rule can't ask for a FOCUS tag that has a `;`, or an `=` in its key.
+- Ten million lines take about 20 seconds and little memory, but platforms that use each other can
+  be slow. Thirty add little, a hundred add up to a minute, and two hundred can take many minutes.
+- The program hasn't been tried on a real cloud's export.
+
+## What's proved, and what's only tested
+The proofs start from the files' rows as they were parsed, and stop at the figures and warnings,
+before they're printed. They cover any run that reaches its end, and don't show that it can't crash.
+
+**These rules are proved.**
+- Team totals plus the unassigned amount equal the spread cost, to the cent.
+- Each line is charged, is a payment for a commitment, is a row for unused commitment, is counted
+  and summed as another month's, or is refused. It's only refused for an unknown commitment, for
+  being outside its commitment's term, or for a sum that's too large.
 - A line has an owner exactly when one rule is more specific than all the others that claim it. In a
-  tie it's unassigned, and exactly the tied rules are named.
-- Its cost goes to that owner, or to that reason for being unassigned, and to nobody else. Before
-  platforms are passed on, an owner's direct cost is its own lines, within a cent, plus its share of
-  each commitment that it drew on. The same goes for an unassigned amount.
-
-**Commitments**
-- A commitment's months add up to its price, and each is within a cent of its hours' share. Its
-  `upfront` doesn't change what a month costs.
-- A prepayment or a fee is charged to nobody, and draws no units. Each is summed apart, and counts as
-  paid only in the month in which it starts.
-- The months' fees due add up to `price` less `upfront`, and each is within a cent of its hours' share.
-- Once its cells are read, a FOCUS `Usage` row that's marked `Used` or `Unused`, in any capitals, is
-  never taken for ordinary usage. Unless it's refused, the first is read as drawing its quantity on
-  the commitment that it names, and the second as unused commitment that costs 0.
-- A row that's been read as the cloud's own unused commitment changes nothing, and isn't listed.
-- A line's units are drawn for its own owner, on the commitment that it names, evenly over its own
-  time in the term, even if that's part of an hour. They're rounded up at the 18th decimal place.
+  tie it's unassigned, and exactly the tied rules are named. Its cost and its units go to that owner
+  or that reason, and to nobody else.
+- A commitment's months add up to its price, whatever its `upfront`, and its fees due add up to the
+  price less the `upfront`. Each month is within a cent of its hours' share. Prepayments and fees
+  are charged to nobody.
 - A commitment's users together never pay more than the units they drew are worth, nor for what an
-  hour left idle, however busy the other hours were. If no hour is overdrawn, they pay that worth to
-  within a cent.
-- They share that cost by their units in the whole month, each within a cent. Units that overdrew an
-  hour count in full, so one user can pay more than the hours that it used cost.
-- The rest of the commitment's cost is unused. It's the buyer's, or is unassigned if there's none,
-  and it stays in the unused column, even after platforms have passed it on.
+  hour left idle. If no hour is overdrawn, they pay that worth to within a cent. They share it by
+  their units in the month, each within a cent.
+- The rest of a commitment's cost is the buyer's, or is unassigned. It stays in the unused column,
+  even after a platform or the overhead has passed it on.
 - A commitment that costs something in the month gets a warning if no units are drawn on one of the
   month's days in its term.
-- A line's `covered_cost` is its units in the month at its commitment's rate for the month, to the
-  nearest millionth. The list of unassigned lines is worked out from the same owner, cost and units
-  for each line as the report is.
+- A FOCUS `Usage` row that's marked `Used` or `Unused` is never taken for ordinary usage, and an
+  `Unused` one changes no figure.
+- A line's `covered_cost` is its units in the month at its commitment's rate, to the nearest
+  millionth.
+- A platform's costs are passed on in full, and what reaches no team is unassigned. Before any
+  overhead is divided, a team that uses a platform neither itself nor through another pays nothing
+  for it.
+- A team's part of a platform is the average, by usage, of its parts of that platform's users, and
+  it pays that part to within a cent in each column. That's proved of any solution to those
+  equations. That there always is one is standard mathematics, and isn't proved here.
+- The overhead is passed on in full, and changes nobody else's direct cost. Each other team whose
+  total is above 0 gets its proportion, within a cent in each column. Nobody else gets any, unless
+  there's no such team, and then it's all unassigned.
 
-**Platforms,** before any overhead is divided
-- A platform's costs are passed on in full, and none stays on a platform. What reaches no team, as in
-  a closed loop, is unassigned. A team that uses a platform neither itself nor through another pays
-  nothing for it.
-- The proportions are exactly those of the reciprocal method, in which a team's part of a platform is
-  the average, by usage, of its parts of that platform's users. That's proved of any solution to
-  those equations. That there always is one is standard mathematics, and isn't proved here.
-- For each platform, a team's shared and unused amounts are each within a cent of its proportion,
-  and they're added to that team's row and no other.
+**Two steps are checked on every call,** and the proofs rely on them. Rounded shares have to add up
+to their total, and reducing the platforms' proportions has to lose nothing. If either check failed,
+the program would stop, and wouldn't print a wrong figure.
 
-**Overhead**
-- It's passed on in full, to the cent, so the spread cost is the same, and none stays with its owner.
-  The total of the unused column is the same too, so no unused commitment becomes usage.
-- No other team's direct cost changes, and nor does an unassigned one.
-- Each other team whose total is above 0 gets its proportion by those totals, within a cent in the
-  shared column and a cent in the unused one. The remaining teams' figures don't change.
-- No unassigned amount changes, unless there's no such team. Then all of the overhead is unassigned.
+**The rest is only tested.** That includes the following:
+- reading the files and the command line, turning dates and months into times, refusing what can't
+  be understood, and handing each line to the proved code once
+- laying out and totaling what's printed, and that the unassigned list adds up to the report's
+  figure
+- the warnings' words, and when they're given, apart from the rule about idle days
+- who gets a spare cent
+- that the costs are the same in either format, in any order, however the bill is divided among
+  files, and however its commitments are paid for
 
-**Checked as it runs.** The proofs rely on two checks. If one failed, the program would stop, and
-wouldn't print a wrong figure.
-- Whenever shares are rounded, it checks that giving each at most one spare cent makes them add up to
-  their total. The rules that the totals add up, and that costs are passed on in full, rest on this.
-- Whenever the platforms' proportions are reduced to lowest terms, it checks that nothing is lost in
-  the division.
-
-**Only tested**
-- Reading the files, dropping whitespace, refusing what can't be understood, and turning dates and
-  months into times.
-- Telling which kind a FOCUS row is, apart from the rule about `Used` and `Unused` above.
-- That every team's costs are the same to the cent in either format, however the bill is divided
-  among files, and however its commitments are paid for.
-- That the command hands each line to the proved code once, with the files that it was given.
-- Laying out and totaling what's printed, including the reconciliation with the bill.
-- That `--overhead` checks its name and hands it to the proved code, that its row is left out, and
-  that the platform table lists its parts.
-- The warnings' words, and when they're given, apart from the rule about idle days above.
-- That noticing a copied part changes no figure.
-- That the list of unassigned lines prints just those lines, and adds up to the report's figure.
-- Who gets a spare cent, and that the order of the lines doesn't matter.
-
-Besides examples, the whole command is compared with an independent model, on thousands of small
-made-up months, whole and in parts of both formats, and with an overhead. The report, both kinds of
-CSV and the warnings have to match it, to the cent. A million lines are run through the built
-program, where only the total, one tie and the sum of the unassigned lines are checked, that they
-give the same totals as FOCUS in eight parts, and that an overhead changes neither the total nor
-another's direct cost. It hasn't been tried on a real cloud's export.
+Besides examples, the tests in src/command_tests compare the whole command with an independent model
+on thousands of small made-up months. test/large.sh runs a million lines through the built program,
+and checks mainly its totals. To run every check, use `stet prove --thorough` and then
+`stet test --thorough --scripts`.
