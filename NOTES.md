@@ -7,106 +7,93 @@ None.
 1. Team totals plus the unassigned amount equal the month's spread cost, to the cent.
 2. A line claimed by two equally specific rules stays unassigned, with both rules named. No team
    pays for a line unless its rule is the one most specific match.
-3. Unused commitment is never passed off as a team's usage, even by way of a platform or the overhead.
-4. A commitment is counted once: its months add up to its price, and its prepayments and fees aren't
-   charged too.
+3. Unused commitment is never passed off as a team's usage, even by way of a platform, the overhead
+   or the cloud's own rows for it. Nor is a FOCUS row that says it used a commitment ever taken for
+   ordinary usage.
+4. A commitment is counted once: its months add up to its price, and how it's paid for, up front,
+   monthly or both, changes nobody's costs.
 5. A platform's cost is passed on in full, by usage, even when platforms use each other. A team that
    uses a platform neither itself nor through another pays nothing for it, apart from its part of an
    overhead that does.
-6. Input that can't be understood stops the report. No line is dropped without a word.
-7. If no hour is overdrawn, the listed lines' `cost` and `covered_cost` add up, apart from rounding,
+6. The overhead is passed on in full, and changes neither the spread cost nor another team's direct
+   cost.
+7. Input that can't be understood stops the report. No line is dropped without a word.
+8. If no hour is overdrawn, the listed lines' `cost` and `covered_cost` add up, apart from rounding,
    to the report's unassigned direct cost.
-8. A whole day of a commitment is never charged as unused without a warning.
-9. The same charges give every team the same costs, in either format, however they're divided among
-   files.
-10. How a commitment is paid for, up front, monthly or both, changes nobody's costs.
-11. The cloud's own rows for unused commitment never become anyone's usage.
-12. The overhead is passed on in full, to the cent, so the spread cost is the same with `--overhead`
-    as without.
-13. `--overhead` changes no other team's direct cost.
-14. A line break around a heading or a value does just what a space there does.
-15. A FOCUS row that says it used a commitment is never taken for ordinary usage.
-16. The warnings about a copied part, a new purchase and other months' costs change no figure.
+9. A whole day of a commitment is never charged as unused without a warning, and no warning changes
+   a figure.
+10. The same charges give every team the same costs, in either format and any order, however they're
+    divided among files.
+11. A line break around a heading or a value does just what a space there does.
 
 ## Other rules
-- A rule that names a resource beats any that doesn't, and after that more conditions win.
-- A tie stays unassigned, with its rules named, even if they all have the same owner.
-- Unused commitment is the buyer's, or is unassigned if there's none. If a platform bought it, it
-  passes to the platform's users, still as unused.
-- If the bill draws more on a commitment in an hour than it holds, the hour costs no more than its
-  price, the commitment's users share the saving, and there's a warning.
-- The platforms' proportions are exact, even where that's slow.
-- A line's cost belongs to the month in which it starts. Other months' lines are left out, with a
-  warning that counts them and gives the sum of their costs, prepayments and fees included. Half a
-  cent rounds away from zero. A sum of 10^15 or more, in either direction, is omitted. That goes by
-  the final sum, so huge lines that cancel don't hide it.
-- A line's covered units are taken to be even over the part of its time that's in the commitment's
-  term, so half an hour gets half as many as a whole one. They count in the month of that time. If
-  none of it is in the term, the line is refused, unless it's wholly in other months too.
+
+### Reading
+- An option can't be given twice, and nor can a bill's name, which is compared as it's written.
+- Names and tags are compared with their case. Two rules, or two commitments, can't share a name.
+- A line break has to be inside quotes in CSV, and written as `\n` or `\r` in a JSON string.
+- A bill's column that differs from a missing one only in capitals or punctuation, such as `Kind`, is
+  refused. The other files may add only the column `note`.
+- Digits past the 18th decimal place are dropped. Each number has to be below 10^19, as do the units
+  drawn on a commitment. The month's amounts and the commitments' prices, added without their signs,
+  have to be below 10^15.
+
+### FOCUS
+- `NULL` or `null` is blank, and a time may also be `2026-12-01 09:00:00` or `2026-12-01T09:00Z`.
+- In `Tags`, a number or a boolean counts as written, null is an empty value, and a repeated key keeps
+  each of its values. The unassigned list writes a tag as `key=value`, with nothing escaped.
+- `ChargeCategory` is `Usage`, `Purchase`, `Tax`, `Credit` or `Adjustment`. Categories, frequencies
+  and statuses are compared with their case, and a cell that a row's kind doesn't need isn't read.
+- The refusals of a status with no id, and of an `Unused` row that costs something, apply in any month.
+  The first applies in any capitals too.
+- An `Unused` row counts toward no warning, and may be outside its commitment's term.
+
+### Commitments
+- A commitment starts and ends on a whole hour. Its `price` and `upfront` are in whole cents, and the
+  `upfront` is from 0 to the price.
+- Its cost so far is rounded to the nearest cent at each month's end, and a month costs the
+  difference. Fees fall due in the same way. The used part of a month's cost is rounded down.
+- A line's covered units are even over the part of its time that's in the term, and count in the month
+  of that time. In each month and hour, they're rounded up at the 18th decimal place.
 - A line that ends in the last second of an hour, as at 23:59:59, lasts until the end of that hour.
   One that ends when it starts draws all of its units in that hour.
-- A line that names a commitment that wasn't given is refused, unless it's wholly in other months.
-- A commitment starts and ends on a whole hour, and its price is in whole cents.
-- A commitment's cost so far is rounded to the nearest cent at each month's end, and a month costs
-  the difference.
-- A line's units in a month, and in each hour, are rounded up at the 18th decimal place.
-- A commitment's used cost is rounded down, so part of a cent counts as unused.
-- There's a warning if the bill doesn't span a commitment's hours in the month, since those count as
-  unused. There's another if a commitment starts or is paid for in the month, and its prepayment
-  lines don't come to its `upfront`, since an unmarked purchase would be charged as well as spread.
-- There's a warning if a commitment costs something in the month and no line draws on it, since the
-  bill's columns for it may be misnamed. Otherwise, if it costs something, there's one for the days
-  (in UTC) on which it's in its term for at least an hour and no units are drawn, even if it was
-  truly idle. It gives their number and the first. A line of 0 units draws nothing.
-- Any units at all keep a day from being idle, with no threshold.
-- There's no expected total, so a file that's cut off inside its last cell can go unnoticed.
-- There's a warning if a prepayment or a fee touches the month and starts after its commitment has
-  ended. It's still charged to nobody, since it may be a late invoice. A renewal needs a name of its
-  own.
-- A prepayment that starts in the month, for a commitment that started in an earlier one, gets a
-  warning even if it's 0 or is refunded, and even if the commitment has ended. A fee doesn't.
-- A commitment's fees due are its `price` less its `upfront`, divided among months and rounded as the
-  price is. There's a warning if its fee lines that start in the month, summed and rounded to cents,
-  differ from that by more than 0.01, even if there are none.
-- The report has `Less commitment fees` if a fee line starts in the month, even one of 0. Charges,
-  prepayments and fees are each rounded once, and `Billed` is the sum of the three.
-- A FOCUS `Unused` row changes no warning either: it isn't counted among other months' lines, and
-  doesn't make the bill span its hours. It may be outside its commitment's term. One that costs
-  something is refused in any month.
-- A FOCUS `Usage` row with status `Used` or `Unused` is refused if the bill has no column for
-  `CommitmentDiscountId`, just as if that were blank. Only a `Usage` row can draw on a commitment, so
-  a `Credit` or a `Tax` that's marked `Used` is an ordinary line.
-- FOCUS's categories and frequencies are compared with their case, and so is the status of a row that
-  names a commitment. A status, frequency or quantity that a row's kind doesn't need isn't read.
-- A JSON tag loses the whitespace around its key and value, and a repeated key keeps each of its
-  values, as in our own format. The unassigned list writes it as `key=value`, with nothing escaped.
+- Unless it's wholly in other months, a line is refused if it names a commitment that wasn't given, or
+  draws on one wholly outside its term.
+
+### Platforms and the overhead
 - A platform's use of itself is ignored, and usage rows for the same platform and user are added up.
-- Platform cost that can reach no team, as in a closed loop or with no usage, is unassigned.
-- There's a warning if no rule has a platform as its owner, since its name may be misspelled.
-- There's no list of teams. A `user` or `buyer` that's neither a platform nor any rule's owner gets
-  one warning, however often it's named, and even if it pays nothing in the month.
-- The overhead's name is checked once the owners and usage are read, before the commitments and the
-  bill. If its rules claim no line and it has no other cost, nothing changes, and there's no warning.
-- Spare cents go to the largest fractions, and then by name. The order of the lines doesn't matter.
-- Names and tags are compared exactly, with their case, but without the whitespace around them.
-- A line break has to be written as its format says: inside quotes in CSV, and as `\n` or `\r` in a
-  JSON string. A CR on its own outside quotes is refused, as is JSON that isn't valid.
-- A rule with no conditions claims every line, and loses to any other that does.
-- Two rules, or two commitments, can't have the same name.
-- An option can't be given twice. Several files of owners, commitments or usage have to be joined.
-- Bills' names are compared as they're written, so `a.csv` and `./a.csv` are both read and counted.
-- Two parts' first lines are compared as they were read, so their formats, how a time or a cost is
-  written, and the order or repeats of tags don't matter. Nor do their kinds, commitments or units.
-  A part with no lines matches none. These warnings come before the others.
-- The bill's other columns are ignored, but one that differs from a missing column only in capitals
-  or punctuation, such as `Kind` or `Covered Units`, is refused. The other files may add only `note`,
-  so that a misspelled column is refused.
-- Identical billing lines are all counted.
-- Digits past the 18th decimal place are dropped. Each number has to be below 10^19, as do the units
-  drawn on a commitment, and the month's amounts and the commitments' prices, added without their
-  signs, below 10^15.
-- An earlier month's line that `--show unassigned` lists for its units isn't in the report's `Lines`
-  or `First line`, and still counts in the warning about other months' lines.
-- `--show unassigned` prints as it reads, so a bad line or a missing part ends the list early, with
-  exit code 1.
+- The overhead is divided after the platforms, even if it's negative, and its owner has no row among
+  the teams. If it has no costs, nothing changes and there's no warning.
+- Its name has to be some rule's owner, and can't be a platform. Otherwise the exit code is 2. That's
+  checked before the commitments and the bill are read.
+
+### What's printed
+- Spare cents go to the largest fractions, and then by name.
+- Charges, prepayments and fees are each rounded once, and `Billed` is the sum of the three. The report
+  has `Less commitment fees` if a fee line starts in the month, even one of 0.
+- If the bill has several files, a line is named as in `part2.csv:3`.
+- The unassigned list is the same with `--overhead`. It's printed as it's read, so a bad line or a
+  missing part ends it early, with exit code 1. Half a millionth of `covered_cost` rounds up.
+- An earlier month's line is listed, with a `cost` of 0, if any of its units fall in this month. It
+  isn't in the report's `Lines` or `First line`, and still counts as another month's.
 - The report replaces control characters in names, but the CSV outputs keep them.
+
+### Warnings
+They're given in this order, with 5 to 9 for one commitment at a time.
+1. A part's first line has the same times, account, service, resource, tags and cost as an earlier
+   part's, however those are written. The warning names the earliest such part.
+2. The bill has no charges for the month.
+3. Some lines start in other months. The warning counts them and sums their costs, payments included,
+   with half a cent rounded away from zero. It omits a final sum of 10^15 or more, of either sign.
+4. The bill doesn't span a commitment's hours in the month.
+5. A commitment costs something in the month, and no line draws on it, or none does on some days (in
+   UTC) that have an hour of its term. The warning counts the days, and gives the first.
+6. The bill overdraws some of its hours, by enough to change its cost.
+7. A prepayment or a fee for it touches the month, and starts after its term. There's a second warning
+   if a prepayment starts in the month, even one of 0, and the commitment started in an earlier one.
+   Either could be a late invoice, or a renewal, which needs a name of its own.
+8. It starts or is prepaid in the month, and the month's prepayments don't come to its `upfront`.
+9. The month's fee lines for it, summed and rounded, are more than 0.01 from what's due, even if there
+   are none. Equal monthly instalments get this too, since months differ in length.
+10. A platform is no rule's owner, or a `user` or a `buyer` is neither that nor a platform. Each name
+    gets one warning, even if it pays nothing, and keeps its costs. Giving it a rule ends the warning.
