@@ -1,6 +1,6 @@
 // What the tests in this folder share. Each of them runs the real main on a simulated machine:
 //
-//     expect Files { bill, plans }.run("--show csv") == CommandResult { stdout, stderr: warned([…]) }
+//     expect Files { bill, plans }.run("--show csv") == CommandResult { stdout: totals([…]) }
 import server/scenarios { CommandResult, run_command }
 import ../main
 
